@@ -1,0 +1,32 @@
+import unicode
+
+expect split("") == [] and split(" \t\u{a0}") == []
+expect split("  Xuân  an\u{a0}khang ") == ["Xuân", "an", "khang"]
+expect split("Việt-Nam,nghiêng") == ["Việt-", "Nam,", "nghiêng"]
+expect split("福如東海。") == ["福", "如", "東", "海。"]
+expect split("Tặng H'Hen 6.2.2027") == ["Tặng", "H'Hen", "6.2.2027"]
+
+test "punctuation stays with a syllable, and takes no position" {
+  expect split("an khang , thịnh vượng !") == ["an", "khang ,", "thịnh", "vượng !"]
+  expect split("— Tết (Đinh Mùi) (") == ["— Tết", "(Đinh", "Mùi) ("]
+  expect split(`chữ "Tâm" và “ Đức ”`) == ["chữ", `"Tâm"`, "và", "“ Đức ”"]
+}
+
+test "a tone mark that was typed after a space stays with its syllable" {
+  expect split("Phu \u{301}c an") == ["Phu \u{301}c", "an"]
+}
+
+test "every vowel keeps every tone, in either case and however it's encoded" {
+  for vowel in "aăâeêioôơuưy".chars {
+    for tone in ["", "\u{300}", "\u{301}", "\u{303}", "\u{309}", "\u{323}"] {
+      typed = "đ{vowel}{tone}ng"
+      for form in [typed, unicode.nfc(typed), unicode.nfd(typed), unicode.upper(typed)] {
+        expect split("{form} {form}") == [form, form]
+      }
+    }
+  }
+}
+
+test "nothing but spaces is ever lost" (text: Text) {
+  expect unicode.words(split(text).join("")).join("") == unicode.words(text).join("")
+}
