@@ -1,0 +1,60 @@
+// A block is some syllables, each in a cell of its own.
+import ./geometry { Area, Length }
+
+// How far a syllable's ink reaches, tone marks included, in hundredths of a capital's height. It
+// rises above the baseline, and drops below it.
+pub data Syllable { text: Text, width: Length, rise: Length, drop: Length }
+
+// Converts hundredths of a letter size to millimetres, rounding up so that ink is never cut off.
+pub fn scaled(hundredths: Length, size: Length) -> Length {
+  claim result * 100 >= hundredths * size > (result - 1) * 100
+
+  (hundredths * size + 99) / 100
+}
+
+// `size` is the height of a capital, and `baseline` is measured from the top of the cell.
+pub data Cell { syllable: Syllable, size: Length, area: Area, baseline: Length }
+
+pub spec fn Cell.holds_its_ink(self) -> Bool {
+  scaled(@syllable.width, @size) <= @area.width
+    and scaled(@syllable.rise, @size) <= @baseline
+    and @baseline + scaled(@syllable.drop, @size) <= @area.height
+}
+
+// Each cell holds its ink, is inside the area, and is clear of all the others.
+pub spec fn are_well_placed(cells: [Cell], area: Area) -> Bool {
+  every i, cell in cells {
+    cell.holds_its_ink()
+      and area.holds(cell.area)
+      and every earlier in 0..i { cells[earlier].area.is_clear_of(cell.area) }
+  }
+}
+
+pub type Block { pub readonly area: Area, pub readonly cells: List<Cell> }
+  claim are_well_placed(@cells, @area)
+
+pub fn Block.new(area: Area, take cells: List<Cell>) -> Block {
+  proved require are_well_placed(cells, area)
+
+  Block { area, cells }
+}
+
+pub fn Block.empty() -> Block { Block { area: Area {}, cells: [] } }
+
+// The block has just these syllables, in this order and at this size.
+pub spec fn Block.spells(self, syllables: [Syllable], size: Int) -> Bool {
+  @cells.size == syllables.size and every i in 0..syllables.size {
+    @cells[i].syllable == syllables[i] and @cells[i].size == size
+  }
+}
+
+pub fn Cell.moved(self, right: Length, down: Length) -> Cell {
+  Cell { ..self, area: @area.moved(right, down) }
+}
+
+pub fn Block.moved(self, right: Length, down: Length) -> Block {
+  claim result.area == @area.moved(right, down) and result.cells.size == @cells.size
+  claim every i in 0..@cells.size { result.cells[i] == @cells[i].moved(right, down) }
+
+  Block { area: @area.moved(right, down), cells: @cells.map(cell => cell.moved(right, down)) }
+}

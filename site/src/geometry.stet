@@ -1,0 +1,79 @@
+// Every length is in whole millimetres, so that it can be found again with a ruler.
+
+pub type Length = Int where it >= 0
+
+pub table Direction | label: Str {
+  across            | "Across"
+  downward          | "Downward"
+}
+
+pub table Direction.crosswise(self) -> Direction {
+  :across   => :downward
+  :downward => :across
+}
+
+pub data Extent { width: Length = 0, height: Length = 0 }
+
+// `x` and `y` are measured from the left and the top.
+pub data Area { x: Length = 0, y: Length = 0, width: Length = 0, height: Length = 0 }
+
+pub fn Extent.along(self, direction: Direction) -> Length {
+  if direction == :across { @width } else { @height }
+}
+
+pub fn Extent.is_empty(self) -> Bool { @width == 0 or @height == 0 }
+
+pub fn Extent.holds(self, other: Extent) -> Bool {
+  other.width <= @width and other.height <= @height
+}
+
+pub fn Extent.at(self, x: Length, y: Length) -> Area {
+  Area { x, y, width: @width, height: @height }
+}
+
+pub fn Area.right(self) -> Length { @x + @width }
+pub fn Area.bottom(self) -> Length { @y + @height }
+pub fn Area.extent(self) -> Extent { Extent { width: @width, height: @height } }
+
+pub fn Area.moved(self, right: Length, down: Length) -> Area {
+  Area { ..self, x: @x + right, y: @y + down }
+}
+
+// Where this area would be if `frame` were flipped from left to right.
+pub fn Area.mirrored(self, frame: Area) -> Area {
+  require frame.holds(self)
+
+  Area { ..self, x: frame.x + frame.right() - @right() }
+}
+
+pub fn Area.holds(self, other: Area) -> Bool {
+  @x <= other.x and other.right() <= @right() and @y <= other.y and other.bottom() <= @bottom()
+}
+
+pub fn Area.is_clear_of(self, other: Area) -> Bool {
+  @right() <= other.x or other.right() <= @x or @bottom() <= other.y or other.bottom() <= @y
+}
+
+pub data Joined { extent: Extent, first: Area, second: Area }
+
+// Puts `second` after `first`, on one centre line. There's no gap if either is empty.
+pub fn join(first: Extent, second: Extent, direction: Direction, gap: Length) -> Joined {
+  claim result.first.extent() == first and result.second.extent() == second
+  claim result.extent.at(0, 0).holds(result.first) and result.extent.at(0, 0).holds(result.second)
+  claim result.first.is_clear_of(result.second)
+
+  start = first.along(direction) + if first.is_empty() or second.is_empty() { 0 } else { gap }
+  (width, height) = (max(first.width, second.width), max(first.height, second.height))
+  match direction {
+    :across => Joined {
+      extent: Extent { width: start + second.width, height },
+      first: first.at(0, (height - first.height) / 2),
+      second: second.at(start, (height - second.height) / 2),
+    }
+    :downward => Joined {
+      extent: Extent { width, height: start + second.height },
+      first: first.at((width - first.width) / 2, 0),
+      second: second.at((width - second.width) / 2, start),
+    }
+  }
+}
