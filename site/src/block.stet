@@ -5,9 +5,13 @@ import ./geometry { Area, Length }
 // rises above the baseline, and drops below it.
 pub data Syllable { text: Text, width: Length, rise: Length, drop: Length }
 
+pub spec fn fits_in(hundredths: Int, size: Int, millimetres: Int) -> Bool {
+  hundredths * size <= millimetres * 100
+}
+
 // Converts hundredths of a letter size to millimetres, rounding up so that ink is never cut off.
 pub fn scaled(hundredths: Length, size: Length) -> Length {
-  claim result * 100 >= hundredths * size > (result - 1) * 100
+  claim fits_in(hundredths, size, result) and not fits_in(hundredths, size, result - 1)
 
   (hundredths * size + 99) / 100
 }
@@ -16,9 +20,9 @@ pub fn scaled(hundredths: Length, size: Length) -> Length {
 pub data Cell { syllable: Syllable, size: Length, area: Area, baseline: Length }
 
 pub spec fn Cell.holds_its_ink(self) -> Bool {
-  scaled(@syllable.width, @size) <= @area.width
-    and scaled(@syllable.rise, @size) <= @baseline
-    and @baseline + scaled(@syllable.drop, @size) <= @area.height
+  fits_in(@syllable.width, @size, @area.width)
+    and fits_in(@syllable.rise, @size, @baseline)
+    and fits_in(@syllable.drop, @size, @area.height - @baseline)
 }
 
 // Each cell holds its ink, is inside the area, and is clear of all the others.
@@ -41,6 +45,8 @@ pub fn Block.new(area: Area, take cells: List<Cell>) -> Block {
 
 pub fn Block.empty() -> Block { Block { area: Area {}, cells: [] } }
 
+pub spec fn Block.is_at_origin(self) -> Bool { @area.x == 0 and @area.y == 0 }
+
 // The block has just these syllables, in this order and at this size.
 pub spec fn Block.spells(self, syllables: [Syllable], size: Int) -> Bool {
   @cells.size == syllables.size and every i in 0..syllables.size {
@@ -57,4 +63,14 @@ pub fn Block.moved(self, right: Length, down: Length) -> Block {
   claim every i in 0..@cells.size { result.cells[i] == @cells[i].moved(right, down) }
 
   Block { area: @area.moved(right, down), cells: @cells.map(cell => cell.moved(right, down)) }
+}
+
+// The new block reaches from the origin to the far edges of both.
+pub fn Block.followed_by(take self, next: Block) -> Block {
+  proved require @area.is_clear_of(next.area)
+  claim result.cells == @cells + next.cells and result.is_at_origin()
+
+  width = max(@area.right(), next.area.right())
+  height = max(@area.bottom(), next.area.bottom())
+  Block { area: Area { width, height }, cells: @cells + next.cells }
 }

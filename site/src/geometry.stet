@@ -41,17 +41,23 @@ pub fn Area.moved(self, right: Length, down: Length) -> Area {
 
 // Where this area would be if `frame` were flipped from left to right.
 pub fn Area.mirrored(self, frame: Area) -> Area {
-  require frame.holds(self)
+  proved require frame.holds(self)
 
   Area { ..self, x: frame.x + frame.right() - @right() }
 }
 
-pub fn Area.holds(self, other: Area) -> Bool {
-  @x <= other.x and other.right() <= @right() and @y <= other.y and other.bottom() <= @bottom()
+pub spec fn Area.holds(self, other: Area) -> Bool {
+  @x <= other.x
+    and other.x + other.width <= @x + @width
+    and @y <= other.y
+    and other.y + other.height <= @y + @height
 }
 
-pub fn Area.is_clear_of(self, other: Area) -> Bool {
-  @right() <= other.x or other.right() <= @x or @bottom() <= other.y or other.bottom() <= @y
+pub spec fn Area.is_clear_of(self, other: Area) -> Bool {
+  @x + @width <= other.x
+    or other.x + other.width <= @x
+    or @y + @height <= other.y
+    or other.y + other.height <= @y
 }
 
 pub data Joined { extent: Extent, first: Area, second: Area }

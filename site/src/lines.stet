@@ -1,5 +1,5 @@
 // Spaces a line of syllables, or the two lines of a couplet.
-import ./block { Block, Cell, Syllable, scaled }
+import ./block { Block, Cell, Syllable, fits_in, scaled }
 import ./geometry { Area, Direction, Extent, Length }
 
 // The space between syllables, in hundredths of the letter size.
@@ -13,7 +13,7 @@ pub data Hand { size: Length, direction: Direction, rise: Length, drop: Length }
 
 pub spec fn Hand.suits(self, syllables: [Syllable]) -> Bool {
   every syllable in syllables {
-    scaled(syllable.rise, @size) <= @rise and scaled(syllable.drop, @size) <= @drop
+    fits_in(syllable.rise, @size, @rise) and fits_in(syllable.drop, @size, @drop)
   }
 }
 
@@ -58,7 +58,7 @@ fn rule(widths: [Length], hand: Hand) -> Ruling {
 fn Ruling.filled(self, syllables: [Syllable], hand: Hand) -> Block {
   proved require hand.suits(syllables) and syllables.size <= @slots.size
   proved require every i, syllable in syllables {
-    @slots[i].width >= scaled(syllable.width, hand.size)
+    fits_in(syllable.width, hand.size, @slots[i].width)
       and @slots[i].height == hand.rise + hand.drop
   }
 
@@ -77,7 +77,7 @@ fn Ruling.filled(self, syllables: [Syllable], hand: Hand) -> Block {
 
 pub fn single(syllables: [Syllable], hand: Hand) -> Block {
   proved require hand.suits(syllables)
-  claim result.spells(syllables, hand.size) and result.area.x == 0 and result.area.y == 0
+  claim result.spells(syllables, hand.size) and result.is_at_origin()
 
   rule(syllables.map(syllable => scaled(syllable.width, hand.size)), hand).filled(syllables, hand)
 }
@@ -95,10 +95,7 @@ pub fn paired(
   direction: Direction,
 ) -> (Block, Block) {
   claim result.0.spells(first, size) and result.1.spells(second, size)
-  claim result.0.area.x == 0
-    and result.0.area.y == 0
-    and result.1.area.x == 0
-    and result.1.area.y == 0
+  claim result.0.is_at_origin() and result.1.is_at_origin()
   claim first.is_empty() or second.is_empty() or result.0.area == result.1.area
   claim every i in 0..min(first.size, second.size) {
     result.0.cells[i].area == result.1.cells[i].area
