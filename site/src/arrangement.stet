@@ -123,6 +123,18 @@ fn as_read(area: Area, whole: Extent, style: Style) -> Area {
 
 pub data Plan { extent: Extent, areas: Parts<Area> }
 
+pub fn Plan.areas_from(self, left: Length, top: Length) -> Parts<Area> {
+  Parts {
+    word: @areas.word.moved(left, top),
+    first: @areas.first.moved(left, top),
+    second: @areas.second.moved(left, top),
+    dedication: @areas.dedication.moved(left, top),
+    opening: @areas.opening.moved(left, top),
+    name: @areas.name.moved(left, top),
+    studio: @areas.studio.moved(left, top),
+  }
+}
+
 pub spec fn listed<T>(parts: Parts<T>) -> [T] {
   [parts.word, parts.first, parts.second, parts.dedication, parts.opening, parts.name, parts.studio]
 }

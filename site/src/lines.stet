@@ -86,6 +86,17 @@ fn width_at(line: [Syllable], position: Int, size: Length) -> Length {
   if line.get(position) is some(syllable) { scaled(syllable.width, size) } else { 0 }
 }
 
+// Laid one on the other, the lines match position by position.
+pub spec fn are_paired(first: Block, second: Block) -> Bool {
+  first.is_at_origin()
+    and second.is_at_origin()
+    and (first.cells.is_empty() or second.cells.is_empty() or first.area == second.area)
+    and every i in 0..min(first.cells.size, second.cells.size) {
+      first.cells[i].area == second.cells[i].area
+        and first.cells[i].baseline == second.cells[i].baseline
+    }
+}
+
 // Both lines are written on the same ruling, so they can't drift apart. The shorter one just leaves
 // its last positions empty.
 pub fn paired(
@@ -95,12 +106,7 @@ pub fn paired(
   direction: Direction,
 ) -> (Block, Block) {
   claim result.0.spells(first, size) and result.1.spells(second, size)
-  claim result.0.is_at_origin() and result.1.is_at_origin()
-  claim first.is_empty() or second.is_empty() or result.0.area == result.1.area
-  claim every i in 0..min(first.size, second.size) {
-    result.0.cells[i].area == result.1.cells[i].area
-      and result.0.cells[i].baseline == result.1.cells[i].baseline
-  }
+  claim are_paired(result.0, result.1)
 
   (one, other) = (Hand(first, size, direction), Hand(second, size, direction))
   hand = Hand { ..one, rise: max(one.rise, other.rise), drop: max(one.drop, other.drop) }

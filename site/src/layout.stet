@@ -1,0 +1,150 @@
+// Fits a script to a paper, as large as her margins allow.
+import ./arrangement { Parts, Plan, Spacing, are_apart_in, are_level, arrange, listed }
+import ./block { Cell }
+import ./geometry { Area, Direction, Extent, Length }
+import ./script { Passages, Script }
+
+pub type Margin = Int where 0 <= it <= 500, "Use a margin from 0 to 500 mm."
+
+pub data Margins { top: Margin = 50, bottom: Margin = 40, sides: Margin = 30 }
+
+// The smallest paper that leaves these margins around `content`.
+pub fn Margins.around(self, content: Extent) -> Extent {
+  Extent { width: content.width + 2 * @sides, height: content.height + @top + @bottom }
+}
+
+// Everything is measured from the paper's top left corner. `content` surrounds all the parts.
+pub data Layout { paper: Extent, content: Area, passages: Passages, areas: Parts<Area> }
+
+pub fn Layout.cells(self) -> List<Cell> {
+  @passages.word.cells + @passages.first.cells + @passages.second.cells + @passages.dedication.cells
+}
+
+pub spec fn keeps_margins(area: Area, paper: Extent, margins: Margins) -> Bool {
+  area.x >= margins.sides
+    and area.x + area.width <= paper.width - margins.sides
+    and area.y >= margins.top
+    and area.y + area.height <= paper.height - margins.bottom
+}
+
+// Every syllable is there and large enough, and each seal has a space of its true size. All of them
+// are inside the margins, and none is on top of another.
+pub spec fn Layout.holds(self, script: Script, margins: Margins) -> Bool {
+  @passages.follow(script)
+    and @passages.word.area == @areas.word
+    and @passages.first.area == @areas.first
+    and @passages.second.area == @areas.second
+    and @passages.dedication.area == @areas.dedication
+    and @areas.opening.extent() == script.seals.opening
+    and @areas.name.extent() == script.seals.name
+    and @areas.studio.extent() == script.seals.studio
+    and are_apart_in(listed(@areas), @content)
+    and keeps_margins(@content, @paper, margins)
+}
+
+pub spec fn Layout.aligns_couplet(self, direction: Direction) -> Bool {
+  (first, second) = (@passages.first.cells, @passages.second.cells)
+  every i in 0..min(first.size, second.size) {
+    are_level(first[i].area, second[i].area, direction) and first[i].baseline == second[i].baseline
+  }
+}
+
+fn plan(script: Script, passages: Passages, word_size: Length, air: Extent) -> Plan {
+  arrange(passages.sizes(script.seals), script.style, Spacing {
+    unit: script.verse_size(word_size),
+    air,
+  })
+}
+
+fn paper_needed(script: Script, margins: Margins, word_size: Length, air: Extent) -> Extent {
+  proved require word_size >= script.smallest
+
+  margins.around(plan(script, script.write(word_size), word_size, air).extent)
+}
+
+// The paper that the script needs when it's written with her smallest brush.
+pub fn least_paper(script: Script, margins: Margins) -> Extent {
+  paper_needed(script, margins, script.least_word_size(), Extent {})
+}
+
+// Centres the script between the margins, if it fits at this size.
+fn place(
+  script: Script,
+  margins: Margins,
+  paper: Extent,
+  word_size: Length,
+  air: Extent,
+) -> Layout? {
+  proved require word_size >= script.smallest
+  claim (result is not none) == paper.holds(paper_needed(script, margins, word_size, air))
+  claim if result is some(layout) { layout.paper == paper and layout.holds(script, margins) }
+  claim if result is some(layout) { layout.aligns_couplet(script.style.couplet) }
+
+  written = script.write(word_size)
+  planned = plan(script, written, word_size, air)
+  needed = margins.around(planned.extent)
+  if not paper.holds(needed) { return none }
+
+  left = margins.sides + (paper.width - needed.width) / 2
+  top = margins.top + (paper.height - needed.height) / 2
+  areas = planned.areas_from(left, top)
+  passages = Passages {
+    word: written.word.moved(areas.word.x, areas.word.y),
+    first: written.first.moved(areas.first.x, areas.first.y),
+    second: written.second.moved(areas.second.x, areas.second.y),
+    dedication: written.dedication.moved(areas.dedication.x, areas.dedication.y),
+  }
+
+  Layout { paper, content: planned.extent.at(left, top), passages, areas }
+}
+
+// Halves its way to a size that fits where one millimetre more doesn't.
+fn largest_word_size(script: Script, margins: Margins, paper: Extent) -> Length {
+  claim result >= script.smallest
+
+  var fitting = script.least_word_size()
+  var too_large = max(paper.width, paper.height) * script.style.emphasis * 2
+  while too_large - fitting > 1 {
+    size = (fitting + too_large) / 2
+    if paper.holds(paper_needed(script, margins, size, Extent {})) {
+      fitting = size
+    } else {
+      too_large = size
+    }
+  }
+
+  fitting
+}
+
+// One side of the paper usually has room left over. Some of it goes into the gaps, but never so
+// much that the parts stop belonging together.
+fn air_for(spare: Int, unit: Length) -> Length { min(max(spare, 0) / 4, unit * 3 / 2) }
+
+pub fn fit(script: Script, margins: Margins, paper: Extent) -> Layout? {
+  claim (result is not none) == paper.holds(least_paper(script, margins))
+  claim if result is some(layout) { layout.paper == paper and layout.holds(script, margins) }
+  claim if result is some(layout) { layout.aligns_couplet(script.style.couplet) }
+
+  tightest = try place(script, margins, paper, script.least_word_size(), Extent {})
+  size = largest_word_size(script, margins, paper)
+  needed = paper_needed(script, margins, size, Extent {})
+  air = Extent {
+    width: air_for(paper.width - needed.width, script.verse_size(size)),
+    height: air_for(paper.height - needed.height, script.verse_size(size)),
+  }
+
+  place(script, margins, paper, size, air) else tightest
+}
+
+// What would spoil a sheet of good paper never happens to any one syllable.
+pub proof fn no_syllable_is_spoiled(layout: Layout, script: Script, margins: Margins) {
+  require layout.holds(script, margins)
+  claim every cell in layout.cells() {
+    cell.size >= script.smallest
+      and cell.holds_its_ink()
+      and keeps_margins(cell.area, layout.paper, margins)
+      and cell.area.is_clear_of(layout.areas.opening)
+      and cell.area.is_clear_of(layout.areas.name)
+      and cell.area.is_clear_of(layout.areas.studio)
+  }
+}

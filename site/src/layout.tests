@@ -1,0 +1,47 @@
+import ./arrangement { Style }
+import ./samples { plain }
+import ./script { Seals }
+
+const usual = Margins { top: 50, bottom: 40, sides: 30 }
+
+test "a lone word grows until it meets the side margins, and is centred between the others" {
+  script = Script { word: plain("Phúc"), smallest: 10 }
+  layout = fit(script, usual, Extent { width: 300, height: 400 }) else panic("it fits")
+  expect layout.cells().map(cell => cell.size) == [120]
+  expect layout.areas.word == Area { x: 30, y: 133, width: 240, height: 144 }
+}
+
+test "a paper that's one millimetre short either way is refused" {
+  script = Script { word: plain("Phúc"), smallest: 10 }
+  expect least_paper(script, usual) == Extent { width: 80, height: 102 }
+  expect fit(script, usual, Extent { width: 80, height: 102 }) is not none
+  expect fit(script, usual, Extent { width: 79, height: 999 }) is none
+  expect fit(script, usual, Extent { width: 999, height: 101 }) is none
+}
+
+fn whole_script(style: Style) -> Script {
+  Script {
+    word: plain("Bình An"),
+    first: plain("Xuân an khang đức tài như ý"),
+    second: plain("Niên thịnh vượng"),
+    dedication: [plain("Kính tặng ông bà và cả gia đình")],
+    seals: Seals { name: Extent { width: 20, height: 20 } },
+    style,
+    smallest: 9,
+  }
+}
+
+test "on the least paper, the small letters stop at her brush and the word keeps its emphasis" (
+  style: Style,
+) {
+  script = whole_script(style)
+  passages = (fit(script, usual, least_paper(script, usual)) else panic("it fits")).passages
+  expect passages.first.cells[0].size == 9 and passages.dedication.cells[0].size == 9
+  expect passages.word.cells[0].size / 9 == style.emphasis
+}
+
+test "on a large paper, the writing nearly reaches the margins one way" (style: Style) {
+  layout =
+    fit(whole_script(style), usual, Extent { width: 1060, height: 1090 }) else panic("it fits")
+  expect 950 <= max(layout.content.width, layout.content.height) <= 1000
+}

@@ -1,0 +1,86 @@
+// Writes out all that goes on a scroll, at one size and with no paper in mind.
+import ./arrangement { Parts, Spacing, Style, arrange }
+import ./block { Block, Syllable }
+import ./geometry { Extent, Length }
+import ./lines { Hand }
+import ./paragraph
+
+// A dedication's letters are this many hundredths of the couplet's, if the brush allows.
+const dedication_percent = 52
+
+// However small the rest is, a dedication's lines may be this many times its letter size.
+const dedication_measure = 12
+
+// A seal that isn't used is empty.
+pub data Seals { opening: Extent = Extent {}, name: Extent = Extent {}, studio: Extent = Extent {} }
+
+// `smallest` is the height of the smallest capital that her finest brush can write.
+pub data Script {
+  word: List<Syllable> = [],
+  first: List<Syllable> = [],
+  second: List<Syllable> = [],
+  dedication: List<List<Syllable>> = [],
+  seals: Seals = Seals {},
+  style: Style = Style {},
+  smallest: Length,
+}
+
+// The main word keeps its emphasis even when the other letters are as small as they can be.
+pub fn Script.least_word_size(self) -> Length {
+  claim result >= @smallest
+
+  is_alone = @first.is_empty() and @second.is_empty() and @dedication.is_empty()
+  if is_alone { @smallest } else { @smallest * @style.emphasis }
+}
+
+pub data Passages { word: Block, first: Block, second: Block, dedication: Block }
+
+// The block has just these syllables, in this order, and none is too small for the brush.
+pub spec fn is_written(block: Block, syllables: [Syllable], smallest: Int) -> Bool {
+  block.cells.size == syllables.size
+    and every i, cell in block.cells { cell.syllable == syllables[i] and cell.size >= smallest }
+}
+
+pub spec fn Passages.follow(self, script: Script) -> Bool {
+  is_written(@word, script.word, script.smallest)
+    and is_written(@first, script.first, script.smallest)
+    and is_written(@second, script.second, script.smallest)
+    and is_written(@dedication, script.dedication.flat_map(it => it), script.smallest)
+}
+
+pub fn Passages.sizes(self, seals: Seals) -> Parts<Extent> {
+  Parts {
+    word: @word.area.extent(),
+    first: @first.area.extent(),
+    second: @second.area.extent(),
+    dedication: @dedication.area.extent(),
+    opening: seals.opening,
+    name: seals.name,
+    studio: seals.studio,
+  }
+}
+
+pub fn Script.verse_size(self, word_size: Length) -> Length {
+  max(@smallest, word_size / @style.emphasis)
+}
+
+pub fn Script.write(self, word_size: Length) -> Passages {
+  proved require word_size >= @smallest
+  claim result.follow(self)
+  claim result.word.is_at_origin() and result.dedication.is_at_origin()
+  claim lines.are_paired(result.first, result.second)
+
+  unit = @verse_size(word_size)
+  word = lines.single(@word, Hand(@word, word_size, @style.word))
+  (first, second) = lines.paired(@first, @second, unit, @style.couplet)
+  var passages = Passages { word, first, second, dedication: Block.empty() }
+
+  // The dedication and its seals wrap to the length of what they sit beside.
+  direction = @style.dedication
+  size = max(@smallest, unit * dedication_percent / 100)
+  beside = arrange(passages.sizes(@seals), @style, Spacing { unit }).extent.along(direction)
+  seals = @seals.name.along(direction) + @seals.studio.along(direction) + unit / 2
+  limit = max(beside - seals, size * dedication_measure)
+  passages.dedication = paragraph.write(@dedication, size, direction, limit, @style.is_from_right)
+  passages
+}
