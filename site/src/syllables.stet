@@ -64,9 +64,14 @@ fn pieces(chars: [Char]) -> List<List<Char>> {
   done
 }
 
+// An accent that was typed after a space goes back onto its letter.
 fn spell(piece: [Char]) -> Text {
   var text = ""
-  for char in piece { text.push_char(char) }
+  for char in piece {
+    if unicode.mark_category(char) is not none { text = Text(unicode.trim(text)) }
+    text.push_char(char)
+  }
+
   unicode.words(text).join(" ")
 }
 

@@ -13,7 +13,7 @@ test "punctuation stays with a syllable, and takes no position" {
 }
 
 test "a tone mark that was typed after a space stays with its syllable" {
-  expect split("Phu \u{301}c an") == ["Phu \u{301}c", "an"]
+  expect split("Phu \u{301}c an") == ["Phu\u{301}c", "an"]
 }
 
 test "every vowel keeps every tone, in either case and however it's encoded" {
