@@ -1,0 +1,50 @@
+// Everything that the calligrapher has typed or chosen. The rest of the page is derived from it.
+import ./arrangement { Style }
+import ./brush { measure_line }
+import ./geometry { Extent }
+import ./layout { Margins }
+import ./script { Script, Seals }
+
+pub type BrushSize = Int where 3 <= it <= 200, "Use a height from 3 to 200 mm."
+pub type SealSize = Int where 5 <= it <= 150, "Use a size from 5 to 150 mm."
+
+pub data Words { word: Text = "", first: Text = "", second: Text = "", dedication: Text = "" }
+
+// `size` is a seal's height. The opening seal is an oval, half as wide as that.
+pub data Seal { is_used: Bool, size: SealSize }
+
+fn Seal.height(self) -> Int {
+  if @is_used { @size } else { 0 }
+}
+
+pub data Design {
+  words: Words = Words {
+    word: "Phúc",
+    first: "Xuân an khang đức tài như ý",
+    second: "Niên thịnh vượng phúc thọ vô biên",
+    dedication: "Kính tặng ông bà\nXuân Đinh Mùi",
+  },
+  style: Style = Style {},
+  smallest: BrushSize = 10,
+  margins: Margins = Margins {},
+  opening_seal: Seal = Seal { is_used: true, size: 30 },
+  name_seal: Seal = Seal { is_used: true, size: 25 },
+  studio_seal: Seal = Seal { is_used: false, size: 20 },
+}
+
+pub fn Design.script(self) -> Script {
+  (opening, name, studio) = (@opening_seal.height(), @name_seal.height(), @studio_seal.height())
+  Script {
+    word: measure_line(@words.word),
+    first: measure_line(@words.first),
+    second: measure_line(@words.second),
+    dedication: @words.dedication.lines().map(measure_line).filter(line => not line.is_empty()),
+    seals: Seals {
+      opening: Extent { width: opening.ceil_div(2), height: opening },
+      name: Extent { width: name, height: name },
+      studio: Extent { width: studio, height: studio },
+    },
+    style: @style,
+    smallest: @smallest,
+  }
+}

@@ -1,0 +1,65 @@
+// The scroll as the visitor will see it, mounted on silk and hanging on a wall.
+import ./geometry { Extent }
+import ./ink { Ink, SealSpaces }
+import ./layout { Layout }
+
+// The mount is only for show, so it's measured in a `unit` that grows with the paper.
+view Mount(paper: Extent, unit: Int) {
+  (width, height) = (paper.width, paper.height)
+
+  <path
+    class="cord"
+    stroke-width={F64(unit) / 4.0}
+    d="M{width / 5} {-7 * unit}L{width / 2} {-13 * unit}L{width * 4 / 5} {-7 * unit}"
+  />
+  <circle class="knob" cx={width / 2} cy={-13 * unit} r={F64(unit) / 2.0}/>
+  <rect
+    class="silk"
+    x={-3 * unit}
+    y={-7 * unit}
+    width={width + 6 * unit}
+    height={height + 13 * unit}
+  />
+  <rect class="piping" stroke-width={F64(unit) / 1.5} width={width} height={height}/>
+  <rect
+    class="rod"
+    x={-3 * unit}
+    y={-8 * unit}
+    width={width + 6 * unit}
+    height={F64(unit) * 1.3}
+    rx={unit / 3}
+  />
+  <rect
+    class="knob"
+    x={-6 * unit}
+    y={F64(height) + F64(unit) * 5.8}
+    width={width + 12 * unit}
+    height={F64(unit) * 1.6}
+    rx={F64(unit) * 0.7}
+  />
+  <rect
+    class="rod"
+    x={-4 * unit}
+    y={F64(height) + F64(unit) * 5.5}
+    width={width + 8 * unit}
+    height={F64(unit) * 2.2}
+    rx={unit / 3}
+  />
+}
+
+pub view Scroll(layout: Layout) {
+  paper = layout.paper
+  unit = (paper.width + paper.height) / 150 + 1
+
+  <svg
+    class="scroll"
+    role="img"
+    aria-label="The finished scroll"
+    viewBox="{-9 * unit} {-16 * unit} {paper.width + 18 * unit} {paper.height + 28 * unit}"
+  >
+    <Mount paper={paper} unit={unit}/>
+    <rect class="paper" width={paper.width} height={paper.height}/>
+    <Ink cells={layout.cells()}/>
+    <SealSpaces areas={layout.areas}/>
+  </svg>
+}

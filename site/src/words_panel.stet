@@ -1,0 +1,49 @@
+import ./desk
+
+pub view WordsPanel() {
+  live words = desk.current.words
+
+  <label>
+    <span>"Main word " <i lang="vi">"đại tự"</i></span>
+    <input
+      id="word"
+      class="main-word"
+      lang="vi"
+      spellcheck="false"
+      autocomplete="off"
+      aria-label="Main word"
+      value={@words.word}
+      on.input={desk.change(it => it.words.word = copy value)}
+    />
+  </label>
+  <fieldset>
+    <legend>"Couplet " <i lang="vi">"câu đối"</i></legend>
+    <input
+      lang="vi"
+      spellcheck="false"
+      aria-label="First line"
+      placeholder="First line"
+      value={@words.first}
+      on.input={desk.change(it => it.words.first = copy value)}
+    />
+    <input
+      lang="vi"
+      spellcheck="false"
+      aria-label="Second line"
+      placeholder="Second line"
+      value={@words.second}
+      on.input={desk.change(it => it.words.second = copy value)}
+    />
+  </fieldset>
+  <label>
+    <span>"Dedication " <i lang="vi">"lạc khoản"</i></span>
+    <textarea
+      lang="vi"
+      spellcheck="false"
+      aria-label="Dedication"
+      placeholder="Who it's for, and the date"
+      value={@words.dedication}
+      on.input={desk.change(it => it.words.dedication = copy value)}
+    ></textarea>
+  </label>
+}
