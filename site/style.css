@@ -86,3 +86,4 @@
 .ink { fill: var(--ink); font-family: KaiTi, "Kaiti SC", var(--font-heading) }
 .seal { fill: var(--seal); fill-opacity: .12; stroke: var(--seal); stroke-width: 1 }
 .seal rect + rect { stroke-width: .35 }
+.vacancy { fill: none; stroke: var(--seal); stroke-dasharray: 3 3; vector-effect: non-scaling-stroke }

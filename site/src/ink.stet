@@ -61,3 +61,11 @@ pub view SealSpaces(areas: Parts<Area>) {
   <SealSpace name="Name seal" area={areas.name} is_round={false}/>
   <SealSpace name="Studio seal" area={areas.studio} is_round={true}/>
 }
+
+pub view Outlines(areas: [Area], ...g) {
+  <g ...>
+    for i, area in areas key i {
+      <rect x={area.x} y={area.y} width={area.width} height={area.height}/>
+    }
+  </g>
+}

@@ -1,6 +1,6 @@
 // Fits a script to a paper, as large as her margins allow.
 import ./arrangement { Parts, Plan, Spacing, are_apart_in, are_level, arrange, listed }
-import ./block { Cell }
+import ./block { Block, Cell }
 import ./geometry { Area, Direction, Extent, Length }
 import ./script { Passages, Script }
 
@@ -18,6 +18,21 @@ pub data Layout { paper: Extent, content: Area, passages: Passages, areas: Parts
 
 pub fn Layout.cells(self) -> List<Cell> {
   @passages.word.cells + @passages.first.cells + @passages.second.cells + @passages.dedication.cells
+}
+
+// The positions that the shorter line of a couplet leaves empty.
+pub fn Layout.vacancies(self) -> List<Area> {
+  vacancies_in(@passages.first, @passages.second) + vacancies_in(@passages.second, @passages.first)
+}
+
+fn vacancies_in(line: Block, other: Block) -> List<Area> {
+  if line.cells.is_empty() or line.cells.size >= other.cells.size { return [] }
+  (right, down) = (line.area.x - other.area.x, line.area.y - other.area.y)
+  other.cells[line.cells.size..].map(cell => Area {
+    ..cell.area,
+    x: cell.area.x + right,
+    y: cell.area.y + down,
+  })
 }
 
 pub spec fn keeps_margins(area: Area, paper: Extent, margins: Margins) -> Bool {

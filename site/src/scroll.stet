@@ -1,6 +1,6 @@
 // The scroll as the visitor will see it, mounted on silk and hanging on a wall.
 import ./geometry { Extent }
-import ./ink { Ink, SealSpaces }
+import ./ink { Ink, Outlines, SealSpaces }
 import ./layout { Layout }
 
 // The mount is only for show, so it's measured in a `unit` that grows with the paper.
@@ -61,5 +61,6 @@ pub view Scroll(layout: Layout) {
     <rect class="paper" width={paper.width} height={paper.height}/>
     <Ink cells={layout.cells()}/>
     <SealSpaces areas={layout.areas}/>
+    <Outlines class="vacancy" areas={layout.vacancies()}/>
   </svg>
 }

@@ -1,4 +1,5 @@
 import ./desk
+import ./pairing { Pairing }
 
 pub view WordsPanel() {
   live words = desk.current.words
@@ -34,6 +35,7 @@ pub view WordsPanel() {
       value={@words.second}
       on.input={desk.change(it => it.words.second = copy value)}
     />
+    <Pairing/>
   </fieldset>
   <label>
     <span>"Dedication " <i lang="vi">"lạc khoản"</i></span>
