@@ -72,6 +72,21 @@
 .panel i { margin-left: .25rem; color: var(--primary-text); font: italic 400 1.05em var(--font-heading) }
 .main-word { height: 3.2rem; font: 1.8rem var(--font-heading) }
 
+.panel h2 { margin: 0; font: 600 1rem var(--font-sans) }
+.choice { display: flex; flex-wrap: wrap; align-items: center; justify-content: space-between; gap: .4rem }
+
+.papers { grid-area: papers }
+.papers .panel { gap: .8rem }
+.papers .row-link { display: flex; align-items: center; gap: .6rem; white-space: nowrap }
+.papers .row-link[aria-current] { color: var(--primary-text); font-weight: 600 }
+.silhouette { width: 1.3rem; height: 1.3rem; fill: #cdb98f }
+[aria-current] > .silhouette { fill: var(--primary) }
+
+.stage > .alert { margin: .75rem .75rem 0 }
+.apology { display: grid; justify-items: center; gap: .7rem; max-width: 30rem; margin: auto; padding: 1.5rem; text-align: center }
+.apology > * { margin: 0 }
+.apology h2 { font-size: 1.7rem; font-weight: 500 }
+
 /* The scroll */
 
 .scroll { --paper: #c5301f; --ink: #190d0a; --silk: #e6cf98; --seal: #f4d58d }

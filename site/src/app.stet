@@ -1,5 +1,5 @@
-import ./desk
-import ./scroll { Scroll }
+import ./papers_panel { PapersPanel }
+import ./stage { Stage }
 import ./words_panel { WordsPanel }
 
 view Page() {
@@ -12,7 +12,10 @@ view Page() {
         <div class="panel"><WordsPanel/></div>
       </section>
       <section class="stage" aria-label="Preview">
-        if desk.shown is some(layout) { <Scroll layout={layout}/> }
+        <Stage/>
+      </section>
+      <section class="papers" aria-label="Paper">
+        <div class="panel"><PapersPanel/></div>
       </section>
     </main>
   </div>

@@ -3,6 +3,7 @@ import ./arrangement { Style }
 import ./brush { measure_line }
 import ./geometry { Extent }
 import ./layout { Margins }
+import ./papers { Hanging, Paper, usual_stock }
 import ./script { Script, Seals }
 
 pub type BrushSize = Int where 3 <= it <= 200, "Use a height from 3 to 200 mm."
@@ -30,6 +31,20 @@ pub data Design {
   opening_seal: Seal = Seal { is_used: true, size: 30 },
   name_seal: Seal = Seal { is_used: true, size: 25 },
   studio_seal: Seal = Seal { is_used: false, size: 20 },
+  stock: List<Paper> = usual_stock,
+  hanging: Hanging = :either,
+  paper: Paper? = none,  // With none, the page picks the best fit.
+}
+
+pub fn Design.add_paper(edit self, paper: Paper) {
+  if not @stock.has(paper) { @stock.push(paper) }
+  @stock.sort_by(it => it.surface())
+}
+
+pub fn Design.use_cut_paper(edit self, paper: Paper) {
+  @add_paper(paper)
+  @paper = paper
+  @hanging = :either
 }
 
 pub fn Design.script(self) -> Script {

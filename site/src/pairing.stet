@@ -2,6 +2,7 @@
 import icons { Icon }
 import ./couplet
 import ./desk
+import ./wording { unequal_counts }
 
 view Half(syllable: Text?) {
   if syllable is some(text) {
@@ -9,10 +10,6 @@ view Half(syllable: Text?) {
   } else {
     <span class="missing" role="img" aria-label="no syllable">"?"</span>
   }
-}
-
-pub fn unequal_counts(first: Int, second: Int) -> Text {
-  "The first line has {first.with_noun("syllable", "syllables")}, and the second has {second}."
 }
 
 view Verdict() {

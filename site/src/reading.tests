@@ -1,5 +1,5 @@
 // Helpers with which page tests read a drawing back.
-import test_tabs { BrowserTab, css }
+import test_tabs { BrowserTab, css, open_tab, role }
 
 pub fn drawn(tab: BrowserTab, picture: Str = ".stage") -> Text {
   names = List.filled_by(tab.count(css("{picture} .ink")), i => {
@@ -7,4 +7,18 @@ pub fn drawn(tab: BrowserTab, picture: Str = ".stage") -> Text {
   })
 
   names.join(" | ")
+}
+
+pub fn paper_shown(tab: BrowserTab, picture: Str = ".stage") -> Text {
+  paper = css("{picture} .paper")
+  "{tab.attribute(paper, "width") else "?"} by {tab.attribute(paper, "height") else "?"}"
+}
+
+// Opens the page with nothing on the scroll but this word.
+pub fn open_with_word(word: Str) -> BrowserTab {
+  tab = open_tab("/")
+  tab.type("Main word", word)
+  for field in ["First line", "Second line", "Dedication"] { tab.type(field, "") }
+  for seal in ["Opening seal", "Name seal"] { tab.click(role(:checkbox, seal)) }
+  tab
 }

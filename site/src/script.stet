@@ -25,12 +25,17 @@ pub data Script {
   smallest: Length,
 }
 
+fn Script.has_small_writing(self) -> Bool {
+  not (@first.is_empty() and @second.is_empty() and @dedication.is_empty())
+}
+
+pub fn Script.is_blank(self) -> Bool { @word.is_empty() and not @has_small_writing() }
+
 // The main word keeps its emphasis even when the other letters are as small as they can be.
 pub fn Script.least_word_size(self) -> Length {
   claim result >= @smallest
 
-  is_alone = @first.is_empty() and @second.is_empty() and @dedication.is_empty()
-  if is_alone { @smallest } else { @smallest * @style.emphasis }
+  if @has_small_writing() { @smallest * @style.emphasis } else { @smallest }
 }
 
 pub data Passages { word: Block, first: Block, second: Block, dedication: Block }

@@ -48,4 +48,33 @@ pub view WordsPanel() {
       on.input={desk.change(it => it.words.dedication = copy value)}
     ></textarea>
   </label>
+  <fieldset>
+    <legend>"Seal spaces " <i lang="vi">"ấn chương"</i></legend>
+    <div class="row">
+      <label>
+        <input
+          type="checkbox"
+          checked={desk.current.opening_seal.is_used}
+          on.change={desk.change(it => it.opening_seal.is_used = checked)}
+        />
+        "Opening seal"
+      </label>
+      <label>
+        <input
+          type="checkbox"
+          checked={desk.current.name_seal.is_used}
+          on.change={desk.change(it => it.name_seal.is_used = checked)}
+        />
+        "Name seal"
+      </label>
+      <label>
+        <input
+          type="checkbox"
+          checked={desk.current.studio_seal.is_used}
+          on.change={desk.change(it => it.studio_seal.is_used = checked)}
+        />
+        "Studio seal"
+      </label>
+    </div>
+  </fieldset>
 }

@@ -1,0 +1,106 @@
+// Suggests which of the stall's papers to write on.
+import ./geometry { Extent }
+import ./layout { Layout, Margins, fit, least_paper }
+import ./script { Script }
+
+pub type Side = Int where 50 <= it <= 3000
+
+// A size of paper, which can be turned either way.
+pub data Paper { short: Side, long: Side } where short <= long
+
+pub fn Paper.new(one: Side, other: Side) -> Paper {
+  Paper { short: min(one, other), long: max(one, other) }
+}
+
+pub fn Paper.upright(self) -> Extent { Extent { width: @short, height: @long } }
+pub fn Paper.sideways(self) -> Extent { Extent { width: @long, height: @short } }
+pub fn Paper.surface(self) -> Int { @short * @long }
+
+// The smallest paper in whole centimetres that holds `least`, unless that's too long to handle.
+pub fn Paper.cut_for(least: Extent) -> Paper? {
+  claim if result is some(paper) { is_large_enough(paper, :either, least) }
+
+  width = try Side.of(max(least.width, 50).ceil_div(10) * 10)
+  height = try Side.of(max(least.height, 50).ceil_div(10) * 10)
+  Paper(width, height)
+}
+
+pub const usual_stock: List<Paper> = [
+  Paper(200, 300), Paper(300, 400), Paper(400, 400), Paper(250, 700), Paper(300, 600),
+  Paper(400, 600), Paper(350, 1000), Paper(500, 700), Paper(450, 1200), Paper(690, 1380),
+]
+
+pub table Hanging | label: Str {
+  either          | "Either way"
+  upright         | "Upright"
+  sideways        | "Sideways"
+}
+
+// `fill` is the percentage of the space between the margins that the composition spans.
+pub data Suggestion { paper: Paper, layout: Layout, fill: Int }
+
+fn fill_of(layout: Layout, margins: Margins) -> Int {
+  border = margins.around(Extent {})
+  room = (layout.paper.width - border.width) * (layout.paper.height - border.height)
+  if room == 0 { 0 } else { layout.content.width * layout.content.height * 100 / room }
+}
+
+spec fn is_sound(suggestion: Suggestion, script: Script, margins: Margins) -> Bool {
+  (paper, layout) = (suggestion.paper, suggestion.layout)
+  (layout.paper == paper.upright() or layout.paper == paper.sideways())
+    and layout.holds(script, margins)
+    and layout.aligns_couplet(script.style.couplet)
+}
+
+spec fn is_large_enough(paper: Paper, hanging: Hanging, least: Extent) -> Bool {
+  (hanging != :sideways and paper.upright().holds(least))
+    or (hanging != :upright and paper.sideways().holds(least))
+}
+
+// Turns the paper whichever allowed way the script fills better.
+fn try_paper(script: Script, margins: Margins, paper: Paper, hanging: Hanging) -> Suggestion? {
+  claim (result is not none) == is_large_enough(paper, hanging, least_paper(script, margins))
+  claim if result is some(found) { found.paper == paper and is_sound(found, script, margins) }
+
+  var best = if hanging == :sideways { none } else { fit(script, margins, paper.upright()) }
+  if hanging != :upright and fit(script, margins, paper.sideways()) is some(turned) {
+    if fill_of(turned, margins) > (best.map(it => fill_of(it, margins)) else -1) { best = turned }
+  }
+
+  layout = try best
+  Suggestion { paper, fill: fill_of(layout, margins), layout }
+}
+
+pub fn suggest(
+  script: Script,
+  margins: Margins,
+  stock: [Paper],
+  hanging: Hanging,
+) -> List<Suggestion> {
+  // A suggested paper always holds everything, at or above her smallest brush size.
+  claim every found in result { stock.has(found.paper) and is_sound(found, script, margins) }
+
+  // No paper that's large enough is left out.
+  claim every paper in stock {
+    if is_large_enough(paper, hanging, least_paper(script, margins)) {
+      any found in result { found.paper == paper }
+    }
+  }
+
+  var suggestions = List<Suggestion>()
+  for paper in stock {
+    if try_paper(script, margins, paper, hanging) is some(found) { suggestions.push(found) }
+  }
+
+  suggestions
+}
+
+// Good paper is dear, so a smaller one wins if its fill is within this many points of the best.
+const fill_tolerance = 10
+
+pub fn best_fit(suggestions: [Suggestion]) -> Paper? {
+  fullest = try suggestions.map(it => it.fill).max()
+  suggestions
+    .filter(it => it.fill >= fullest - fill_tolerance)
+    .min_by(it => it.paper.surface())?.paper
+}

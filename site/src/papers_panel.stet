@@ -1,0 +1,113 @@
+// Lists the papers that hold the composition, and lets her pick one.
+import fields
+import extra/data_table { Query, column }
+import ./choice { Choice }
+import ./desk
+import ./geometry { Extent }
+import ./papers { Hanging, Suggestion }
+import ./wording { paper_size }
+
+// `position` is the row's place among the suggestions, and the other fields are for sorting by.
+data Row { position: Int, surface: Int, largest: Int, smallest: Int, fill: Int }
+pub Row is fields.Fields
+
+fn row_for(position: Int, suggestion: Suggestion) -> Row {
+  sizes = suggestion.layout.cells().map(cell => cell.size)
+  Row {
+    position,
+    surface: suggestion.paper.surface(),
+    largest: sizes.max() else 0,
+    smallest: sizes.min() else 0,
+    fill: suggestion.fill,
+  }
+}
+
+view Silhouette(paper: Extent) {
+  <svg class="silhouette" viewBox="0 0 {paper.width} {paper.height}" aria-hidden="true">
+    <rect width={paper.width} height={paper.height}/>
+  </svg>
+}
+
+view PaperButton(position: Int) {
+  suggestion = desk.suggestions.get(position) else return
+  paper = suggestion.paper
+
+  <button
+    class="plain row-link"
+    aria-current={if desk.shown_paper == paper { "true" } else { none }}
+    on.click={desk.change(it => it.paper = paper)}
+  >
+    <Silhouette paper={suggestion.layout.paper}/>
+    {paper_size(suggestion.layout.paper)}
+  </button>
+}
+
+view Suggestions() {
+  live rows = List.filled_by(desk.suggestions.size, i => row_for(i, desk.suggestions[i]))
+  live columns = [column("surface", "Size"), column("smallest", "Letters"), column("fill", "Fill")]
+  var query = Query { page_size: 1000 }
+  live table = data_table.table(
+    @rows,
+    row => "{row.position}",
+    @columns,
+    @query,
+    default_sort: "surface",
+    on.query: @query = value,
+  )
+
+  <data_table.Table
+    table={@table}
+    label="Suggested papers"
+    cards={false}
+    empty="No paper to suggest yet."
+  >
+    view cell(row, field) {
+      match field {
+        "surface" => <PaperButton position={row.position}/>
+        "smallest" if row.smallest == row.largest => "{row.largest} mm"
+        "smallest" => "{row.smallest}–{row.largest} mm"
+        else => "{row.fill}%"
+      }
+    }
+  </data_table.Table>
+}
+
+pub view PapersPanel() {
+  live too_small =
+    desk.current.stock.filter(paper => not desk.suggestions.any(it => it.paper == paper))
+
+  fn follow_best_fit(is_following: Bool) {
+    paper = if is_following { none } else { desk.shown_paper }
+    desk.change(it => it.paper = paper)
+  }
+
+  <h2>"Paper " <i lang="vi">"khổ giấy"</i></h2>
+  <Choice
+    title="Hang it"
+    options={Hanging.all}
+    chosen={desk.current.hanging}
+    on.choose={desk.change(it => it.hanging = value)}
+  >
+    view label(hanging) { {hanging.label} }
+  </Choice>
+  <label>
+    <input
+      type="checkbox"
+      role="switch"
+      checked={desk.current.paper is none}
+      on.change={follow_best_fit(checked)}
+    />
+    "Pick the best fit for me"
+  </label>
+  <Suggestions/>
+  if desk.shown is not none {
+    <small class="muted">
+      "Each of these keeps your margins, and needs no letters under {desk.current.smallest} mm."
+    </small>
+    if not @too_small.is_empty() {
+      <small class="muted too-small">
+        "Too small: {@too_small.map(it => paper_size(it.upright())).join(", ")}."
+      </small>
+    }
+  }
+}

@@ -1,0 +1,39 @@
+// The middle of the page, which shows the scroll, or says why there isn't one.
+import ./desk
+import ./layout { least_paper }
+import ./papers { Paper }
+import ./scroll { Scroll }
+import ./wording { paper_size }
+
+view NothingFits() {
+  live least = least_paper(desk.script, desk.current.margins)
+
+  <div class="apology">
+    <h2>"None of your papers holds all of this"</h2>
+    <p>"With your margins and your smallest brush, it needs {paper_size(@least)}."</p>
+    <p>"Try another arrangement, less emphasis on the main word, or turning the paper."</p>
+    if Paper.cut_for(@least) is some(paper) {
+      <button on.click={desk.change(it => it.use_cut_paper(paper))}>
+        "Cut a sheet of {paper_size(paper.upright())}"
+      </button>
+    }
+  </div>
+}
+
+pub view Stage() {
+  if desk.shown is some(layout) {
+    if desk.current.paper is some(chosen) and desk.shown_paper != chosen {
+      <p class="alert warning" role="status">
+        "This doesn't fit the {paper_size(chosen.upright())} that you chose, so it's shown on {paper_size(layout.paper)}."
+      </p>
+    }
+    <Scroll layout={layout}/>
+  } else if desk.script.is_blank() {
+    <div class="apology">
+      <h2>"Which word would the visitor like?"</h2>
+      <p>"Type a word or a couplet, and its scroll will appear here."</p>
+    </div>
+  } else {
+    <NothingFits/>
+  }
+}
