@@ -75,6 +75,23 @@
 .panel h2 { margin: 0; font: 600 1rem var(--font-sans) }
 .choice { display: flex; flex-wrap: wrap; align-items: center; justify-content: space-between; gap: .4rem }
 
+.controls [role=tablist] { padding: .4rem 1.1rem 0 }
+
+.tiles { display: grid; grid-auto-flow: column; grid-auto-columns: minmax(0, 1fr); gap: .5rem }
+.tiles button {
+  display: grid;
+  grid-template-columns: minmax(0, 1fr);
+  gap: .35rem;
+  padding: .45rem;
+  border: 1px solid var(--border);
+  border-radius: var(--radius);
+  background: white;
+  text-align: center;
+}
+.tiles [aria-pressed=true] { border-color: var(--primary); box-shadow: 0 0 0 1px var(--primary); font-weight: 600 }
+.tiles .scroll { height: 6rem }
+.swatch { height: 2rem; border: 4px solid var(--silk); background: var(--paper) }
+
 .papers { grid-area: papers }
 .papers .panel { gap: .8rem }
 .papers .row-link { display: flex; align-items: center; gap: .6rem; white-space: nowrap }
@@ -89,7 +106,11 @@
 
 /* The scroll */
 
-.scroll { --paper: #c5301f; --ink: #190d0a; --silk: #e6cf98; --seal: #f4d58d }
+.tint-red { --paper: #d63c28; --ink: #150a08; --silk: #f6e6b8; --seal: #ffe3a3 }
+.tint-cream { --paper: #f7efdc; --ink: #1b1512; --silk: #7f2019; --seal: #c22a1c }
+.tint-gold { --paper: #ebc35f; --ink: #1b120b; --silk: #25493f; --seal: #ad1f13 }
+.tint-indigo { --paper: #1e2a4b; --ink: #eccb7c; --silk: #aebbc4; --seal: #ff8a73 }
+
 .scroll { display: block; width: 100%; height: 100% }
 .stage .scroll { filter: drop-shadow(0 6px 9px #3b230f55) }
 .paper { fill: var(--paper) }

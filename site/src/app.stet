@@ -1,6 +1,33 @@
+import widgets/tabs
+import ./layout_panel { LayoutPanel }
 import ./papers_panel { PapersPanel }
 import ./stage { Stage }
 import ./words_panel { WordsPanel }
+
+table Step | label: Str {
+  words    | "Words"
+  layout   | "Layout"
+}
+
+view Controls() {
+  var step = Step.words
+
+  <tabs.Tabs
+    id="steps"
+    aria-label="Steps"
+    items={Step.all}
+    selected={@step}
+    on.select={@step = value}
+  >
+    view label(item) { {item.label} }
+  </tabs.Tabs>
+  <tabs.Panel id="steps" class="panel">
+    match @step {
+      :words => <WordsPanel/>
+      :layout => <LayoutPanel/>
+    }
+  </tabs.Panel>
+}
 
 view Page() {
   <div class="app light">
@@ -9,7 +36,7 @@ view Page() {
     </header>
     <main class="desk">
       <section class="controls" aria-label="Composition">
-        <div class="panel"><WordsPanel/></div>
+        <Controls/>
       </section>
       <section class="stage" aria-label="Preview">
         <Stage/>

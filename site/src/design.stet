@@ -9,6 +9,13 @@ import ./script { Script, Seals }
 pub type BrushSize = Int where 3 <= it <= 200, "Use a height from 3 to 200 mm."
 pub type SealSize = Int where 5 <= it <= 150, "Use a size from 5 to 150 mm."
 
+pub table Tint | label: Str {
+  red          | "Red"
+  cream        | "Dó"
+  gold         | "Gold"
+  indigo       | "Indigo"
+}
+
 pub data Words { word: Text = "", first: Text = "", second: Text = "", dedication: Text = "" }
 
 // `size` is a seal's height. The opening seal is an oval, half as wide as that.
@@ -26,6 +33,7 @@ pub data Design {
     dedication: "Kính tặng ông bà\nXuân Đinh Mùi",
   },
   style: Style = Style {},
+  tint: Tint = :red,
   smallest: BrushSize = 10,
   margins: Margins = Margins {},
   opening_seal: Seal = Seal { is_used: true, size: 30 },

@@ -1,4 +1,5 @@
 // The scroll as the visitor will see it, mounted on silk and hanging on a wall.
+import ./design { Tint }
 import ./geometry { Extent }
 import ./ink { Ink, Outlines, SealSpaces }
 import ./layout { Layout }
@@ -47,20 +48,24 @@ view Mount(paper: Extent, unit: Int) {
   />
 }
 
-pub view Scroll(layout: Layout) {
+pub view Sheet(layout: Layout) {
+  <rect class="paper" width={layout.paper.width} height={layout.paper.height}/>
+  <Ink cells={layout.cells()}/>
+  <SealSpaces areas={layout.areas}/>
+}
+
+pub view Scroll(layout: Layout, tint: Tint) {
   paper = layout.paper
   unit = (paper.width + paper.height) / 150 + 1
 
   <svg
-    class="scroll"
+    class="scroll tint-{tint.name}"
     role="img"
     aria-label="The finished scroll"
     viewBox="{-9 * unit} {-16 * unit} {paper.width + 18 * unit} {paper.height + 28 * unit}"
   >
     <Mount paper={paper} unit={unit}/>
-    <rect class="paper" width={paper.width} height={paper.height}/>
-    <Ink cells={layout.cells()}/>
-    <SealSpaces areas={layout.areas}/>
+    <Sheet layout={layout}/>
     <Outlines class="vacancy" areas={layout.vacancies()}/>
   </svg>
 }

@@ -27,7 +27,7 @@ pub view Stage() {
         "This doesn't fit the {paper_size(chosen.upright())} that you chose, so it's shown on {paper_size(layout.paper)}."
       </p>
     }
-    <Scroll layout={layout}/>
+    <Scroll layout={layout} tint={desk.current.tint}/>
   } else if desk.script.is_blank() {
     <div class="apology">
       <h2>"Which word would the visitor like?"</h2>
