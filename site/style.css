@@ -92,6 +92,14 @@
 .tiles .scroll { height: 6rem }
 .swatch { height: 2rem; border: 4px solid var(--silk); background: var(--paper) }
 
+.measures { display: grid; grid-template-columns: repeat(3, minmax(0, 1fr)); align-items: end; gap: .5rem }
+.measures label { font-weight: 400 }
+.measures input { width: 100%; min-width: 0 }
+.measures > small { grid-column: span 2 }
+
+.stock { display: flex; flex-wrap: wrap; gap: .35rem; margin: 0; padding: 0 }
+.stock li { display: flex; align-items: center; padding-left: .6rem; border: 1px solid var(--border); border-radius: var(--radius); background: white }
+
 .papers { grid-area: papers }
 .papers .panel { gap: .8rem }
 .papers .row-link { display: flex; align-items: center; gap: .6rem; white-space: nowrap }

@@ -2,11 +2,13 @@ import widgets/tabs
 import ./layout_panel { LayoutPanel }
 import ./papers_panel { PapersPanel }
 import ./stage { Stage }
+import ./stall_panel { StallPanel }
 import ./words_panel { WordsPanel }
 
 table Step | label: Str {
   words    | "Words"
   layout   | "Layout"
+  stall    | "My stall"
 }
 
 view Controls() {
@@ -25,6 +27,7 @@ view Controls() {
     match @step {
       :words => <WordsPanel/>
       :layout => <LayoutPanel/>
+      :stall => <StallPanel/>
     }
   </tabs.Panel>
 }

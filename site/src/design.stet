@@ -49,6 +49,11 @@ pub fn Design.add_paper(edit self, paper: Paper) {
   @stock.sort_by(it => it.surface())
 }
 
+pub fn Design.remove_paper(edit self, paper: Paper) {
+  @stock.retain(it => it != paper)
+  if @paper == paper { @paper = none }
+}
+
 pub fn Design.use_cut_paper(edit self, paper: Paper) {
   @add_paper(paper)
   @paper = paper

@@ -22,3 +22,8 @@ pub fn open_with_word(word: Str) -> BrowserTab {
   for seal in ["Opening seal", "Name seal"] { tab.click(role(:checkbox, seal)) }
   tab
 }
+
+pub fn enter(tab: BrowserTab, field: Str, text: Str) {
+  tab.type(field, text)
+  tab.press("enter")
+}

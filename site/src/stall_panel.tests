@@ -1,0 +1,65 @@
+import test_tabs { BrowserTab, css, open_tab }
+import ./reading { enter, open_with_word, paper_shown }
+
+with test_tabs
+
+fn first_row(tab: BrowserTab) -> List<Text> { tab.texts(css(".papers tbody td"))[..2] }
+
+test "a larger brush rules out the papers that would need smaller letters" {
+  tab = open_with_word("An")
+  tab.click("My stall")
+  enter(tab, "Smallest size", "99")
+  expect first_row(tab) == ["30 × 20 cm", "99 mm"]
+  enter(tab, "Smallest size", "100")
+  expect first_row(tab) == ["40 × 30 cm", "188 mm"]
+  expect tab.texts(css(".too-small")) == ["Too small: 20 × 30 cm."]
+}
+
+test "each margin is kept on its own side" {
+  tab = open_with_word("An")
+  tab.click("40 × 40 cm")
+  tab.click("My stall")
+  enter(tab, "Sides", "120")
+  enter(tab, "Top", "200")
+  enter(tab, "Bottom", "9")
+
+  // At 100 mm the word is 159 by 111 mm, in a space of 160 by 191.
+  expect tab.attribute(css(".stage .ink"), "transform") == "translate(120 348) scale(1)"
+}
+
+test "a size that makes no sense is refused, and the old one stays" {
+  tab = open_with_word("An")
+  tab.click("My stall")
+  for typed in ["0", "-4", "abc", "", "99999"] { enter(tab, "Smallest size", typed) }
+  for typed in ["-1", "501", "2.5"] { enter(tab, "Top", typed) }
+  expect tab.is_visible("Each of these keeps your margins, and needs no letters under 10 mm.")
+  expect first_row(tab) == ["30 × 20 cm", "99 mm"]
+}
+
+test "a paper is added once, whichever way round it's given" {
+  tab = open_with_word("An")
+  tab.click("My stall")
+  for (width, length) in [("21", "14.8"), ("14.8", "21")] {
+    tab.type("Width", width)
+    enter(tab, "Length", length)
+  }
+
+  expect tab.count(css(".stock li")) == 11 and first_row(tab) == ["21 × 14.8 cm", "51 mm"]
+}
+
+test "a paper with a side that's missing or tiny isn't added" {
+  tab = open_tab("/")
+  tab.click("My stall")
+  enter(tab, "Width", "30")
+  expect tab.is_visible("Give both sides, each from 5 to 300 cm.")
+  enter(tab, "Length", "4.9")
+  expect tab.count(css(".stock li")) == 10 and tab.count(css(".danger")) == 1
+}
+
+test "removing the chosen paper goes back to the best fit" {
+  tab = open_tab("/")
+  tab.click("35 × 100 cm")
+  tab.click("My stall")
+  tab.click("Remove 35 × 100 cm")
+  expect paper_shown(tab) == "300 by 600" and tab.is_checked("Pick the best fit for me")
+}
