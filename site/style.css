@@ -25,6 +25,9 @@
   border-bottom: 2px solid var(--gold);
 }
 .bar h1 { display: flex; align-items: center; gap: .7rem; margin: 0 auto 0 0; font-size: 1.3rem; font-weight: 500 }
+.bar .ghost { color: inherit }
+.bar .ghost:hover { background: #ffffff22 }
+.bar :focus-visible { outline-color: var(--gold) }
 .chop {
   display: grid;
   place-content: center;

@@ -1,8 +1,11 @@
 import widgets/tabs
+import widgets/tooltips
+import ./desk
 import ./layout_panel { LayoutPanel }
 import ./papers_panel { PapersPanel }
 import ./stage { Stage }
 import ./stall_panel { StallPanel }
+import ./toolbar { Toolbar }
 import ./words_panel { WordsPanel }
 
 table Step | label: Str {
@@ -11,9 +14,15 @@ table Step | label: Str {
   stall    | "My stall"
 }
 
-view Controls() {
-  var step = Step.words
+var step = Step.words
 
+fn welcome_next_visitor() {
+  desk.change(it => it.clear_for_next_visitor())
+  @step = :words
+  Window.focus("word")
+}
+
+view Controls() {
   <tabs.Tabs
     id="steps"
     aria-label="Steps"
@@ -34,9 +43,7 @@ view Controls() {
 
 view Page() {
   <div class="app light">
-    <header class="bar">
-      <h1><span class="chop" lang="vi">"Thư pháp"</span>"Calligraphy Scroll Layout"</h1>
-    </header>
+    <Toolbar on.next_visitor={welcome_next_visitor()}/>
     <main class="desk">
       <section class="controls" aria-label="Composition">
         <Controls/>
@@ -48,5 +55,6 @@ view Page() {
         <div class="panel"><PapersPanel/></div>
       </section>
     </main>
+    <tooltips.Tooltips/>
   </div>
 }

@@ -1,4 +1,5 @@
 // Everything that the calligrapher has typed or chosen. The rest of the page is derived from it.
+import json { Json }
 import ./arrangement { Style }
 import ./brush { measure_line }
 import ./geometry { Extent }
@@ -42,6 +43,13 @@ pub data Design {
   stock: List<Paper> = usual_stock,
   hanging: Hanging = :either,
   paper: Paper? = none,  // With none, the page picks the best fit.
+}
+
+pub Design is Json
+
+pub fn Design.clear_for_next_visitor(edit self) {
+  @words = Words {}
+  @paper = none
 }
 
 pub fn Design.add_paper(edit self, paper: Paper) {

@@ -1,9 +1,21 @@
 // The page's state, and what follows from it.
+import storage
+import extra/undo
 import ./design { Design }
 import ./layout { Layout }
 import ./papers { Paper, Suggestion }
 
-pub var current = Design {}
+// A run of changes in one of these is undone as a single step.
+pub type Field = word | first_line | second_line | dedication | emphasis
+
+var history = undo.History<Design>.new()
+var last_field: Field? = none
+
+live saved = storage.slot("scroll", Design {}, on.outside_change: forget_history())
+
+pub live current: Design = @saved.value
+pub live can_undo = @history.can_undo()
+pub live can_redo = @history.can_redo()
 
 pub live script = @current.script()
 pub live first_line: List<Text> = @script.first.map(syllable => syllable.text)
@@ -26,4 +38,29 @@ pub live shown_paper: Paper? = if @is_choice_suggested {
 
 pub live shown: Layout? = @suggestions.first_where(it => it.paper == @shown_paper)?.layout
 
-pub fn change(make_change: fn(edit Design)) { make_change(edit @current) }
+pub fn change(make_change: fn(edit Design), field: Field? = none) {
+  var design = copy @current
+  make_change(edit design)
+  if design == @current { return }
+  if field is none or field != @last_field { @history.record(@current) }
+  @last_field = field
+  @saved.set(design)
+}
+
+pub fn undo_change() {
+  var design = copy @current
+  if @history.undo(edit design) { @saved.set(design) }
+  @last_field = none
+}
+
+pub fn redo_change() {
+  var design = copy @current
+  if @history.redo(edit design) { @saved.set(design) }
+  @last_field = none
+}
+
+// Once another tab has made a change, Undo here would erase it.
+fn forget_history() {
+  @history.clear()
+  @last_field = none
+}

@@ -88,7 +88,7 @@ pub view LayoutPanel() {
       max="8"
       aria-label="Emphasis"
       value={@style.emphasis}
-      on.input={desk.change(it => it.style.emphasis = value)}
+      on.input={desk.change(it => it.style.emphasis = value, field: :emphasis)}
     />
     <small>"The main word is about {@style.emphasis} times the size of the couplet."</small>
   </label>

@@ -14,7 +14,7 @@ pub view WordsPanel() {
       autocomplete="off"
       aria-label="Main word"
       value={@words.word}
-      on.input={desk.change(it => it.words.word = copy value)}
+      on.input={desk.change(it => it.words.word = copy value, field: :word)}
     />
   </label>
   <fieldset>
@@ -25,7 +25,7 @@ pub view WordsPanel() {
       aria-label="First line"
       placeholder="First line"
       value={@words.first}
-      on.input={desk.change(it => it.words.first = copy value)}
+      on.input={desk.change(it => it.words.first = copy value, field: :first_line)}
     />
     <input
       lang="vi"
@@ -33,7 +33,7 @@ pub view WordsPanel() {
       aria-label="Second line"
       placeholder="Second line"
       value={@words.second}
-      on.input={desk.change(it => it.words.second = copy value)}
+      on.input={desk.change(it => it.words.second = copy value, field: :second_line)}
     />
     <Pairing/>
   </fieldset>
@@ -45,7 +45,7 @@ pub view WordsPanel() {
       aria-label="Dedication"
       placeholder="Who it's for, and the date"
       value={@words.dedication}
-      on.input={desk.change(it => it.words.dedication = copy value)}
+      on.input={desk.change(it => it.words.dedication = copy value, field: :dedication)}
     ></textarea>
   </label>
   <fieldset>

@@ -1,0 +1,61 @@
+import test_tabs { open_tab }
+import ./reading { drawn, enter, paper_shown }
+
+with test_tabs
+
+test "the work is still there after a reload" {
+  tab = open_tab("/")
+  tab.type("Main word", "Nhẫn")
+  tab.click("35 × 100 cm")
+  tab.reload()
+  expect tab.value("Main word") == "Nhẫn" and paper_shown(tab) == "350 by 1000"
+}
+
+test "the next visitor gets a blank scroll, and the stall keeps its settings" {
+  tab = open_tab("/")
+  tab.click("35 × 100 cm")
+  tab.click("My stall")
+  enter(tab, "Top", "65")
+  before = drawn(tab)
+  tab.click("Next visitor")
+  tab.click("Next visitor")
+  expect drawn(tab) == ""
+    and tab.is_focused("Main word")
+    and tab.is_checked("Pick the best fit for me")
+  tab.click("My stall")
+  expect tab.value("Top") == "65"
+  tab.click("Undo")
+  expect drawn(tab) == before and paper_shown(tab) == "350 by 1000"
+}
+
+test "typing in one field is undone in one step, and can be redone" {
+  tab = open_tab("/")
+  for typed in ["L", "Lộ", "Lộc"] { tab.type("Main word", typed) }
+  tab.type("Dedication", "Tặng mẹ")
+  tab.click("Undo")
+  expect tab.value("Main word") == "Lộc" and tab.value("Dedication").starts_with("Kính")
+  tab.click("Undo")
+  expect tab.value("Main word") == "Phúc" and tab.is_disabled("Undo")
+  tab.click("Redo")
+  tab.type("Main word", "Thọ")
+  expect tab.is_disabled("Redo")
+  tab.click("Undo")
+  expect tab.value("Main word") == "Lộc"
+}
+
+test "two tabs share the work, and neither undoes the other's" {
+  (one, other) = (open_tab("/"), open_tab("/"))
+  one.type("Main word", "Tâm")
+  other.type("Dedication", "Tặng mẹ")
+  expect drawn(one) == drawn(other) and one.is_disabled("Undo")
+  expect one.value("Dedication") == "Tặng mẹ" and other.value("Main word") == "Tâm"
+}
+
+test "the page works when what was saved is damaged, or nothing can be saved" {
+  tab = open_tab("/")
+  tab.store(:local, "scroll", `{"smallest":0}`)
+  tab.reload()
+  tab.set_storage_full(true)
+  tab.type("Main word", "Lộc")
+  expect drawn(tab).starts_with("Lộc | Xuân")
+}

@@ -1,0 +1,29 @@
+import icons { Icon }
+import ./desk
+
+pub view Toolbar(on.next_visitor) {
+  <header class="bar">
+    <h1><span class="chop" lang="vi">"Thư pháp"</span>"Calligraphy Scroll Layout"</h1>
+    <button
+      class="ghost icon"
+      aria-label="Undo"
+      data-tip="Undo"
+      disabled={not desk.can_undo}
+      on.click={desk.undo_change()}
+    >
+      <Icon name={icons.undo_2}/>
+    </button>
+    <button
+      class="ghost icon"
+      aria-label="Redo"
+      data-tip="Redo"
+      disabled={not desk.can_redo}
+      on.click={desk.redo_change()}
+    >
+      <Icon name={icons.redo_2}/>
+    </button>
+    <button class="ghost" on.click={on.next_visitor()}>
+      <Icon name={icons.user_plus}/>"Next visitor"
+    </button>
+  </header>
+}
