@@ -98,6 +98,7 @@
 .measures { display: grid; grid-template-columns: repeat(3, minmax(0, 1fr)); align-items: end; gap: .5rem }
 .measures label { font-weight: 400 }
 .measures input { width: 100%; min-width: 0 }
+.measures > button { align-self: end; justify-self: stretch }
 .measures > small { grid-column: span 2 }
 
 .stock { display: flex; flex-wrap: wrap; gap: .35rem; margin: 0; padding: 0 }
@@ -110,6 +111,11 @@
 .silhouette { width: 1.3rem; height: 1.3rem; fill: #cdb98f }
 [aria-current] > .silhouette { fill: var(--primary) }
 
+.stage > [role=tablist] { flex: none; justify-content: center; padding-top: .4rem; border: 0; box-shadow: none }
+.picture { position: relative; flex: 1; min-height: 0; padding: 0 }
+.picture > * { position: absolute; inset: 0 }
+.caption { margin: 0; padding: .4rem .75rem .6rem; color: #4d3b26; font-size: .85rem; text-align: center }
+.measurements { max-width: 32rem; margin: .5rem auto; padding: 0 1.2rem 1rem; overflow-y: auto; border-radius: var(--radius); background: var(--background) }
 .stage > .alert { margin: .75rem .75rem 0 }
 .apology { display: grid; justify-items: center; gap: .7rem; max-width: 30rem; margin: auto; padding: 1.5rem; text-align: center }
 .apology > * { margin: 0 }
@@ -134,3 +140,19 @@
 .seal { fill: var(--seal); fill-opacity: .12; stroke: var(--seal); stroke-width: 1 }
 .seal rect + rect { stroke-width: .35 }
 .vacancy { fill: none; stroke: var(--seal); stroke-dasharray: 3 3; vector-effect: non-scaling-stroke }
+
+/* The guides. Their lengths are millimetres on the paper. */
+
+.guide { --paper: white; --ink: #c4c4c4; --seal: #c22a1c; display: block; fill: none; stroke-width: .2 }
+.guide .paper { stroke: black; stroke-width: .6 }
+.guide .margin { stroke: #c22a1c; stroke-dasharray: 4 2 }
+.guide .centre { stroke: #999; stroke-dasharray: 8 2 1 2 }
+.guide .cells { stroke: #8a8a8a }
+.guide .baseline { stroke: #222 }
+.guide .seal { fill: none; stroke-width: .35 }
+
+.map { --ink: #8d8d8d; width: 100%; height: 100%; stroke-width: .7 }
+.map :is(rect, path) { vector-effect: non-scaling-stroke }
+.map .seal { stroke-width: 1 }
+.map .tile rect { fill: #2660a40d; stroke: #2660a488 }
+.map .tile text { fill: #1c4c85; font-weight: 700 }

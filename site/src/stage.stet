@@ -1,9 +1,43 @@
 // The middle of the page, which shows the scroll, or says why there isn't one.
+import extra/zoomable { Zoomable }
+import widgets/tabs
 import ./desk
-import ./layout { least_paper }
+import ./guide { SheetMap }
+import ./layout { Layout, least_paper }
+import ./measurements { Measurements }
 import ./papers { Paper }
 import ./scroll { Scroll }
-import ./wording { paper_size }
+import ./wording { caption, paper_size }
+
+table Picture  | label: Str {
+  scroll       | "Scroll"
+  guides       | "Guides"
+  measurements | "Measurements"
+}
+
+view Pictures(layout: Layout) {
+  var picture = Picture.scroll
+
+  <tabs.Tabs
+    id="pictures"
+    aria-label="Views"
+    items={Picture.all}
+    selected={@picture}
+    on.select={@picture = value}
+  >
+    view label(item) { {item.label} }
+  </tabs.Tabs>
+  <tabs.Panel id="pictures" class="picture">
+    match @picture {
+      :scroll => <Scroll layout={layout} tint={desk.current.tint}/>
+      :guides => <Zoomable label="Guide" fills={true}>
+        <SheetMap layout={layout} margins={desk.current.margins}/>
+      </Zoomable>
+      :measurements => <Measurements layout={layout}/>
+    }
+  </tabs.Panel>
+  <p class="caption">{caption(layout)}</p>
+}
 
 view NothingFits() {
   live least = least_paper(desk.script, desk.current.margins)
@@ -27,7 +61,7 @@ pub view Stage() {
         "This doesn't fit the {paper_size(chosen.upright())} that you chose, so it's shown on {paper_size(layout.paper)}."
       </p>
     }
-    <Scroll layout={layout} tint={desk.current.tint}/>
+    <Pictures layout={layout}/>
   } else if desk.script.is_blank() {
     <div class="apology">
       <h2>"Which word would the visitor like?"</h2>

@@ -1,5 +1,6 @@
 // Phrases that several parts of the page share.
 import ./geometry { Extent }
+import ./layout { Layout }
 
 fn centimetres(millimetres: Int) -> Text {
   if millimetres % 10 == 0 { "{millimetres / 10}" } else { "{millimetres / 10}.{millimetres % 10}" }
@@ -7,6 +8,17 @@ fn centimetres(millimetres: Int) -> Text {
 
 pub fn paper_size(paper: Extent) -> Text {
   "{centimetres(paper.width)} × {centimetres(paper.height)} cm"
+}
+
+// Names the paper, and the size of the letters in each part that has any.
+pub fn caption(layout: Layout) -> Text {
+  passages = layout.passages
+  verse = passages.first.cells + passages.second.cells
+  var text = paper_size(layout.paper)
+  if passages.word.cells.first() is some(cell) { text.add(" · word {cell.size} mm") }
+  if verse.first() is some(cell) { text.add(" · couplet {cell.size} mm") }
+  if passages.dedication.cells.first() is some(cell) { text.add(" · dedication {cell.size} mm") }
+  text
 }
 
 pub fn unequal_counts(first: Int, second: Int) -> Text {

@@ -1,0 +1,57 @@
+import test_tabs { BoundingBox, css, open_tab, role }
+import ./arrangement { Arrangement }
+import ./reading { enter, open_with_word }
+
+with test_tabs
+
+test "the measurements say where the word and each seal go" {
+  tab = open_with_word("An")
+  tab.click("40 × 40 cm")
+  tab.click("Studio seal")
+  tab.click("My stall")
+  enter(tab, "Sides", "120")
+  enter(tab, "Studio, round", "31")
+  tab.click(role(:tab, "Measurements"))
+
+  // The word is 111 mm high, and the gap is 20 + 30. With the seal, that leaves 59 above and below.
+  expect tab.texts(css(".measurements td"))
+    == ["An", "199.5", "217", "100", "Studio seal", "263.5", "301", "31"]
+  tab.click("Guides")
+  expect tab.attribute(css(".stage .baseline"), "d") == "M120 217h159"
+  expect tab.attribute(css(".stage .margin"), "d") == "M120 50H280V360H120Z"
+  expect tab.texts(css(".stage .tile text")) == ["A1", "B1", "C1", "A2", "B2", "C2"]
+}
+
+test "a long composition has a measurement for every syllable" {
+  set_time_limit(120s)
+  tab = open_tab("/")
+  tab.type("Dedication", "an ".repeat(120))
+  tab.click(role(:tab, "Measurements"))
+  expect tab.count(css(".measurements tbody tr")) == 1 + 14 + 120 + 2
+}
+
+// A tenth of a pixel allows for the browser's rounding.
+fn is_within(inner: BoundingBox, outer: BoundingBox) -> Bool {
+  inner.x > outer.x - 0.1
+    and inner.y > outer.y - 0.1
+    and inner.x + inner.width < outer.x + outer.width + 0.1
+    and inner.y + inner.height < outer.y + outer.height + 0.1
+}
+
+test "in a real browser, all the ink is in its cells and inside the margins" {
+  set_time_limit(120s)
+  tab = open_tab("/")
+  tab.type("Main word", "Ẩn Dật")
+  tab.type("Dedication", "Nguyễn Thị Mỵ nghiêng mình kính tặng")
+  tab.click("Guides")
+  tab.click("Layout")
+  for arrangement in Arrangement.all {
+    tab.click(arrangement.label)
+    margin = tab.bounding_box(css(".stage .margin"))
+    cells = tab.bounding_boxes(css(".stage .cells rect"))
+    inks = tab.bounding_boxes(css(".stage .ink"))
+    expect inks.size == 23
+    for i, ink in inks { expect is_within(ink, cells[i]) and is_within(ink, margin) }
+    expect tab.bounding_boxes(css(".stage .seal")).count(seal => is_within(seal, margin)) == 2
+  }
+}
