@@ -156,3 +156,29 @@
 .map .seal { stroke-width: 1 }
 .map .tile rect { fill: #2660a40d; stroke: #2660a488 }
 .map .tile text { fill: #1c4c85; font-weight: 700 }
+
+/* The printout */
+
+@page { size: portrait; margin: 9mm }
+
+.printout { display: none; color: black }
+
+@media print {
+  html, body { margin: 0; background: white }
+  .app { display: none }
+  .printout { display: block }
+}
+
+.page { width: 190mm; margin: 0 auto; break-inside: avoid }
+.page + .page { break-before: page }
+
+.preview { display: grid; grid-template: 190mm auto / minmax(0, 1fr) 60mm; gap: 4mm }
+.preview > .scroll { grid-column: 1 / -1 }
+.preview > .map { height: 58mm }
+.preview h2 { margin: 0 0 2mm; font-size: 20pt }
+.preview p { margin: 0 0 2mm; font: 12pt/1.35 var(--font-heading); white-space: pre-line }
+
+.sheet > p { height: 7mm; margin: 0; font-size: 9pt; line-height: 6mm }
+.sheet strong { margin-right: 2mm; font-size: 13pt }
+.sheet > svg { max-width: none; outline: .1mm dotted #999 }
+.sheet > .ruler { box-sizing: border-box; width: 100mm; margin-top: 2mm; border-top: 1mm solid black }

@@ -3,6 +3,8 @@ import widgets/tooltips
 import ./desk
 import ./layout_panel { LayoutPanel }
 import ./papers_panel { PapersPanel }
+import ./print_dialog { PrintDialog }
+import ./printout { Contents, Printout }
 import ./stage { Stage }
 import ./stall_panel { StallPanel }
 import ./toolbar { Toolbar }
@@ -15,6 +17,16 @@ table Step | label: Str {
 }
 
 var step = Step.words
+var is_asking_to_print = false
+var contents = Contents.both
+
+action print() {
+  skip if running
+
+  @is_asking_to_print = false
+  await next_draw()
+  Window.print()
+}
 
 fn welcome_next_visitor() {
   desk.change(it => it.clear_for_next_visitor())
@@ -43,7 +55,7 @@ view Controls() {
 
 view Page() {
   <div class="app light">
-    <Toolbar on.next_visitor={welcome_next_visitor()}/>
+    <Toolbar on.next_visitor={welcome_next_visitor()} on.print={@is_asking_to_print = true}/>
     <main class="desk">
       <section class="controls" aria-label="Composition">
         <Controls/>
@@ -55,6 +67,15 @@ view Page() {
         <div class="panel"><PapersPanel/></div>
       </section>
     </main>
+    if @is_asking_to_print and desk.shown is some(layout) {
+      <PrintDialog
+        layout={layout}
+        contents={edit @contents}
+        on.print={print()}
+        on.close={@is_asking_to_print = false}
+      />
+    }
     <tooltips.Tooltips/>
   </div>
+  <Printout contents={@contents}/>
 }

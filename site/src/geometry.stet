@@ -60,6 +60,12 @@ pub spec fn Area.is_clear_of(self, other: Area) -> Bool {
     or other.y + other.height <= @y
 }
 
+pub fn Area.overlaps(self, other: Area) -> Bool {
+  claim result == not @is_clear_of(other)
+
+  other.x < @right() and @x < other.right() and other.y < @bottom() and @y < other.bottom()
+}
+
 pub data Joined { extent: Extent, first: Area, second: Area }
 
 // Puts `second` after `first`, on one centre line. There's no gap if either is empty.

@@ -1,7 +1,7 @@
 import icons { Icon }
 import ./desk
 
-pub view Toolbar(on.next_visitor) {
+pub view Toolbar(on.next_visitor, on.print) {
   <header class="bar">
     <h1><span class="chop" lang="vi">"Thư pháp"</span>"Calligraphy Scroll Layout"</h1>
     <button
@@ -24,6 +24,9 @@ pub view Toolbar(on.next_visitor) {
     </button>
     <button class="ghost" on.click={on.next_visitor()}>
       <Icon name={icons.user_plus}/>"Next visitor"
+    </button>
+    <button class="primary" disabled={desk.shown is none} on.click={on.print()}>
+      <Icon name={icons.printer}/>"Print"
     </button>
   </header>
 }

@@ -1,0 +1,88 @@
+// What goes to the printer. It's always in the page, so the browser's own Print command works too.
+import ./couplet
+import ./desk
+import ./geometry { Area }
+import ./guide { Guide, SheetMap }
+import ./layout { Layout }
+import ./scroll { Scroll }
+import ./tiling { Tile, overlap, window }
+import ./wording { caption, paper_size, unequal_counts }
+
+pub table Contents | label: Str     | has_preview: Bool | has_guides: Bool {
+  both             | "Both"         | true              | true
+  preview          | "Preview only" | true              | false
+  guides           | "Guides only"  | false             | true
+}
+
+pub view UnequalWarning() {
+  if couplet.balance(desk.first_line, desk.second_line) is :unequal(first, second) {
+    <p class="alert warning">{unequal_counts(first, second)}</p>
+  }
+}
+
+view PreviewPage(layout: Layout) {
+  words = desk.current.words
+
+  <section class="page preview">
+    <Scroll layout={layout} tint={desk.current.tint}/>
+    <div>
+      <h2 lang="vi">{words.word}</h2>
+      <p lang="vi">{words.first}<br/>{words.second}</p>
+      <p lang="vi"><i>{words.dedication}</i></p>
+      <small>{caption(layout)}</small>
+      <UnequalWarning/>
+    </div>
+    <SheetMap layout={layout} margins={desk.current.margins}/>
+  </section>
+}
+
+view Cross(x: Int, y: Int) {
+  <g class="cross" transform="translate({x} {y})"><circle r="2.5"/><path d="M-4 0h8M0 -4v8"/></g>
+}
+
+// Each cross is in the middle of an overlap, so a neighbour has it at the same spot of the guide.
+view Crosses(area: Area) {
+  for x in [area.x + overlap / 2, area.right() - overlap / 2] {
+    for y in [area.y + overlap / 2, area.bottom() - overlap / 2] { <Cross x={x} y={y}/> }
+  }
+}
+
+view GuidePage(layout: Layout, tile: Tile) {
+  area = tile.area()
+
+  <section class="page sheet">
+    <p>
+      <strong>{tile.name()}</strong>
+      " Row {tile.row + 1}, column {tile.column + 1} · {paper_size(layout.paper)}"
+    </p>
+    <svg
+      class="guide"
+      width="{window.width}mm"
+      height="{window.height}mm"
+      viewBox="{area.x} {area.y} {area.width} {area.height}"
+    >
+      <Guide
+        layout={layout}
+        margins={desk.current.margins}
+        cells={layout.cells().filter(cell => cell.area.overlaps(area))}
+      />
+      <Crosses area={area}/>
+    </svg>
+    <p class="ruler">"At full size, this bar is 100 mm long."</p>
+  </section>
+}
+
+pub view Printout(contents: Contents) {
+  <div class="printout">
+    if desk.shown is some(layout) {
+      if contents.has_preview { <PreviewPage layout={layout}/> }
+      if contents.has_guides {
+        for tile in tiling.tiles(layout.paper) key tile.name() {
+          <GuidePage layout={layout} tile={tile}/>
+        }
+      }
+    } else {
+      <p>"There's no scroll to print yet."</p>
+    }
+  </div>
+}

@@ -1,0 +1,64 @@
+import test_tabs { css, open_tab }
+import ./reading { drawn, enter, open_with_word }
+
+with test_tabs
+
+fn millimetres(pixels: F64) -> Text { (pixels * 25.4 / 96.0).to_fixed(0) }
+
+test "the printout is a preview and then the sheets, each with its own part of the guide" {
+  tab = open_tab("/")
+  on_screen = drawn(tab)
+  expect not tab.is_visible(css(".printout"))
+  tab.click("Print")
+  tab.click("Print 7 pages")
+  tab.set_printing(true)
+  expect not tab.is_visible(css(".app")) and drawn(tab, picture: ".preview .scroll") == on_screen
+  expect tab.texts(css(".sheet strong")) == ["A1", "B1", "A2", "B2", "A3", "B3"]
+  expect drawn(tab, picture: ".sheet:nth-child(2)") == "Phúc"
+  expect drawn(tab, picture: ".sheet:nth-child(3)") == "Phúc"
+  expect drawn(tab, picture: ".sheet:nth-child(5)")
+    == "Niên | thịnh | vượng | phúc | thọ | vô | biên"
+  expect tab.attribute(css(".sheet:nth-child(5) svg"), "viewBox") == "180 230 190 240"
+  expect tab.count(css(".cross[transform='translate(185 235)']")) == 4
+}
+
+test "the guides are printed at full size" {
+  tab = open_with_word("An")
+  tab.click("40 × 40 cm")
+  tab.click("My stall")
+  enter(tab, "Sides", "120")
+  expect tab.texts(css(".caption")) == ["40 × 40 cm · word 100 mm"]
+  tab.set_printing(true)
+  sheet = tab.bounding_box(css(".sheet:nth-child(3) svg"))
+  cell = tab.bounding_box(css(".sheet:nth-child(3) .cells rect"))
+  expect [sheet.width, sheet.height, cell.width, cell.height].map(millimetres)
+    == ["190", "240", "159", "111"]
+
+  // The word starts 120 mm from the paper's edge, and this sheet starts at 180 mm.
+  expect [cell.x - sheet.x, cell.y - sheet.y].map(millimetres) == ["-60", "149"]
+  expect millimetres(tab.bounding_boxes(css(".ruler"))[0].width) == "100"
+}
+
+test "she can print only the preview, or only the guides" {
+  tab = open_tab("/")
+  for (choice, button, counts) in [
+    ("Preview only", "Print 1 page", (1, 0)), ("Guides only", "Print 6 pages", (0, 6)),
+  ] {
+    tab.set_printing(false)
+    tab.click("Print")
+    tab.click(choice)
+    tab.click(button)
+    tab.set_printing(true)
+    expect (tab.count(css(".preview")), tab.count(css(".sheet"))) == counts
+  }
+}
+
+test "unequal lines are pointed out before printing, and a blank scroll can't be printed" {
+  tab = open_tab("/")
+  tab.type("First line", "Xuân")
+  tab.click("Print")
+  expect tab.texts(css("dialog .alert")) == ["The first line has 1 syllable, and the second has 7."]
+  tab.click("Cancel")
+  tab.click("Next visitor")
+  expect tab.is_disabled("Print")
+}
