@@ -7,12 +7,13 @@
   --radius: 6px;
   --lacquer: #2b1411;
   --gold: #d9b262;
-  --cream: #fcf8f0;
+  --background: #fcf8f0;
+  --foreground: #21150f;
 }
 
 /* The frame */
 
-.app { min-height: 100dvh; display: grid; grid-template: auto 1fr / minmax(0, 1fr); background: var(--cream) }
+.app { min-height: 100dvh; display: grid; grid-template: auto 1fr / minmax(0, 1fr); background: var(--background) }
 
 .bar {
   display: flex;
@@ -106,6 +107,7 @@
 
 .papers { grid-area: papers }
 .papers .panel { gap: .8rem }
+.papers th:first-child, .papers th:first-child button { flex-direction: row; justify-content: start; text-align: start }
 .papers .row-link { display: flex; align-items: center; gap: .6rem; white-space: nowrap }
 .papers .row-link[aria-current] { color: var(--primary-text); font-weight: 600 }
 .silhouette { width: 1.3rem; height: 1.3rem; fill: #cdb98f }
@@ -149,6 +151,7 @@
 .guide .centre { stroke: #999; stroke-dasharray: 8 2 1 2 }
 .guide .cells { stroke: #8a8a8a }
 .guide .baseline { stroke: #222 }
+.guide .cross { stroke-width: .3 }
 .guide .seal { fill: none; stroke-width: .35 }
 
 .map { --ink: #8d8d8d; width: 100%; height: 100%; stroke-width: .7 }
@@ -181,4 +184,11 @@
 .sheet > p { height: 7mm; margin: 0; font-size: 9pt; line-height: 6mm }
 .sheet strong { margin-right: 2mm; font-size: 13pt }
 .sheet > svg { max-width: none; outline: .1mm dotted #999 }
-.sheet > .ruler { box-sizing: border-box; width: 100mm; margin-top: 2mm; border-top: 1mm solid black }
+.sheet > .ruler {
+  box-sizing: border-box;
+  width: 100mm;
+  margin-top: 2mm;
+  border: solid black;
+  border-width: 0 .3mm .6mm;
+  text-align: center;
+}

@@ -59,7 +59,12 @@ fn arrange_body(sizes: Parts<Extent>, style: Style, spacing: Spacing) -> Body {
     return Body { extent: whole.extent, word, first, second: whole.second }
   }
 
-  line_gap = if crosswise == :across { spacing.wide(crosswise) } else { spacing.narrow(crosswise) }
+  // Columns stand well apart, or each pair of syllables would read across as a phrase.
+  line_gap = match style.couplet {
+    :across => spacing.narrow(crosswise)
+    :downward => spacing.wide(crosswise) + spacing.unit
+  }
+
   couplet = join(sizes.first, sizes.second, crosswise, line_gap)
   direction = if style.arrangement == :above { Direction.downward } else { Direction.across }
   whole = join(sizes.word, couplet.extent, direction, spacing.wide(direction))

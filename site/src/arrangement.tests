@@ -18,12 +18,12 @@ fn corners(style: Style) -> List<(Int, Int)> {
 }
 
 test "the word goes above the couplet, with the signature in the last corner" {
-  expect corners(Style {}) == [(0, 0), (0, 26), (39, 118), (81, 118), (60, 330), (126, 333)]
+  expect corners(Style {}) == [(0, 0), (0, 26), (33, 118), (87, 118), (60, 330), (126, 333)]
 }
 
 test "reading from the right swaps the columns and the corners, but the seal still ends the line" {
   expect corners(Style { is_from_right: true })
-    == [(140, 0), (0, 26), (81, 118), (39, 118), (0, 330), (66, 333)]
+    == [(140, 0), (0, 26), (87, 118), (33, 118), (0, 330), (66, 333)]
 }
 
 test "the couplet can flank the word, which stays in the middle beside a downward dedication" {
@@ -33,5 +33,5 @@ test "the couplet can flank the word, which stays in the middle beside a downwar
 }
 
 test "the word can go beside the couplet" {
-  expect corners(Style { arrangement: :beside })[1..4] == [(0, 86), (162, 26), (204, 26)]
+  expect corners(Style { arrangement: :beside })[1..4] == [(0, 86), (162, 26), (216, 26)]
 }

@@ -6,7 +6,8 @@
   min-width: 2.7rem;
   max-width: 100%;
   overflow-x: auto;
-  padding: .15rem .3rem .3rem;
+  gap: 1px;
+  padding: .15rem;
   border: 1px solid var(--border);
   border-radius: 4px;
   background: white;
@@ -19,4 +20,4 @@
 .pairs .unanswered { border: 1px dashed #a86a00; background: #fff3d6 }
 
 .missing { color: #855400 }
-.oblique { color: var(--primary-text); text-decoration: underline dotted; text-underline-offset: .35em }
+.oblique { padding: 0 .15rem; border-radius: 3px; background: #f3e3b9 }

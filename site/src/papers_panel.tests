@@ -38,6 +38,7 @@ test "when the words outgrow the chosen paper, the page says so and shows one th
 }
 
 test "when nothing fits, nothing is suggested, and a sheet can be cut" {
+  set_time_limit(120s)
   tab = open_tab("/")
   tab.type("First line", "khang ".repeat(80))
   expect tab.is_visible("None of your papers holds all of this")

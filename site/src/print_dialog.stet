@@ -20,7 +20,7 @@ pub view PrintDialog(layout: Layout, edit contents: Contents, on.print, on.close
         <ol>
           <li>"Print on A4 or Letter, one-sided and at 100%, and not to fit the page."</li>
           <li>"Check the 100 mm bar on a sheet with a ruler."</li>
-          <li>"Overlap the sheets until their crosses meet, and tape them."</li>
+          <li>"Trim the sheets at their dotted edges, overlap their crosses, and tape them."</li>
           <li>"Lay the good paper on the heavy outline, or keep the guide beside it."</li>
         </ol>
       }

@@ -37,7 +37,9 @@ view PreviewPage(layout: Layout) {
 }
 
 view Cross(x: Int, y: Int) {
-  <g class="cross" transform="translate({x} {y})"><circle r="2.5"/><path d="M-4 0h8M0 -4v8"/></g>
+  <g class="cross" stroke="black" transform="translate({x} {y})">
+    <circle r="2.5"/><path d="M-4 0h8M0 -4v8"/>
+  </g>
 }
 
 // Each cross is in the middle of an overlap, so a neighbour has it at the same spot of the guide.

@@ -19,7 +19,7 @@ test "the printout is a preview and then the sheets, each with its own part of t
   expect drawn(tab, picture: ".sheet:nth-child(5)")
     == "Niên | thịnh | vượng | phúc | thọ | vô | biên"
   expect tab.attribute(css(".sheet:nth-child(5) svg"), "viewBox") == "180 230 190 240"
-  expect tab.count(css(".cross[transform='translate(185 235)']")) == 4
+  expect tab.count(css(".cross[stroke=black][transform='translate(185 235)']")) == 4
 }
 
 test "the guides are printed at full size" {

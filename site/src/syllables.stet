@@ -2,20 +2,40 @@
 // place where one could be split or lose a tone mark.
 import unicode
 
-// A `mark` clings to whatever is before it, and an `opener`, such as a bracket, to what follows.
-type Kind = letter | digit | mark | han | opener | punctuation | space
+// A `mark` clings to whatever is before it, and an `opener`, such as a bracket, to what follows. A
+// `joiner`, such as an apostrophe or a loose accent, may be at either end or in the middle.
+type Kind = letter | digit | mark | joiner | han | opener | punctuation | space
+
+// The five tone marks, and the circumflex, the breve and the horn, are all in this range.
+spec fn is_accent(char: Char) -> Bool { '\u{300}' <= char <= '\u{36f}' }
+
+// These ranges have all the letters of Vietnamese, with their accents or without.
+spec fn is_vietnamese_letter(char: Char) -> Bool {
+  char is 'A'..='Z' | 'a'..='z' | 'À'..='Õ' | 'Ù'..='Ý' | 'à'..='õ' | 'ù'..='ý' | 'Ă'..='ư'
+    | 'Ạ'..='ỹ'
+}
 
 fn kind_of(char: Char) -> Kind {
-  // The five tone marks, and the circumflex, the breve and the horn, are all in this range.
-  claim if '\u{300}' <= char <= '\u{36f}' { result == :mark }
+  claim if is_accent(char) { result == :mark }
+  claim if is_vietnamese_letter(char) { result == :letter }
 
-  if char is '\u{300}'..='\u{36f}' | '\'' | '’' { return :mark }
+  match char {
+    '×' | '÷' => :punctuation
+    'A'..='Z' | 'a'..='z' | '\u{c0}'..='\u{24f}' | '\u{1e00}'..='\u{1eff}' => :letter
+    '\u{300}'..='\u{36f}' => :mark
+    '\'' | '’' | '´' | '`' | '^' | '~' | 'ˆ' | '˜' | '˘' => :joiner
+    '(' | '[' | '“' | '‘' | '«' | '「' | '《' => :opener
+    else => kind_by_unicode(char)
+  }
+}
+
+fn kind_by_unicode(char: Char) -> Kind {
   if char.is_space() { return :space }
-  if unicode.mark_category(char) is not none or unicode.is_default_ignorable(char) { return :mark }
+  if unicode.mark_category(char) is not none { return :mark }
+  if unicode.is_default_ignorable(char) { return :joiner }
   if unicode.script(char) == :han { return :han }
   if unicode.is_letter(char) { return :letter }
-  if unicode.is_digit(char) { return :digit }
-  if char is '(' | '[' | '“' | '‘' | '«' | '「' | '《' { :opener } else { :punctuation }
+  if unicode.is_digit(char) { :digit } else { :punctuation }
 }
 
 // A Hán character is a syllable by itself. A date such as 6.2.2027 stays in one piece.
@@ -24,12 +44,13 @@ table may_cut_kinds(before: Kind, after: Kind) -> Bool {
   _                              | :han or :opener => true
   :space or :han or :punctuation | :letter         => true
   :space or :han                 | :digit          => true
+  :space                         | :joiner         => true
   _                              | _               => false
 }
 
 fn may_cut(before: Char, after: Char) -> Bool {
   // A straight quote opens a quotation only if there's a space before it.
-  if after is '"' | '\'' { return kind_of(before) == :space }
+  if after == '"' { return kind_of(before) == :space }
   before != '"' and may_cut_kinds(kind_of(before), kind_of(after))
 }
 
@@ -37,8 +58,8 @@ fn is_spoken(char: Char) -> Bool { kind_of(char) is :letter | :digit | :han }
 
 // Whether a cut between these would split a run of letters, or part an accent from its letter.
 spec fn is_harmful_cut(before: Char, after: Char) -> Bool {
-  '\u{300}' <= after <= '\u{36f}'
-    or (kind_of(before) is :letter | :mark and kind_of(after) == :letter)
+  is_accent(after)
+    or (is_vietnamese_letter(after) and (is_vietnamese_letter(before) or is_accent(before)))
 }
 
 // Each piece is a syllable with the spaces and the punctuation that surround it.

@@ -30,3 +30,11 @@ test "every vowel keeps every tone, in either case and however it's encoded" {
 test "nothing but spaces is ever lost" (text: Text) {
   expect unicode.words(split(text).join("")).join("") == unicode.words(text).join("")
 }
+
+test "a loose accent from a dead key doesn't split its syllable" {
+  expect split("Phu´c ta`i xua^n") == ["Phu´c", "ta`i", "xua^n"]
+}
+
+test "an invisible character in pasted text neither splits a syllable nor merges two" {
+  expect split("kh\u{ad}ang \u{200b}an \u{200e}vui") == ["kh\u{ad}ang", "\u{200b}an", "\u{200e}vui"]
+}

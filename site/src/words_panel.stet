@@ -1,5 +1,6 @@
 import ./desk
 import ./pairing { Pairing }
+import ./phrasebook { Phrasebook }
 
 pub view WordsPanel() {
   live words = desk.current.words
@@ -17,6 +18,7 @@ pub view WordsPanel() {
       on.input={desk.change(it => it.words.word = copy value, field: :word)}
     />
   </label>
+  <Phrasebook/>
   <fieldset>
     <legend>"Couplet " <i lang="vi">"câu đối"</i></legend>
     <input
