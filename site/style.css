@@ -13,7 +13,12 @@
 
 /* The frame */
 
-.app { min-height: 100dvh; display: grid; grid-template: auto 1fr / minmax(0, 1fr); background: var(--background) }
+.app {
+  min-height: 100dvh;
+  display: grid;
+  grid-template: auto 1fr / minmax(0, 1fr);
+  background: var(--background);
+}
 
 .bar {
   display: flex;
@@ -25,7 +30,14 @@
   color: #f7ead0;
   border-bottom: 2px solid var(--gold);
 }
-.bar h1 { display: flex; align-items: center; gap: .7rem; margin: 0 auto 0 0; font-size: 1.3rem; font-weight: 500 }
+.bar h1 {
+  display: flex;
+  align-items: center;
+  gap: .7rem;
+  margin: 0 auto 0 0;
+  font-size: 1.3rem;
+  font-weight: 500;
+}
 .bar .ghost { color: inherit }
 .bar .ghost:hover { background: #ffffff22 }
 .bar :focus-visible { outline-color: var(--gold) }
@@ -54,6 +66,12 @@
   background: radial-gradient(ellipse at 50% 30%, #f1e7d3, #d9c9aa);
 }
 
+/* A phone's bar only has room for the seal, but screen readers still get the title. */
+@media (max-width: 40rem) {
+  .bar { gap: .15rem; padding-inline: .7rem }
+  .bar .title { position: absolute; clip-path: inset(50%) }
+}
+
 @media (min-width: 46rem) {
   .desk { grid-template: "controls stage" auto "papers stage" 1fr / 23.5rem minmax(0, 1fr) }
   .stage { position: sticky; top: 0; height: calc(100dvh - 3.8rem) }
@@ -61,7 +79,10 @@
 
 @media (min-width: 72rem) {
   .app { height: 100dvh }
-  .desk { min-height: 0; grid-template: "controls stage papers" minmax(0, 1fr) / 24.5rem minmax(0, 1fr) 23.5rem }
+  .desk {
+    min-height: 0;
+    grid-template: "controls stage papers" minmax(0, 1fr) / 24.5rem minmax(0, 1fr) 23.5rem;
+  }
   .stage { position: static; height: auto }
   .controls, .papers { overflow-y: auto }
 }
@@ -69,15 +90,33 @@
 /* The panels */
 
 .panel { display: grid; grid-template-columns: minmax(0, 1fr); gap: 1.15rem; padding: 1.1rem }
-.panel fieldset { display: grid; grid-template-columns: minmax(0, 1fr); gap: .5rem; min-width: 0; margin: 0; padding: 0; border: 0 }
+.panel fieldset {
+  display: grid;
+  grid-template-columns: minmax(0, 1fr);
+  gap: .5rem;
+  min-width: 0;
+  margin: 0;
+  padding: 0;
+  border: 0;
+}
 .panel legend { margin-bottom: .4rem; padding: 0; font-size: inherit; font-weight: 600 }
 .panel > label > span { font-weight: 600 }
 .panel p { margin: 0 }
-.panel i { margin-left: .25rem; color: var(--primary-text); font: italic 400 1.05em var(--font-heading) }
+.panel i {
+  margin-left: .25rem;
+  color: var(--primary-text);
+  font: italic 400 1.05em var(--font-heading);
+}
 .main-word { height: 3.2rem; font: 1.8rem var(--font-heading) }
 
 .panel h2 { margin: 0; font: 600 1rem var(--font-sans) }
-.choice { display: flex; flex-wrap: wrap; align-items: center; justify-content: space-between; gap: .4rem }
+.choice {
+  display: flex;
+  flex-wrap: wrap;
+  align-items: center;
+  justify-content: space-between;
+  gap: .4rem;
+}
 
 .controls [role=tablist] { padding: .4rem 1.1rem 0 }
 
@@ -92,36 +131,85 @@
   background: white;
   text-align: center;
 }
-.tiles [aria-pressed=true] { border-color: var(--primary); box-shadow: 0 0 0 1px var(--primary); font-weight: 600 }
+.tiles [aria-pressed=true] {
+  border-color: var(--primary);
+  box-shadow: 0 0 0 1px var(--primary);
+  font-weight: 600;
+}
 .tiles .scroll { height: 6rem }
 .swatch { height: 2rem; border: 4px solid var(--silk); background: var(--paper) }
 
-.measures { display: grid; grid-template-columns: repeat(3, minmax(0, 1fr)); align-items: end; gap: .5rem }
+.measures {
+  display: grid;
+  grid-template-columns: repeat(3, minmax(0, 1fr));
+  align-items: end;
+  gap: .5rem;
+}
 .measures label { font-weight: 400 }
 .measures input { width: 100%; min-width: 0 }
 .measures > button { align-self: end; justify-self: stretch }
 .measures > small { grid-column: span 2 }
 
 .stock { display: flex; flex-wrap: wrap; gap: .35rem; margin: 0; padding: 0 }
-.stock li { display: flex; align-items: center; padding-left: .6rem; border: 1px solid var(--border); border-radius: var(--radius); background: white }
+.stock li {
+  display: flex;
+  align-items: center;
+  padding-left: .6rem;
+  border: 1px solid var(--border);
+  border-radius: var(--radius);
+  background: white;
+}
 
 .papers { grid-area: papers }
 .papers .panel { gap: .8rem }
-.papers th:first-child, .papers th:first-child button { flex-direction: row; justify-content: start; text-align: start }
+.papers th:first-child, .papers th:first-child button {
+  flex-direction: row;
+  justify-content: start;
+  text-align: start;
+}
 .papers .row-link { display: flex; align-items: center; gap: .6rem; white-space: nowrap }
 .papers .row-link[aria-current] { color: var(--primary-text); font-weight: 600 }
 .silhouette { width: 1.3rem; height: 1.3rem; fill: #cdb98f }
 [aria-current] > .silhouette { fill: var(--primary) }
 
-.stage > [role=tablist] { flex: none; justify-content: center; padding-top: .4rem; border: 0; box-shadow: none }
+.stage > [role=tablist] {
+  flex: none;
+  justify-content: center;
+  padding-top: .4rem;
+  border: 0;
+  box-shadow: none;
+}
 .picture { position: relative; flex: 1; min-height: 0; padding: 0 }
 .picture > * { position: absolute; inset: 0 }
-.caption { margin: 0; padding: .4rem .75rem .6rem; color: #4d3b26; font-size: .85rem; text-align: center }
-.measurements { max-width: 32rem; margin: .5rem auto; padding: 0 1.2rem 1rem; overflow-y: auto; border-radius: var(--radius); background: var(--background) }
+.caption {
+  margin: 0;
+  padding: .4rem .75rem .6rem;
+  color: #4d3b26;
+  font-size: .85rem;
+  text-align: center;
+  text-wrap: balance;
+}
+.measurements {
+  inset: .6rem 1rem 0;
+  max-width: 32rem;
+  margin: 0 auto;
+  padding: 1rem 1.2rem;
+  overflow-y: auto;
+  border-radius: var(--radius);
+  background: var(--background);
+}
 .stage > .alert { margin: .75rem .75rem 0 }
-.apology { display: grid; justify-items: center; gap: .7rem; max-width: 30rem; margin: auto; padding: 1.5rem; text-align: center }
+.apology {
+  display: grid;
+  justify-items: center;
+  gap: .7rem;
+  max-width: 30rem;
+  margin: auto;
+  padding: 1.5rem;
+  text-align: center;
+}
 .apology > * { margin: 0 }
-.apology h2 { font-size: 1.7rem; font-weight: 500 }
+.apology h2 { font: 1.9rem/1.2 var(--font-heading) }
 
 /* The scroll */
 
@@ -141,11 +229,23 @@
 .ink { fill: var(--ink); font-family: KaiTi, "Kaiti SC", var(--font-heading) }
 .seal { fill: var(--seal); fill-opacity: .12; stroke: var(--seal); stroke-width: 1 }
 .seal rect + rect { stroke-width: .35 }
-.vacancy { fill: none; stroke: var(--seal); stroke-dasharray: 3 3; vector-effect: non-scaling-stroke }
+.vacancy {
+  fill: none;
+  stroke: var(--seal);
+  stroke-dasharray: 3 3;
+  vector-effect: non-scaling-stroke;
+}
 
 /* The guides. Their lengths are millimetres on the paper. */
 
-.guide { --paper: white; --ink: #c4c4c4; --seal: #c22a1c; display: block; fill: none; stroke-width: .2 }
+.guide {
+  --paper: white;
+  --ink: #c4c4c4;
+  --seal: #c22a1c;
+  display: block;
+  fill: none;
+  stroke-width: .2;
+}
 .guide .paper { stroke: black; stroke-width: .6 }
 .guide .margin { stroke: #c22a1c; stroke-dasharray: 4 2 }
 .guide .centre { stroke: #999; stroke-dasharray: 8 2 1 2 }

@@ -1,4 +1,4 @@
-import test_tabs { css, open_tab }
+import test_tabs { css, open_tab, role }
 import ./reading { drawn }
 
 with test_tabs
@@ -10,4 +10,21 @@ test "the scroll shows what's typed, a syllable at a time" {
   tab.type("Second line", "  Xuân   nhật ")
   tab.type("Dedication", "Tặng mẹ\n\n2027")
   expect drawn(tab) == "Bình | An | Tân | niên, | hạnh | phúc | Xuân | nhật | Tặng | mẹ | 2027"
+}
+
+test "every panel fits a phone, even with a very long syllable" {
+  tab = open_tab("/")
+  tab.resize(360, 740)
+  tab.type("First line", "nghiêng".repeat(9))
+  for step in ["Words", "Layout", "My stall", "Guides", "Measurements"] {
+    tab.click(role(:tab, step))
+    expect not tab.overflows_horizontally(css("html"))
+  }
+
+  expect tab.bounding_box(css(".bar")).height < 70.0
+}
+
+test "nothing that a hurried person presses makes the page panic" {
+  set_time_limit(120s)
+  open_tab("/").run_random_steps(80)
 }

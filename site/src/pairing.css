@@ -16,8 +16,12 @@
   white-space: nowrap;
   counter-increment: position;
 }
-.pairs li::before { content: counter(position); color: var(--muted-foreground); font: .7rem/1.6 var(--font-sans) }
+.pairs li::before {
+  content: counter(position);
+  color: var(--muted-foreground);
+  font: .7rem/1.6 var(--font-sans);
+}
 .pairs .unanswered { border: 1px dashed #a86a00; background: #fff3d6 }
 
 .missing { color: #855400 }
-.oblique { padding: 0 .15rem; border-radius: 3px; background: #f3e3b9 }
+.oblique { padding: 0 .15rem; border-radius: 3px; background: #dfe8f3 }

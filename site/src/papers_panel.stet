@@ -104,6 +104,9 @@ pub view PapersPanel() {
     <small class="muted">
       "Each of these keeps your margins, and needs no letters under {desk.current.smallest} mm."
     </small>
+    <small class="muted">
+      "Fill is how much of the space between the margins the writing spans."
+    </small>
     if not @too_small.is_empty() {
       <small class="muted too-small">
         "Too small: {@too_small.map(it => paper_size(it.upright())).join(", ")}."

@@ -1,7 +1,11 @@
 .book { width: 54rem; max-width: calc(100vw - 2rem) }
 h2 { margin: 0; font-size: 1.5rem }
 
-.phrases { display: grid; grid-template-columns: repeat(auto-fill, minmax(14.5rem, 1fr)); gap: .7rem }
+.phrases {
+  display: grid;
+  grid-template-columns: repeat(auto-fill, minmax(14.5rem, 1fr));
+  gap: .7rem;
+}
 .phrases button {
   display: grid;
   grid-template-columns: minmax(0, 1fr);

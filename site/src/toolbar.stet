@@ -3,7 +3,10 @@ import ./desk
 
 pub view Toolbar(on.next_visitor, on.print) {
   <header class="bar">
-    <h1><span class="chop" lang="vi">"Thư pháp"</span>"Calligraphy Scroll Layout"</h1>
+    <h1>
+      <span class="chop" lang="vi">"Thư pháp"</span>
+      <span class="title">"Calligraphy Scroll Layout"</span>
+    </h1>
     <button
       class="ghost icon"
       aria-label="Undo"
