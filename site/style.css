@@ -7,8 +7,7 @@
   --radius: 6px;
   --lacquer: #2b1411;
   --gold: #d9b262;
-  --background: #fcf8f0;
-  --foreground: #21150f;
+  --background: light-dark(#fcf8f0, #14100e);
 }
 
 /* The frame */

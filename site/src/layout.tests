@@ -45,3 +45,13 @@ test "on a large paper, the writing nearly reaches the margins one way" (style: 
     fit(whole_script(style), usual, Extent { width: 1060, height: 1090 }) else panic("it fits")
   expect 950 <= max(layout.content.width, layout.content.height) <= 1000
 }
+
+test "a vacancy is just where the missing syllable would go" (style: Style) {
+  full = Script { first: plain("an khang"), second: plain("an khang"), style, smallest: 10 }
+  paper = Extent { width: 400, height: 400 }
+  cells = fit(full, usual, paper)?.cells() else []
+  expect fit(Script { ..full, first: plain("an") }, usual, paper)?.vacancies()
+    == some([cells[1].area])
+  expect fit(Script { ..full, second: plain("an") }, usual, paper)?.vacancies()
+    == some([cells[3].area])
+}

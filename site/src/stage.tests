@@ -55,3 +55,16 @@ test "in a real browser, all the ink is in its cells and inside the margins" {
     expect tab.bounding_boxes(css(".stage .seal")).count(seal => is_within(seal, margin)) == 2
   }
 }
+
+test "the caption and the paper's row give the size of each part" {
+  tab = open_with_word("An")
+  tab.type("Second line", "an")
+  tab.type("Dedication", "an")
+  tab.click("40 × 40 cm")
+  tab.click("My stall")
+  enter(tab, "Sides", "120")
+  enter(tab, "Smallest size", "12")
+  expect tab.texts(css(".caption"))
+    == ["40 × 40 cm · word 100 mm · couplet 20 mm · dedication 12 mm"]
+  expect tab.texts(css(".papers tr:has([aria-current]) td"))[..2] == ["40 × 40 cm", "12–100 mm"]
+}

@@ -1,4 +1,4 @@
-import test_tabs { BrowserTab, css, open_tab }
+import test_tabs { BrowserTab, css, open_tab, role }
 import ./reading { enter, open_with_word, paper_shown }
 
 with test_tabs
@@ -62,4 +62,21 @@ test "removing the chosen paper goes back to the best fit" {
   tab.click("My stall")
   tab.click("Remove 35 × 100 cm")
   expect paper_shown(tab) == "300 by 600" and tab.is_checked("Pick the best fit for me")
+}
+
+test "each seal's space is drawn at the size that she gives it" {
+  tab = open_tab("/")
+  tab.click(role(:checkbox, "Studio seal"))
+  tab.click("My stall")
+  enter(tab, "Opening, oval", "42")
+  enter(tab, "Name, square", "33")
+  enter(tab, "Studio, round", "16")
+
+  // An outline runs along the middle of a 1 mm line, so it's 1 mm smaller than its seal.
+  for (seal, width, height) in [
+    ("Opening", "20", "41"), ("Name", "32", "32"), ("Studio", "15", "15"),
+  ] {
+    outline = css(".stage [aria-label='{seal} seal'] rect:first-child")
+    expect tab.attribute(outline, "width") == width and tab.attribute(outline, "height") == height
+  }
 }
