@@ -274,7 +274,13 @@
 .page { width: 190mm; margin: 0 auto; break-inside: avoid }
 .page + .page { break-before: page }
 
-.preview { display: grid; grid-template: 190mm auto / minmax(0, 1fr) 60mm; gap: 4mm }
+/* The picture gives way to a long dedication, so that the preview stays on one page. */
+.preview {
+  display: grid;
+  grid-template: minmax(0, 1fr) auto / minmax(0, 1fr) 60mm;
+  gap: 4mm;
+  height: 255mm;
+}
 .preview > .scroll { grid-column: 1 / -1 }
 .preview > .map { height: 58mm }
 .preview h2 { margin: 0 0 2mm; font-size: 20pt }

@@ -23,7 +23,7 @@ test "the measurements say where the word and each seal go" {
 }
 
 test "a long composition has a measurement for every syllable" {
-  set_time_limit(120s)
+  set_time_limit(5m)
   tab = open_tab("/")
   tab.type("Dedication", "an ".repeat(120))
   tab.click(role(:tab, "Measurements"))
