@@ -43,8 +43,8 @@ the words.**
 - Proved: every syllable is at least that size, and its measured ink fits its cell. The cells and
   the seal spaces are inside her margins, and none overlaps another. Every paper in her stock that's
   as large as the composition at its smallest is suggested, if it can hang the way that she asked.
-- Only tested: measuring the ink, passing her settings to the layout, drawing it, growing the
-  letters to fill the paper, and choosing the best fit.
+- Only tested: measuring the ink, passing her settings to the layout, working out that smallest
+  composition, growing the letters to fill the paper, choosing the best fit, and drawing it.
 
 **The guides cover the paper at full size.**
 - Proved: every millimetre of the paper falls on one of the sheets.

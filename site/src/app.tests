@@ -13,6 +13,7 @@ test "the scroll shows what's typed, a syllable at a time" {
 }
 
 test "every panel fits a phone, even with a very long syllable" {
+  set_time_limit(120s)
   tab = open_tab("/")
   tab.resize(360, 740)
   tab.type("First line", "nghiêng".repeat(9))

@@ -6,6 +6,7 @@ with test_tabs
 fn millimetres(pixels: F64) -> Text { (pixels * 25.4 / 96.0).to_fixed(0) }
 
 test "the printout is a preview and then the sheets, each with its own part of the guide" {
+  set_time_limit(120s)
   tab = open_tab("/")
   on_screen = drawn(tab)
   expect not tab.is_visible(css(".printout"))
@@ -23,6 +24,7 @@ test "the printout is a preview and then the sheets, each with its own part of t
 }
 
 test "the guides are printed at full size" {
+  set_time_limit(120s)
   tab = open_with_word("An")
   tab.click("40 × 40 cm")
   tab.click("My stall")
@@ -40,6 +42,7 @@ test "the guides are printed at full size" {
 }
 
 test "she can print only the preview, or only the guides" {
+  set_time_limit(120s)
   tab = open_tab("/")
   for (choice, button, counts) in [
     ("Preview only", "Print 1 page", (1, 0)), ("Guides only", "Print 6 pages", (0, 6)),

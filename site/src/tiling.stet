@@ -37,11 +37,10 @@ pub fn tiles(paper: Extent) -> List<Tile> { rows(paper).flat_map(row => row) }
 
 pub proof fn every_millimetre_is_printed(paper: Extent, x: Length, y: Length) {
   require x < paper.width and y < paper.height
-  claim any row in rows(paper) {
-    any tile in row { tile.area().holds(Area { x, y, width: 1, height: 1 }) }
-  }
+  claim any tile in tiles(paper) { tile.area().holds(Area { x, y, width: 1, height: 1 }) }
 
   row = rows(paper)[min(y / row_step, rows(paper).size - 1)]
   tile = row[min(x / column_step, row.size - 1)]
+  prove tiles(paper).has(tile)
   prove tile.area().holds(Area { x, y, width: 1, height: 1 })
 }
