@@ -31,30 +31,42 @@ fn kind_of(char: Char) -> Kind {
 
 fn kind_by_unicode(char: Char) -> Kind {
   if char.is_space() { return :space }
-  if unicode.mark_category(char) is not none { return :mark }
   if unicode.is_default_ignorable(char) { return :joiner }
+  if unicode.mark_category(char) is not none { return :mark }
   if unicode.script(char) == :han { return :han }
   if unicode.is_letter(char) { return :letter }
   if unicode.is_digit(char) { :digit } else { :punctuation }
 }
 
-// A Hán character is a syllable by itself. A date such as 6.2.2027 stays in one piece.
-table may_cut_kinds(before: Kind, after: Kind) -> Bool {
-  :opener                        | _               => false
-  _                              | :han or :opener => true
-  :space or :han or :punctuation | :letter         => true
-  :space or :han                 | :digit          => true
-  :space                         | :joiner         => true
-  _                              | _               => false
-}
-
-fn may_cut(before: Char, after: Char) -> Bool {
-  // A straight quote opens a quotation only if there's a space before it.
-  if after == '"' { return kind_of(before) == :space }
-  before != '"' and may_cut_kinds(kind_of(before), kind_of(after))
-}
-
 fn is_spoken(char: Char) -> Bool { kind_of(char) is :letter | :digit | :han }
+
+// A Hán character is a syllable by itself. A date such as 6.2.2027 stays in one piece.
+table is_break(earlier: Kind, last: Kind, next: Kind) -> Bool {
+  _      | _                                         | :han              => true
+  :digit | :punctuation                              | :digit            => false
+  _      | :space or :opener or :punctuation or :han | :letter or :digit => true
+  _      | _                                         | _                 => false
+}
+
+// A straight quote or an apostrophe opens a quotation only if there's a space before it.
+fn opens(before: Char, char: Char) -> Bool {
+  kind_of(char) == :opener
+    or (kind_of(before) == :space and (char == '"' or kind_of(char) == :joiner))
+}
+
+// How much of a piece stays with its syllable. The rest, such as a bracket, opens the next one.
+fn kept_size(piece: [Char]) -> Int {
+  claim result == piece.size
+    or (0 < result < piece.size and opens(piece[result - 1], piece[result]))
+
+  var size = piece.size
+  for at in reverse 1..piece.size {
+    if is_spoken(piece[at]) or kind_of(piece[at]) == :mark { break }
+    if opens(piece[at - 1], piece[at]) { size = at }
+  }
+
+  size
+}
 
 // Whether a cut between these would split a run of letters, or part an accent from its letter.
 spec fn is_harmful_cut(before: Char, after: Char) -> Bool {
@@ -71,14 +83,22 @@ fn pieces(chars: [Char]) -> List<List<Char>> {
   }
 
   // Punctuation never gets a piece to itself, since it would take up a position in a couplet.
-  last_spoken = chars.find_last_where(is_spoken) else 0
+  first_spoken = chars.find_where(is_spoken) else chars.size
   var done = List<List<Char>>(), piece = List<Char>()
+  var earlier = Kind.space, last = Kind.space
   for at, char in chars {
-    if piece.last() is some(before) and may_cut(before, char) {
-      if at <= last_spoken and piece.any(is_spoken) { done.push(replace(edit piece, [])) }
+    invariant if at > 0 { piece.size > 0 and piece[piece.size - 1] == chars[at - 1] }
+    invariant if at > 0 and kind_of(chars[at - 1]) != :joiner { last == kind_of(chars[at - 1]) }
+
+    kind = kind_of(char)
+    if at > first_spoken and is_break(earlier, last, kind) {
+      size = kept_size(piece)
+      done.push(piece[..size])
+      piece.remove_range(0, size)
     }
 
     piece.push(char)
+    if kind != :joiner { (earlier, last) = (last, kind) }
   }
 
   if not piece.is_empty() { done.push(piece) }

@@ -38,3 +38,19 @@ test "a loose accent from a dead key doesn't split its syllable" {
 test "an invisible character in pasted text neither splits a syllable nor merges two" {
   expect split("kh\u{ad}ang \u{200b}an \u{200e}vui") == ["kh\u{ad}ang", "\u{200b}an", "\u{200e}vui"]
 }
+
+test "whatever else stands between two syllables, a space or punctuation still parts them" {
+  expect split("an ❤\u{fe0f}khang") == ["an ❤\u{fe0f}", "khang"]
+  expect split("an \u{fe0f}khang,\u{200b}vui") == ["an", "\u{fe0f}khang,\u{200b}", "vui"]
+  expect split(`"Tâm"và,'Đức'`) == [`"Tâm"`, "và,'", "Đức'"]
+  expect split(`福"如"`) == [`福"`, `如"`] and split("福\u{fe00}an") == ["福\u{fe00}", "an"]
+}
+
+test "punctuation only joins a number to another number" {
+  expect split("Xuân,2027 -2028 #1") == ["Xuân,", "2027 -", "2028 #", "1"]
+  expect split("6/2/2027, 10:30") == ["6/2/2027,", "10:30"]
+}
+
+test "a tone mark never goes to the next syllable, even after an invisible character" {
+  expect split("Phu \u{200b}\u{301} an") == ["Phu \u{200b}\u{301}", "an"]
+}
