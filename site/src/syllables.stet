@@ -15,7 +15,16 @@ spec fn is_vietnamese_letter(char: Char) -> Bool {
     | 'Ạ'..='ỹ'
 }
 
+// What she's likely to type between two syllables.
+spec fn is_separator(char: Char) -> Bool {
+  char.is_space()
+    or char is ',' | '.' | ';' | ':' | '!' | '?' | '-' | '/' | '(' | ')' | '"' | '“' | '”' | '–'
+      | '—' | '…'
+}
+
 fn kind_of(char: Char) -> Kind {
+  claim (result == :space) == char.is_space()
+  claim if is_separator(char) { result is :space | :opener | :punctuation }
   claim if is_accent(char) { result == :mark }
   claim if is_vietnamese_letter(char) { result == :letter }
 
@@ -54,10 +63,13 @@ fn opens(before: Char, char: Char) -> Bool {
     or (kind_of(before) == :space and (char == '"' or kind_of(char) == :joiner))
 }
 
-// How much of a piece stays with its syllable. The rest, such as a bracket, opens the next one.
-fn kept_size(piece: [Char]) -> Int {
-  claim result == piece.size
-    or (0 < result < piece.size and opens(piece[result - 1], piece[result]))
+// Returns what stays with a piece's syllable, and what opens the next one, such as a bracket.
+fn part_opening(piece: [Char]) -> (List<Char>, List<Char>) {
+  claim result.0 + result.1 == piece
+  claim result.0.filter(is_sounded) == piece.filter(is_sounded)
+    and result.1.filter(is_sounded) == []
+  claim result.1.is_empty()
+    or (result.0.size > 0 and opens(result.0[result.0.size - 1], result.1[0]))
 
   var size = piece.size
   for at in reverse 1..piece.size {
@@ -65,7 +77,7 @@ fn kept_size(piece: [Char]) -> Int {
     if opens(piece[at - 1], piece[at]) { size = at }
   }
 
-  size
+  (piece[..size], piece[size..])
 }
 
 // Whether a cut between these would split a run of letters, or part an accent from its letter.
@@ -74,10 +86,53 @@ spec fn is_harmful_cut(before: Char, after: Char) -> Bool {
     or (is_vietnamese_letter(after) and (is_vietnamese_letter(before) or is_accent(before)))
 }
 
+// Whether a piece has a letter, and later another straight after a space or punctuation.
+spec fn lacks_a_cut(piece: [Char]) -> Bool {
+  any at in 1..piece.size {
+    is_separator(piece[at - 1])
+      and is_vietnamese_letter(piece[at])
+      and any earlier in 0..at { is_vietnamese_letter(piece[earlier]) }
+  }
+}
+
+spec fn is_sounded(char: Char) -> Bool { kind_of(char) is :letter | :digit | :han | :mark }
+
+// The kinds of the last two characters that aren't joiners.
+spec fn last_kinds(chars: [Char]) -> (Kind, Kind) {
+  char = chars.last() else return (:space, :space)
+  before = last_kinds(chars[..chars.size - 1])
+  if kind_of(char) == :joiner { before } else { (before.1, kind_of(char)) }
+}
+
+// Whether `char` starts a syllable other than the first.
+spec fn starts_another(before: [Char], char: Char) -> Bool {
+  (earlier, last) = last_kinds(before)
+  follows_a_pause = last is :space | :opener | :punctuation | :han
+  before.any(is_spoken) and match kind_of(char) {
+    :han => true
+    :letter => follows_a_pause
+    :digit => follows_a_pause and not (earlier == :digit and last == :punctuation)
+    else => false
+  }
+}
+
+// The letters and accents of each syllable in a text, without the spaces and the punctuation.
+spec fn syllables_in(chars: [Char]) -> [[Char]] {
+  claim result.size > 0
+
+  char = chars.last() else return [[]]
+  before = chars[..chars.size - 1]
+  found = syllables_in(before)
+  if starts_another(before, char) { return found + [[char]] }
+  if is_sounded(char) { found[..found.size - 1] + [found[found.size - 1] + [char]] } else { found }
+}
+
 // Each piece is a syllable with the spaces and the punctuation that surround it.
 fn pieces(chars: [Char]) -> List<List<Char>> {
   claim result.flat_map(piece => piece) == chars
   claim every piece in result { piece.size > 0 }
+  claim every piece in result { not lacks_a_cut(piece) }
+  claim chars.is_empty() or result.map(piece => piece.filter(is_sounded)) == syllables_in(chars)
   claim every i in 1..result.size {
     not is_harmful_cut(result[i - 1][result[i - 1].size - 1], result[i][0])
   }
@@ -87,14 +142,21 @@ fn pieces(chars: [Char]) -> List<List<Char>> {
   var done = List<List<Char>>(), piece = List<Char>()
   var earlier = Kind.space, last = Kind.space
   for at, char in chars {
+    invariant done.flat_map(it => it) + piece == chars[..at]
     invariant if at > 0 { piece.size > 0 and piece[piece.size - 1] == chars[at - 1] }
     invariant if at > 0 and kind_of(chars[at - 1]) != :joiner { last == kind_of(chars[at - 1]) }
+    invariant (earlier, last) == last_kinds(chars[..at])
+    invariant done.map(it => it.filter(is_sounded)) + [piece.filter(is_sounded)]
+      == syllables_in(chars[..at])
 
     kind = kind_of(char)
+    prove chars[..at + 1][..at] == chars[..at]
+    prove (at > first_spoken) == chars[..at].any(is_spoken)
+    prove starts_another(chars[..at], char) == (at > first_spoken and is_break(earlier, last, kind))
     if at > first_spoken and is_break(earlier, last, kind) {
-      size = kept_size(piece)
-      done.push(piece[..size])
-      piece.remove_range(0, size)
+      (kept, opening) = part_opening(piece)
+      done.push(kept)
+      piece = opening
     }
 
     piece.push(char)

@@ -54,3 +54,37 @@ test "punctuation only joins a number to another number" {
 test "a tone mark never goes to the next syllable, even after an invisible character" {
   expect split("Phu \u{200b}\u{301} an") == ["Phu \u{200b}\u{301}", "an"]
 }
+
+table Sample | text: Str {
+  plain      | "an"
+  composed   | "Nguyễn"
+  decomposed | "thu\u{31b}\u{309}"
+  dead_key   | "Phu´c"
+  date       | "6.2.2027"
+  han        | "福"
+}
+
+table Gap   | closing: Str | space: Str         | opening: Str {
+  narrow    | ""           | " "                | ""
+  wide      | ""           | "\t\u{a0}\u{3000}" | ""
+  comma     | ","          | " "                | ""
+  emoji     | " ❤\u{fe0f}" | ""                 | ""
+  brackets  | ")"          | ""                 | "("
+  quotes    | `"`          | " "                | `"`
+  nested    | ""           | " "                | "( ‘"
+  invisible | ""           | " "                | "\u{200b}"
+}
+
+test "a line that's built from known syllables is cut back into them" (
+  first: Sample,
+  rest: List<(Gap, Sample)>,
+) {
+  var typed = Text(first.text), expected: List<Text> = [first.text]
+  for (gap, sample) in rest {
+    typed.add("{gap.closing}{gap.space}{gap.opening}{sample.text}")
+    expected[expected.size - 1].add(gap.closing)
+    expected.push("{gap.opening}{sample.text}")
+  }
+
+  expect split(typed) == expected
+}
