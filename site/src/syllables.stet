@@ -86,6 +86,10 @@ spec fn is_harmful_cut(before: Char, after: Char) -> Bool {
     or (is_vietnamese_letter(after) and (is_vietnamese_letter(before) or is_accent(before)))
 }
 
+spec fn may_follow(piece: [Char], next: [Char]) -> Bool {
+  piece.size > 0 and next.size > 0 and not is_harmful_cut(piece[piece.size - 1], next[0])
+}
+
 // Whether a piece has a letter, and later another straight after a space or punctuation.
 spec fn lacks_a_cut(piece: [Char]) -> Bool {
   any at in 1..piece.size {
@@ -127,15 +131,17 @@ spec fn syllables_in(chars: [Char]) -> [[Char]] {
   if is_sounded(char) { found[..found.size - 1] + [found[found.size - 1] + [char]] } else { found }
 }
 
+// The pieces have every character, and each has just one whole syllable.
+spec fn are_pieces_of(cut: [List<Char>], chars: [Char]) -> Bool {
+  cut.flat_map(piece => piece) == chars
+    and (chars.is_empty() or cut.map(piece => piece.filter(is_sounded)) == syllables_in(chars))
+    and (every piece in cut { piece.size > 0 and not lacks_a_cut(piece) })
+    and every i in 1..cut.size { may_follow(cut[i - 1], cut[i]) }
+}
+
 // Each piece is a syllable with the spaces and the punctuation that surround it.
 fn pieces(chars: [Char]) -> List<List<Char>> {
-  claim result.flat_map(piece => piece) == chars
-  claim every piece in result { piece.size > 0 }
-  claim every piece in result { not lacks_a_cut(piece) }
-  claim chars.is_empty() or result.map(piece => piece.filter(is_sounded)) == syllables_in(chars)
-  claim every i in 1..result.size {
-    not is_harmful_cut(result[i - 1][result[i - 1].size - 1], result[i][0])
-  }
+  claim are_pieces_of(result, chars)
 
   // Punctuation never gets a piece to itself, since it would take up a position in a couplet.
   first_spoken = chars.find_where(is_spoken) else chars.size
@@ -143,6 +149,10 @@ fn pieces(chars: [Char]) -> List<List<Char>> {
   var earlier = Kind.space, last = Kind.space
   for at, char in chars {
     invariant done.flat_map(it => it) + piece == chars[..at]
+    invariant every it in done { it.size > 0 and not lacks_a_cut(it) }
+    invariant not lacks_a_cut(piece)
+    invariant every i in 1..done.size { may_follow(done[i - 1], done[i]) }
+    invariant if done.last() is some(before) { at > 0 and may_follow(before, piece) }
     invariant if at > 0 { piece.size > 0 and piece[piece.size - 1] == chars[at - 1] }
     invariant if at > 0 and kind_of(chars[at - 1]) != :joiner { last == kind_of(chars[at - 1]) }
     invariant (earlier, last) == last_kinds(chars[..at])
@@ -167,17 +177,56 @@ fn pieces(chars: [Char]) -> List<List<Char>> {
   done
 }
 
-// An accent that was typed after a space goes back onto its letter.
+spec fn without_spaces(chars: [Char]) -> [Char] { chars.filter(char => not char.is_space()) }
+
+// For each space, how many other characters are before it.
+spec fn gaps_in(chars: [Char]) -> [Int] {
+  char = chars.last() else return []
+  before = chars[..chars.size - 1]
+  gaps_in(before) + if char.is_space() { [without_spaces(before).size] } else { [] }
+}
+
+// Only spaces differ. None is in a new place, and none parts an accent from its letter.
+spec fn is_spelling_of(spelled: [Char], piece: [Char]) -> Bool {
+  without_spaces(spelled) == without_spaces(piece)
+    and (every gap in gaps_in(spelled) { gaps_in(piece).has(gap) })
+    and every at in 1..spelled.size { not (spelled[at - 1].is_space() and is_accent(spelled[at])) }
+}
+
+// Tidies the spaces. An accent that was typed after one goes back onto its letter.
 fn spell(piece: [Char]) -> Text {
-  var text = ""
-  for char in piece {
-    if unicode.mark_category(char) is not none { text = Text(unicode.trim(text)) }
-    text.push_char(char)
+  claim is_spelling_of(result.char_list(), piece)
+
+  var spelled = List<Char>()
+  for at, char in piece {
+    invariant is_spelling_of(spelled, piece[..at])
+    invariant spelled.is_empty() or not spelled[spelled.size - 1].is_space()
+
+    if char.is_space() { continue }
+    if not spelled.is_empty() and piece[at - 1].is_space() and kind_of(char) != :mark {
+      spelled.push(' ')
+    }
+
+    spelled.push(char)
   }
 
-  unicode.words(text).join(" ")
+  text = Text.from_chars(spelled)
+  prove text.char_list() == spelled
+  text
+}
+
+// These are just the syllables that were typed, each of them whole, and in their order.
+pub spec fn are_syllables_of(syllables: [Text], typed: Str) -> Bool {
+  opaque
+  any cut: List<List<Char>> {
+    are_pieces_of(cut, unicode.trim(typed).char_list())
+      and syllables.size == cut.size
+      and every i, syllable in syllables { is_spelling_of(syllable.char_list(), cut[i]) }
+  }
 }
 
 pub fn split(text: Str) -> List<Text> {
+  claim are_syllables_of(result, text)
+
   pieces(unicode.trim(text).char_list()).map(piece => spell(piece))
 }

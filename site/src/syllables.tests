@@ -55,6 +55,18 @@ test "a tone mark never goes to the next syllable, even after an invisible chara
   expect split("Phu \u{200b}\u{301} an") == ["Phu \u{200b}\u{301}", "an"]
 }
 
+test "a byte order mark in pasted text doesn't become a space inside its syllable" {
+  expect split("\u{feff}kh\u{feff}ang an") == ["kh\u{feff}ang", "an"]
+}
+
+test "a run of spaces inside a piece becomes one plain space" {
+  expect split("an \t\u{a0}!  (  khang") == ["an !", "( khang"]
+}
+
+test "each of the common Hán characters is a syllable by itself" {
+  for code in 0x4e00..=0x9fff { expect kind_of(Char(code)) == :han }
+}
+
 table Sample | text: Str {
   plain      | "an"
   composed   | "Nguyễn"
