@@ -3,7 +3,7 @@ import unicode
 import ./alphabet { Bounds, glyphs }
 import ./block { Syllable }
 import ./stroke { slant }
-import ./syllables
+import ./syllables { are_syllables_of }
 
 const horn = '\u{31b}'
 const dot_below = '\u{323}'
@@ -15,12 +15,15 @@ pub type Form = brushed(Char) | typeset(text: Text, width: Int)
 // `y` goes up from the baseline.
 pub data Sign { form: Form, x: Int, y: Int = 0 }
 
-fn Sign.bounds(self) -> Bounds {
-  own = match @form {
+fn Form.bounds(self) -> Bounds {
+  match self {
     :brushed(char) => glyphs[char].bounds
     :typeset(_, width) => Bounds { left: 0, right: width, top: 100, bottom: -26 }
   }
+}
 
+fn Sign.bounds(self) -> Bounds {
+  own = @form.bounds()
   Bounds { left: own.left + @x, right: own.right + @x, top: own.top + @y, bottom: own.bottom + @y }
 }
 
@@ -30,15 +33,37 @@ fn attached(accent: Char, x: Int, y: Int) -> Sign {
   Sign { form: :brushed(accent), x: x + (F64(y) * slant).to_int_clamped(0, 999), y }
 }
 
+// An i is the same letter when it has given up its dot for an accent.
+spec fn dotted(chars: [Char]) -> [Char] {
+  chars.map(char => if char == 'ı' { 'i' } else { char })
+}
+
+// A grapheme's letter, and then each of its accents.
+spec fn parts_of(grapheme: Str) -> [Char] {
+  if grapheme == " " { return [] }
+  dotted(unicode.nfd(grapheme).char_list().filter(char => not unicode.is_default_ignorable(char)))
+}
+
+spec fn parts_drawn(sign: Sign) -> [Char] {
+  match sign.form {
+    :brushed(char) => dotted([char])
+    :typeset(text, _) => parts_of(text)
+  }
+}
+
 // Returns a letter that starts at `x` with all its accents, and where the next letter starts.
 fn brush_letter(letter: Char, accents: [Char], x: Int) -> (List<Sign>, Int) {
+  claim result.0.flat_map(parts_drawn) == dotted([letter] + accents)
+
   base = if letter == 'i' and accents.any(is_above) { 'ı' } else { letter }
   var signs: List<Sign> = [Sign { form: :brushed(base), x }]
   var end = x + glyphs[base].advance
   height = if glyphs[base].bounds.top > 70 { 100 } else { 50 }
   middle = x + glyphs[base].advance * (if height == 100 { 54 } else { 46 }) / 100
   var above = (middle, height + 11)
-  for accent in accents {
+  for at, accent in accents {
+    invariant signs.flat_map(parts_drawn) == dotted([letter] + accents[..at])
+
     if accent == horn {
       signs.push(attached(accent, end - 9 - height / 10, height - height / 16))
       end += glyphs[accent].advance
@@ -54,10 +79,29 @@ fn brush_letter(letter: Char, accents: [Char], x: Int) -> (List<Sign>, Int) {
   (signs, end)
 }
 
+fn flush_left(all: [Sign]) -> List<Sign> {
+  claim result.flat_map(parts_drawn) == all.flat_map(parts_drawn)
+  claim every sign in result { 0 <= sign.x + sign.form.bounds().left }
+
+  left = all.map(sign => sign.bounds().left).min() else 0
+  moved = all.map(sign => Sign { ..sign, x: sign.x - left })
+  proof flat_map_same(moved, it => parts_drawn(it), all, it => parts_drawn(it))
+  moved
+}
+
+fn graphemes_of(syllable: Str) -> List<Str> { unicode.graphemes(syllable).list() }
+
 // The signs of a syllable, with the left edge of their ink at 0.
 pub fn signs(syllable: Str) -> List<Sign> {
+  // No letter or tone mark is left out, added or changed.
+  claim result.flat_map(parts_drawn) == graphemes_of(syllable).flat_map(parts_of)
+  claim every sign in result { 0 <= sign.x + sign.form.bounds().left }
+
+  graphemes = graphemes_of(syllable)
   var all = List<Sign>(), x = 0
-  for grapheme in unicode.graphemes(syllable) {
+  for at, grapheme in graphemes {
+    invariant all.flat_map(parts_drawn) == graphemes[..at].flat_map(parts_of)
+
     chars = unicode.nfd(grapheme).char_list().filter(char => not unicode.is_default_ignorable(char))
     if chars.is_empty() { continue }
     if grapheme == " " {
@@ -73,13 +117,31 @@ pub fn signs(syllable: Str) -> List<Sign> {
     }
   }
 
-  left = all.map(sign => sign.bounds().left).min() else 0
-  all.map(sign => Sign { ..sign, x: sign.x - left })
+  flush_left(all)
+}
+
+spec fn covers(syllable: Syllable, sign: Sign) -> Bool {
+  ink = sign.form.bounds()
+  0 <= sign.x + ink.left
+    and sign.x + ink.right <= syllable.width
+    and -syllable.drop <= sign.y + ink.bottom
+    and sign.y + ink.top <= syllable.rise
+}
+
+// A syllable's measurements cover each sign that's drawn for it.
+pub spec fn is_measured(syllable: Syllable) -> Bool {
+  opaque
+  every sign in signs(syllable.text) { covers(syllable, sign) }
 }
 
 fn measure(text: Str) -> Syllable {
+  claim result.text == text and is_measured(result)
+
   var syllable = Syllable { text, width: 1, rise: 1, drop: 0 }
-  for sign in signs(text) {
+  all = signs(text)
+  for at, sign in all {
+    invariant every earlier in 0..at { covers(syllable, all[earlier]) }
+
     bounds = sign.bounds()
     syllable.width = max(syllable.width, bounds.right)
     syllable.rise = max(syllable.rise, bounds.top)
@@ -89,4 +151,13 @@ fn measure(text: Str) -> Syllable {
   syllable
 }
 
-pub fn measure_line(text: Str) -> List<Syllable> { syllables.split(text).map(it => measure(it)) }
+pub spec fn is_line_of(line: [Syllable], typed: Str) -> Bool {
+  are_syllables_of(line.map(syllable => syllable.text), typed)
+    and every syllable in line { is_measured(syllable) }
+}
+
+pub fn measure_line(text: Str) -> List<Syllable> {
+  claim is_line_of(result, text)
+
+  syllables.split(text).map(it => measure(it))
+}

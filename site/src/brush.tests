@@ -40,3 +40,37 @@ test "each Vietnamese letter is brushed with all its marks, inside the measured 
 test "any text can be measured, and keeps its words" (text: Text) {
   expect measure_line(text).map(syllable => syllable.text) == syllables.split(text)
 }
+
+// The proofs take these bounds as given, so this tries the whole alphabet.
+test "every glyph's outline is inside its bounds, and reaches each side of them" {
+  for _, glyph in glyphs {
+    numbers = glyph.path.split_in(ascii_set("MQZ ")).filter_map(number => number.to_float())
+    points = numbers.chunks(2).list()
+    bounds = glyph.bounds
+    clearances = [
+      points.map(point => point[0] - F64(bounds.left)),
+      points.map(point => F64(bounds.right) - point[0]),
+      points.map(point => F64(bounds.top) + point[1]),
+      points.map(point => -point[1] - F64(bounds.bottom)),
+    ]
+
+    for side in clearances {
+      expect side.all(it => it >= 0.0) and side.any(it => it <= 1.0)
+    }
+  }
+}
+
+fn middle(sign: Sign) -> Int { (sign.bounds().left + sign.bounds().right) / 2 }
+
+test "each tone mark is above or below its own vowel, between the letters on either side" {
+  for vowel in "aăâeêioôơuưyAĂÂEÊIOÔƠUƯY".chars {
+    for tone in "\u{300}\u{301}\u{303}\u{309}\u{323}".chars {
+      all = signs("n{vowel}{tone}n")
+      mark = all.first_where(sign => sign.form == :brushed(tone)) else panic("it's drawn")
+      letter = all[1].bounds()
+      expect mark.bounds().left < letter.right and letter.left < mark.bounds().right
+      expect middle(all[0]) < middle(mark) < middle(all[all.size - 1])
+      expect if tone == dot_below { mark.bounds().top < 0 } else { mark.bounds().top > letter.top }
+    }
+  }
+}
