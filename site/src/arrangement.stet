@@ -50,6 +50,7 @@ fn arrange_body(sizes: Parts<Extent>, style: Style, spacing: Spacing) -> Body {
   claim result.first.extent() == sizes.first and result.second.extent() == sizes.second
   claim are_apart_in([result.word, result.first, result.second], result.extent.at(0, 0))
   claim if sizes.first == sizes.second { are_level(result.first, result.second, style.couplet) }
+  claim result.first.is_a_line_before(result.second, style.couplet, false)
 
   crosswise = style.couplet.crosswise()
   if style.arrangement == :between {
@@ -147,6 +148,7 @@ pub spec fn listed<T>(parts: Parts<T>) -> [T] {
 pub fn arrange(sizes: Parts<Extent>, style: Style, spacing: Spacing) -> Plan {
   claim every i, area in listed(result.areas) { area.extent() == listed(sizes)[i] }
   claim are_apart_in(listed(result.areas), result.extent.at(0, 0))
+  claim result.areas.first.is_a_line_before(result.areas.second, style.couplet, style.is_from_right)
   claim if sizes.first == sizes.second {
     are_level(result.areas.first, result.areas.second, style.couplet)
   }

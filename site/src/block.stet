@@ -1,5 +1,5 @@
 // A block is some syllables, each in a cell of its own.
-import ./geometry { Area, Length }
+import ./geometry { Area, Direction, Length }
 
 // How far a syllable's ink reaches, tone marks included, in hundredths of a capital's height. It
 // rises above the baseline, and drops below it.
@@ -51,6 +51,27 @@ pub spec fn Block.is_at_origin(self) -> Bool { @area.x == 0 and @area.y == 0 }
 pub spec fn Block.spells(self, syllables: [Syllable], size: Int) -> Bool {
   @cells.size == syllables.size and every i in 0..syllables.size {
     @cells[i].syllable == syllables[i] and @cells[i].size == size
+  }
+}
+
+spec fn Cell.leads_to(self, next: Cell, direction: Direction) -> Bool {
+  @area.leads_to(next.area, direction) and @baseline == next.baseline
+}
+
+// A reader meets the cells in the order of the list, along a single line.
+pub spec fn Block.reads_as_line(self, direction: Direction) -> Bool {
+  every later in 0..@cells.size {
+    every earlier in 0..later { @cells[earlier].leads_to(@cells[later], direction) }
+  }
+}
+
+// A reader meets the cells in the order of the list, a line at a time.
+pub spec fn Block.reads_as_paragraph(self, direction: Direction, is_from_right: Bool) -> Bool {
+  every later in 0..@cells.size {
+    every earlier in 0..later {
+      @cells[earlier].leads_to(@cells[later], direction)
+        or @cells[earlier].area.is_a_line_before(@cells[later].area, direction, is_from_right)
+    }
   }
 }
 

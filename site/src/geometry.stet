@@ -60,6 +60,28 @@ pub spec fn Area.is_clear_of(self, other: Area) -> Bool {
     or other.y + other.height <= @y
 }
 
+// `next` is further along the same line: level with this and to its right, or straight below it.
+pub spec fn Area.leads_to(self, next: Area, direction: Direction) -> Bool {
+  match direction {
+    :across => @y == next.y and @height == next.height and @x + @width <= next.x
+    :downward => @x == next.x and @width == next.width and @y + @height <= next.y
+  }
+}
+
+// Lines across are read from the top, and columns from the side that she chose.
+pub spec fn Area.is_a_line_before(
+  self,
+  next: Area,
+  direction: Direction,
+  is_from_right: Bool,
+) -> Bool {
+  match direction {
+    :across => @y + @height <= next.y
+    :downward if is_from_right => next.x + next.width <= @x
+    :downward => @x + @width <= next.x
+  }
+}
+
 pub fn Area.overlaps(self, other: Area) -> Bool {
   claim result == not @is_clear_of(other)
 

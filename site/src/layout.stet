@@ -1,5 +1,5 @@
 // Fits a script to a paper, as large as her margins allow.
-import ./arrangement { Parts, Plan, Spacing, are_apart_in, are_level, arrange, listed }
+import ./arrangement { Parts, Plan, Spacing, Style, are_apart_in, are_level, arrange, listed }
 import ./block { Block, Cell }
 import ./geometry { Area, Direction, Extent, Length }
 import ./script { Passages, Script }
@@ -64,6 +64,15 @@ pub spec fn Layout.aligns_couplet(self, direction: Direction) -> Bool {
   }
 }
 
+// Each passage reads the way that she asked, and a couplet's first line comes before its second.
+pub spec fn Layout.reads_in_order(self, style: Style) -> Bool {
+  @passages.read_in_order(style) and every one in @passages.first.cells {
+    every other in @passages.second.cells {
+      one.area.is_a_line_before(other.area, style.couplet, style.is_from_right)
+    }
+  }
+}
+
 fn plan(script: Script, passages: Passages, word_size: Length, air: Extent) -> Plan {
   arrange(passages.sizes(script.seals), script.style, Spacing {
     unit: script.verse_size(word_size),
@@ -94,6 +103,7 @@ fn place(
   claim (result is not none) == paper.holds(paper_needed(script, margins, word_size, air))
   claim if result is some(layout) { layout.paper == paper and layout.holds(script, margins) }
   claim if result is some(layout) { layout.aligns_couplet(script.style.couplet) }
+  claim if result is some(layout) { layout.reads_in_order(script.style) }
 
   written = script.write(word_size)
   planned = plan(script, written, word_size, air)
@@ -139,6 +149,7 @@ pub fn fit(script: Script, margins: Margins, paper: Extent) -> Layout? {
   claim (result is not none) == paper.holds(least_paper(script, margins))
   claim if result is some(layout) { layout.paper == paper and layout.holds(script, margins) }
   claim if result is some(layout) { layout.aligns_couplet(script.style.couplet) }
+  claim if result is some(layout) { layout.reads_in_order(script.style) }
 
   tightest = try place(script, margins, paper, script.least_word_size(), Extent {})
   size = largest_word_size(script, margins, paper)

@@ -38,6 +38,12 @@ fn rule(widths: [Length], hand: Hand) -> Ruling {
     slot.width >= widths[i] and slot.height == hand.rise + hand.drop
   }
 
+  claim every later in 0..result.slots.size {
+    every earlier in 0..later {
+      result.slots[earlier].leads_to(result.slots[later], hand.direction)
+    }
+  }
+
   gap = scaled(syllable_gap(hand.direction), hand.size)
   (widest, height) = (widths.max() else 0, hand.rise + hand.drop)
   var area = Area {}, slots = List<Area>()
@@ -78,6 +84,7 @@ fn Ruling.filled(self, syllables: [Syllable], hand: Hand) -> Block {
 pub fn single(syllables: [Syllable], hand: Hand) -> Block {
   proved require hand.suits(syllables)
   claim result.spells(syllables, hand.size) and result.is_at_origin()
+  claim result.reads_as_line(hand.direction)
 
   rule(syllables.map(syllable => scaled(syllable.width, hand.size)), hand).filled(syllables, hand)
 }
@@ -107,6 +114,7 @@ pub fn paired(
 ) -> (Block, Block) {
   claim result.0.spells(first, size) and result.1.spells(second, size)
   claim are_paired(result.0, result.1)
+  claim result.0.reads_as_line(direction) and result.1.reads_as_line(direction)
 
   (one, other) = (Hand(first, size, direction), Hand(second, size, direction))
   hand = Hand { ..one, rise: max(one.rise, other.rise), drop: max(one.drop, other.drop) }

@@ -50,6 +50,7 @@ spec fn is_sound(suggestion: Suggestion, script: Script, margins: Margins) -> Bo
   (layout.paper == paper.upright() or layout.paper == paper.sideways())
     and layout.holds(script, margins)
     and layout.aligns_couplet(script.style.couplet)
+    and layout.reads_in_order(script.style)
 }
 
 spec fn is_large_enough(paper: Paper, hanging: Hanging, least: Extent) -> Bool {

@@ -48,6 +48,9 @@ fn wrap_evenly(syllables: [Syllable], hand: Hand, limit: Int) -> List<List<Sylla
 
 fn with_line(take written: Block, line: Block, hand: Hand, is_from_right: Bool) -> Block {
   proved require written.is_at_origin() and line.is_at_origin()
+  proved require written.reads_as_paragraph(hand.direction, is_from_right)
+  proved require line.reads_as_line(hand.direction)
+  claim result.reads_as_paragraph(hand.direction, is_from_right)
   claim result.is_at_origin() and result.cells.size == written.cells.size + line.cells.size
   claim every i, cell in written.cells + line.cells {
     result.cells[i].syllable == cell.syllable and result.cells[i].size == cell.size
@@ -71,6 +74,7 @@ pub fn write(
   is_from_right: Bool,
 ) -> Block {
   claim result.spells(typed.flat_map(it => it), size) and result.is_at_origin()
+  claim result.reads_as_paragraph(direction, is_from_right)
 
   hand = Hand(typed.flat_map(it => it), size, direction)
   wrapped = typed.flat_map(line => wrap_evenly(line, hand, limit))
@@ -78,6 +82,7 @@ pub fn write(
   var written = Block.empty()
   for i, syllables in wrapped {
     invariant written.spells(wrapped[..i].flat_map(it => it), size) and written.is_at_origin()
+    invariant written.reads_as_paragraph(direction, is_from_right)
 
     written = with_line(written, lines.single(syllables, hand), hand, is_from_right)
   }

@@ -53,6 +53,13 @@ pub spec fn Passages.follow(self, script: Script) -> Bool {
     and is_written(@dedication, script.dedication.flat_map(it => it), script.smallest)
 }
 
+pub spec fn Passages.read_in_order(self, style: Style) -> Bool {
+  @word.reads_as_line(style.word)
+    and @first.reads_as_line(style.couplet)
+    and @second.reads_as_line(style.couplet)
+    and @dedication.reads_as_paragraph(style.dedication, style.is_from_right)
+}
+
 pub fn Passages.sizes(self, seals: Seals) -> Parts<Extent> {
   Parts {
     word: @word.area.extent(),
@@ -72,6 +79,7 @@ pub fn Script.verse_size(self, word_size: Length) -> Length {
 pub fn Script.write(self, word_size: Length) -> Passages {
   proved require word_size >= @smallest
   claim result.follow(self)
+  claim result.read_in_order(@style)
   claim result.word.is_at_origin() and result.dedication.is_at_origin()
   claim lines.are_paired(result.first, result.second)
 
