@@ -131,7 +131,9 @@ spec fn covers(syllable: Syllable, sign: Sign) -> Bool {
 // A syllable's measurements cover each sign that's drawn for it.
 pub spec fn is_measured(syllable: Syllable) -> Bool {
   opaque
-  every sign in signs(syllable.text) { covers(syllable, sign) }
+  signs(syllable.text) returns _ and every sign in signs(syllable.text) {
+    sign.form.bounds() returns _ and covers(syllable, sign)
+  }
 }
 
 fn measure(text: Str) -> Syllable {
@@ -152,6 +154,7 @@ fn measure(text: Str) -> Syllable {
 }
 
 pub spec fn is_line_of(line: [Syllable], typed: Str) -> Bool {
+  opaque
   are_syllables_of(line.map(syllable => syllable.text), typed)
     and every syllable in line { is_measured(syllable) }
 }
@@ -160,4 +163,16 @@ pub fn measure_line(text: Str) -> List<Syllable> {
   claim is_line_of(result, text)
 
   syllables.split(text).map(it => measure(it))
+}
+
+pub spec fn are_lines_of(lines: [List<Syllable>], typed: Str) -> Bool {
+  written = typed.lines().filter(line => not unicode.trim(line).is_empty())
+  lines.size == written.size and every i, line in lines { is_line_of(line, written[i]) }
+}
+
+// Blank lines are left out.
+pub fn measure_lines(text: Str) -> List<List<Syllable>> {
+  claim are_lines_of(result, text)
+
+  text.lines().filter(line => not unicode.trim(line).is_empty()).map(measure_line)
 }

@@ -1,7 +1,7 @@
 // Everything that the calligrapher has typed or chosen. The rest of the page is derived from it.
 import json { Json }
 import ./arrangement { Style }
-import ./brush { measure_line }
+import ./brush { are_lines_of, is_line_of, measure_line, measure_lines }
 import ./geometry { Extent }
 import ./layout { Margins }
 import ./papers { Hanging, Paper, usual_stock }
@@ -68,13 +68,32 @@ pub fn Design.use_cut_paper(edit self, paper: Paper) {
   @hanging = :either
 }
 
+spec fn Seal.has_space(self, space: Extent, width: Int) -> Bool {
+  if @is_used { space.width == width and space.height == @size } else { space == Extent {} }
+}
+
+// The script has just what she typed, with her seals, her style and her smallest brush.
+pub spec fn Design.is_set_out_in(self, script: Script) -> Bool {
+  is_line_of(script.word, @words.word)
+    and is_line_of(script.first, @words.first)
+    and is_line_of(script.second, @words.second)
+    and are_lines_of(script.dedication, @words.dedication)
+    and @opening_seal.has_space(script.seals.opening, (@opening_seal.size + 1) / 2)
+    and @name_seal.has_space(script.seals.name, @name_seal.size)
+    and @studio_seal.has_space(script.seals.studio, @studio_seal.size)
+    and script.style == @style
+    and script.smallest == @smallest
+}
+
 pub fn Design.script(self) -> Script {
+  claim @is_set_out_in(result)
+
   (opening, name, studio) = (@opening_seal.height(), @name_seal.height(), @studio_seal.height())
   Script {
     word: measure_line(@words.word),
     first: measure_line(@words.first),
     second: measure_line(@words.second),
-    dedication: @words.dedication.lines().map(measure_line).filter(line => not line.is_empty()),
+    dedication: measure_lines(@words.dedication),
     seals: Seals {
       opening: Extent { width: opening.ceil_div(2), height: opening },
       name: Extent { width: name, height: name },
