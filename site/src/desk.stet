@@ -4,6 +4,7 @@ import extra/undo
 import ./design { Design }
 import ./layout { Layout }
 import ./papers { Paper, Suggestion }
+import ./proposal { Proposal }
 
 // A run of changes in one of these is undone as a single step.
 pub type Field = word | first_line | second_line | dedication | emphasis
@@ -17,26 +18,15 @@ pub live current: Design = @saved.value
 pub live can_undo = @history.can_undo()
 pub live can_redo = @history.can_redo()
 
-pub live script = @current.script()
+live proposal = Proposal(@current)
+
+pub live script = @proposal.script
 pub live first_line: List<Text> = @script.first.map(syllable => syllable.text)
 pub live second_line: List<Text> = @script.second.map(syllable => syllable.text)
 
-pub live suggestions: List<Suggestion> = if @script.is_blank() {
-  []
-} else {
-  papers.suggest(@script, @current.margins, @current.stock, @current.hanging)
-}
-
-// Only a suggestion is ever shown or printed, so a chosen paper gives way while it's too small.
-live is_choice_suggested = @suggestions.any(it => it.paper == @current.paper)
-
-pub live shown_paper: Paper? = if @is_choice_suggested {
-  @current.paper
-} else {
-  papers.best_fit(@suggestions)
-}
-
-pub live shown: Layout? = @suggestions.first_where(it => it.paper == @shown_paper)?.layout
+pub live suggestions: List<Suggestion> = @proposal.suggestions
+pub live shown_paper: Paper? = @proposal.shown?.paper
+pub live shown: Layout? = @proposal.shown?.layout
 
 pub fn change(make_change: fn(edit Design), field: Field? = none) {
   var design = copy @current

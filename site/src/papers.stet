@@ -45,15 +45,25 @@ fn fill_of(layout: Layout, margins: Margins) -> Int {
   if room == 0 { 0 } else { layout.content.width * layout.content.height * 100 / room }
 }
 
-spec fn is_sound(suggestion: Suggestion, script: Script, margins: Margins) -> Bool {
+spec fn hangs_as_asked(paper: Paper, hung: Extent, hanging: Hanging) -> Bool {
+  (hanging != :sideways and hung == paper.upright())
+    or (hanging != :upright and hung == paper.sideways())
+}
+
+pub spec fn is_sound(
+  suggestion: Suggestion,
+  script: Script,
+  margins: Margins,
+  hanging: Hanging,
+) -> Bool {
   (paper, layout) = (suggestion.paper, suggestion.layout)
-  (layout.paper == paper.upright() or layout.paper == paper.sideways())
+  hangs_as_asked(paper, layout.paper, hanging)
     and layout.holds(script, margins)
     and layout.aligns_couplet(script.style.couplet)
     and layout.reads_in_order(script.style)
 }
 
-spec fn is_large_enough(paper: Paper, hanging: Hanging, least: Extent) -> Bool {
+pub spec fn is_large_enough(paper: Paper, hanging: Hanging, least: Extent) -> Bool {
   (hanging != :sideways and paper.upright().holds(least))
     or (hanging != :upright and paper.sideways().holds(least))
 }
@@ -61,7 +71,9 @@ spec fn is_large_enough(paper: Paper, hanging: Hanging, least: Extent) -> Bool {
 // Turns the paper whichever allowed way the script fills better.
 fn try_paper(script: Script, margins: Margins, paper: Paper, hanging: Hanging) -> Suggestion? {
   claim (result is not none) == is_large_enough(paper, hanging, least_paper(script, margins))
-  claim if result is some(found) { found.paper == paper and is_sound(found, script, margins) }
+  claim if result is some(found) {
+    found.paper == paper and is_sound(found, script, margins, hanging)
+  }
 
   var best = if hanging == :sideways { none } else { fit(script, margins, paper.upright()) }
   if hanging != :upright and fit(script, margins, paper.sideways()) is some(turned) {
@@ -79,7 +91,9 @@ pub fn suggest(
   hanging: Hanging,
 ) -> List<Suggestion> {
   // A suggested paper always holds everything, at or above her smallest brush size.
-  claim every found in result { stock.has(found.paper) and is_sound(found, script, margins) }
+  claim every found in result {
+    stock.has(found.paper) and is_sound(found, script, margins, hanging)
+  }
 
   // No paper that's large enough is left out.
   claim every paper in stock {
@@ -99,7 +113,19 @@ pub fn suggest(
 // Good paper is dear, so a smaller one wins if its fill is within this many points of the best.
 const fill_tolerance = 10
 
+spec fn is_nearly_fullest(one: Suggestion, all: [Suggestion]) -> Bool {
+  every other in all { other.fill - one.fill <= 10 }
+}
+
+pub spec fn is_best_fit(paper: Paper, all: [Suggestion]) -> Bool {
+  (any one in all { one.paper == paper and is_nearly_fullest(one, all) }) and every other in all {
+    if is_nearly_fullest(other, all) { paper.surface() <= other.paper.surface() }
+  }
+}
+
 pub fn best_fit(suggestions: [Suggestion]) -> Paper? {
+  claim if result is some(paper) { is_best_fit(paper, suggestions) } else { suggestions.is_empty() }
+
   fullest = try suggestions.map(it => it.fill).max()
   suggestions
     .filter(it => it.fill >= fullest - fill_tolerance)

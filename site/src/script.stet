@@ -29,7 +29,11 @@ fn Script.has_small_writing(self) -> Bool {
   not (@first.is_empty() and @second.is_empty() and @dedication.is_empty())
 }
 
-pub fn Script.is_blank(self) -> Bool { @word.is_empty() and not @has_small_writing() }
+pub fn Script.is_blank(self) -> Bool {
+  claim result == (@word.size + @first.size + @second.size + @dedication.size == 0)
+
+  @word.is_empty() and not @has_small_writing()
+}
 
 // The main word keeps its emphasis even when the other letters are as small as they can be.
 pub fn Script.least_word_size(self) -> Length {
