@@ -60,7 +60,9 @@ pub spec fn Layout.holds(self, script: Script, margins: Margins) -> Bool {
 pub spec fn Layout.aligns_couplet(self, direction: Direction) -> Bool {
   (first, second) = (@passages.first.cells, @passages.second.cells)
   every i in 0..min(first.size, second.size) {
-    are_level(first[i].area, second[i].area, direction) and first[i].baseline == second[i].baseline
+    are_level(first[i].area, second[i].area, direction)
+      and first[i].baseline == second[i].baseline
+      and first[i].size == second[i].size
   }
 }
 
@@ -165,6 +167,17 @@ pub fn fit(script: Script, margins: Margins, paper: Extent) -> Layout? {
 // What would spoil a sheet of good paper never happens to any one syllable.
 pub proof fn no_syllable_is_spoiled(layout: Layout, script: Script, margins: Margins) {
   require layout.holds(script, margins)
+
+  // None is missing from the list that's drawn, or is there twice.
+  claim layout.cells().map(cell => cell.syllable)
+    == script.word + script.first + script.second + script.dedication.flat_map(it => it)
+
+  // None is written over another.
+  claim every later, cell in layout.cells() {
+    every earlier in 0..later { layout.cells()[earlier].area.is_clear_of(cell.area) }
+  }
+
+  // None is too small to write, or runs into a margin or a seal.
   claim every cell in layout.cells() {
     cell.size >= script.smallest
       and cell.holds_its_ink()

@@ -101,6 +101,7 @@ pub spec fn are_paired(first: Block, second: Block) -> Bool {
     and every i in 0..min(first.cells.size, second.cells.size) {
       first.cells[i].area == second.cells[i].area
         and first.cells[i].baseline == second.cells[i].baseline
+        and first.cells[i].size == second.cells[i].size
     }
 }
 
