@@ -5,7 +5,8 @@ import ./geometry { Area }
 import ./guide { Guide, SheetMap }
 import ./layout { Layout }
 import ./scroll { Scroll }
-import ./tiling { Tile, overlap, window }
+import ./sheets { GuideSheet, sheets_for }
+import ./tiling { overlap, window }
 import ./wording { caption, paper_size, unequal_counts }
 
 pub table Contents | label: Str     | has_preview: Bool | has_guides: Bool {
@@ -49,7 +50,8 @@ view Crosses(area: Area) {
   }
 }
 
-view GuidePage(layout: Layout, tile: Tile) {
+view GuidePage(layout: Layout, sheet: GuideSheet) {
+  tile = sheet.tile
   area = tile.area()
 
   <section class="page sheet">
@@ -63,11 +65,7 @@ view GuidePage(layout: Layout, tile: Tile) {
       height="{window.height}mm"
       viewBox="{area.x} {area.y} {area.width} {area.height}"
     >
-      <Guide
-        layout={layout}
-        margins={desk.current.margins}
-        cells={layout.cells().filter(cell => cell.area.overlaps(area))}
-      />
+      <Guide layout={layout} margins={desk.current.margins} cells={sheet.cells}/>
       <Crosses area={area}/>
     </svg>
     <p class="ruler">"At full size, this bar is 100 mm long."</p>
@@ -79,8 +77,8 @@ pub view Printout(contents: Contents) {
     if desk.shown is some(layout) {
       if contents.has_preview { <PreviewPage layout={layout}/> }
       if contents.has_guides {
-        for tile in tiling.tiles(layout.paper) key tile.name() {
-          <GuidePage layout={layout} tile={tile}/>
+        for sheet in sheets_for(layout) key sheet.tile.name() {
+          <GuidePage layout={layout} sheet={sheet}/>
         }
       }
     } else {

@@ -1,4 +1,4 @@
-import test_tabs { css, open_tab }
+import test_tabs { BrowserTab, css, open_tab }
 import ./reading { drawn, enter, open_with_word }
 
 with test_tabs
@@ -21,6 +21,52 @@ test "the printout is a preview and then the sheets, each with its own part of t
     == "Niên | thịnh | vượng | phúc | thọ | vô | biên"
   expect tab.attribute(css(".sheet:nth-child(5) svg"), "viewBox") == "180 230 190 240"
   expect tab.count(css(".cross[stroke=black][transform='translate(185 235)']")) == 4
+}
+
+fn number(tab: BrowserTab, selector: Str, name: Str) -> Int {
+  tab.attribute(css(selector), name)?.to_int() else panic("it's a whole number")
+}
+
+// A syllable in a guide, with where it's drawn and the edges of its cell.
+data Mark { text: Text?, transform: Text?, left: Int, top: Int, right: Int, bottom: Int }
+
+fn marks_in(tab: BrowserTab, guide: Str) -> List<Mark> {
+  List.filled_by(tab.count(css("{guide} .ink")), i => {
+    (ink, cell) = (css("{guide} .ink:nth-child({i + 1})"), "{guide} .cells :nth-child({i + 1})")
+    (left, top) = (number(tab, cell, "x"), number(tab, cell, "y"))
+    Mark {
+      text: tab.attribute(ink, "aria-label"),
+      transform: tab.attribute(ink, "transform"),
+      left,
+      top,
+      right: left + number(tab, cell, "width"),
+      bottom: top + number(tab, cell, "height"),
+    }
+  })
+}
+
+test "every sheet draws just what the whole guide has there, on the paper that she chose" {
+  set_time_limit(5m)
+  tab = open_tab("/")
+  tab.type("Second line", "Niên thịnh vượng phúc thọ")
+  tab.click("40 × 60 cm")
+  tab.click("Guides")
+  whole = marks_in(tab, ".stage")
+  margin = tab.attribute(css(".stage .margin"), "d")
+  tab.set_printing(true)
+  expect whole.size == 20 and tab.count(css(".sheet")) == 9
+  for i in 0..9 {
+    (sheet, x, y) = (".sheet:nth-child({i + 2})", i % 3 * 180, i / 3 * 230)
+    expect tab.attribute(css("{sheet} svg"), "viewBox") == "{x} {y} 190 240"
+    expect marks_in(tab, sheet) == whole.filter(
+      it => it.left < x + 190 and it.right > x and it.top < y + 240 and it.bottom > y
+    )
+    expect tab.attribute(css("{sheet} .margin"), "d") == margin
+    expect tab.count(css("{sheet} .seal")) == 2 and tab.count(css("{sheet} .vacancy rect")) == 2
+  }
+
+  expect tab.texts(css(".preview .alert"))
+    == ["The first line has 7 syllables, and the second has 5."]
 }
 
 test "the guides are printed at full size" {
