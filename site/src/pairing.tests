@@ -23,6 +23,13 @@ test "unequal lines are pointed out, and no word is changed" {
   expect drawn(tab) == "Phúc | an | khang , | vạn | sự | như | ý"
 }
 
+test "a missing space or an emoji doesn't make matched lines seem unequal" {
+  tab = open_tab("/")
+  tab.type("First line", "an ❤\u{fe0f}khang \"như\"ý")
+  tab.type("Second line", "phúc thọ vô biên")
+  expect tab.texts(css(".verdict")) == ["Both lines have 4 syllables."]
+}
+
 test "a single line is pointed out too, and an empty couplet isn't" {
   tab = open_tab("/")
   tab.type("Second line", "")

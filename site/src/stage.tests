@@ -19,6 +19,7 @@ test "the measurements say where the word and each seal go" {
   tab.click("Guides")
   expect tab.attribute(css(".stage .baseline"), "d") == "M120 217h159"
   expect tab.attribute(css(".stage .margin"), "d") == "M120 50H280V360H120Z"
+  expect tab.attribute(css(".stage .centre"), "d") == "M200 0v400"
   expect tab.texts(css(".stage .tile text")) == ["A1", "B1", "C1", "A2", "B2", "C2"]
 }
 

@@ -1,0 +1,47 @@
+import test_tabs { css, open_tab, role }
+import ./design { Design }
+import ./proposal { Proposal }
+import ./reading { open_with_word }
+
+with test_tabs
+
+test "each letter and accent is drawn where it was measured, on the scroll and in print" {
+  set_time_limit(120s)
+  tab = open_with_word("Đượmẫ")
+  chars = "Đu\u{31b}o\u{31b}\u{323}ma\u{302}\u{303}".char_list()
+  for picture in [".stage", ".preview .scroll", ".sheet:nth-child(2)"] {
+    tab.set_printing(picture != ".stage")
+    expect tab.count(css("{picture} .ink path")) == chars.size
+    for i, sign in brush.signs("Đượmẫ") {
+      path = css("{picture} .ink path:nth-child({i + 1})")
+      expect tab.attribute(path, "d") == glyphs[chars[i]].path
+      expect tab.attribute(path, "transform") == "translate({sign.x} {-sign.y})"
+    }
+  }
+}
+
+test "a character that the alphabet lacks is set in type, with its accent" {
+  tab = open_with_word("福 ça")
+  expect tab.texts(css(".stage .ink text")) == ["福", "ç"]
+  expect tab.attribute(css(".stage .ink:first-child text"), "textLength") == "100"
+}
+
+test "each seal is drawn, and listed, in the space that the layout keeps for it" {
+  var design = Design {}
+  design.studio_seal.is_used = true
+  areas = Proposal(design).shown?.layout.areas else panic("it fits")
+  tab = open_tab("/")
+  tab.click(role(:checkbox, "Studio seal"))
+  for (name, area) in [("Opening", areas.opening), ("Name", areas.name), ("Studio", areas.studio)] {
+    tab.click(role(:tab, "Scroll"))
+    outline = css(".stage [aria-label='{name} seal'] rect:first-child")
+    expect tab.attribute(outline, "x") == "{area.x}.5"
+      and tab.attribute(outline, "y") == "{area.y}.5"
+
+    tab.click(role(:tab, "Measurements"))
+    listed = tab.texts(css(".measurements td"))
+    row = listed.find("{name} seal") else panic("it's listed")
+    expect listed[row + 1].to_float() == F64(2 * area.x + area.width) / 2.0
+    expect listed[row + 2] == "{area.y + area.height}"
+  }
+}
