@@ -48,6 +48,8 @@ pub data Design {
 pub Design is Json
 
 pub fn Design.clear_for_next_visitor(edit self) {
+  claim self == Design { ..old self, words: Words {}, paper: none }
+
   @words = Words {}
   @paper = none
 }

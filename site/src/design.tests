@@ -9,3 +9,7 @@ test "an oval's width is rounded up, and a seal that isn't used takes no space" 
   expect design.script().seals
     == Seals { opening: Extent { width: 16, height: 31 }, name: Extent { width: 25, height: 25 } }
 }
+
+test "a design reads back just as it was saved" (design: Design) {
+  expect json.decode<Design>(json.encode(design)) == design
+}

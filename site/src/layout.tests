@@ -31,6 +31,13 @@ fn whole_script(style: Style) -> Script {
   }
 }
 
+// The word is 45 mm, and 90 + 17 + 45 by 54. A column has seven cells of 11 mm, with gaps of 2. The
+// dedication wraps to two such lines, and the gaps between the parts are 9.
+test "the least paper for a whole scroll is just the sum of its parts and her margins" {
+  expect least_paper(whole_script(Style {}), usual)
+    == Extent { width: 30 + 152 + 30, height: 50 + 54 + 9 + 89 + 9 + 24 + 40 }
+}
+
 test "on the least paper, the small letters stop at her brush and the word keeps its emphasis" (
   style: Style,
 ) {

@@ -19,6 +19,7 @@ pub fn Paper.surface(self) -> Int { @short * @long }
 // The smallest paper in whole centimetres that holds `least`, unless that's too long to handle.
 pub fn Paper.cut_for(least: Extent) -> Paper? {
   claim if result is some(paper) { is_large_enough(paper, :either, least) }
+  claim (result is none) == (max(least.width, least.height) > 3000)
 
   width = try Side.of(max(least.width, 50).ceil_div(10) * 10)
   height = try Side.of(max(least.height, 50).ceil_div(10) * 10)

@@ -11,6 +11,12 @@ fn offered(smallest: Size, hanging: Hanging) -> List<(Int, Int, Int)> {
 expect offered(10, :either) == [(300, 200, 75), (400, 400, 65)]
 expect offered(10, :upright) == [(200, 300, 40), (400, 400, 65)]
 
+test Paper.cut_for {
+  Extent { width: 301, height: 200 } => Paper(200, 310)
+  Extent { width: 0, height: 3000 }  => Paper(50, 3000)
+  Extent { width: 3001, height: 50 } => none
+}
+
 test "a paper is dropped as soon as the brush is too large for it" {
   expect offered(91, :either).size == 2 and offered(92, :either) == [(400, 400, 65)]
   expect offered(70, :upright).size == 2 and offered(71, :upright).size == 1
