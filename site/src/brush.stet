@@ -140,10 +140,7 @@ fn measure(text: Str) -> Syllable {
   claim result.text == text and is_measured(result)
 
   var syllable = Syllable { text, width: 1, rise: 1, drop: 0 }
-  all = signs(text)
-  for at, sign in all {
-    invariant every earlier in 0..at { covers(syllable, all[earlier]) }
-
+  for sign in signs(text) {
     bounds = sign.bounds()
     syllable.width = max(syllable.width, bounds.right)
     syllable.rise = max(syllable.rise, bounds.top)

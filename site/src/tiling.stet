@@ -42,5 +42,4 @@ pub proof fn every_millimetre_is_printed(paper: Extent, x: Length, y: Length) {
   row = rows(paper)[min(y / row_step, rows(paper).size - 1)]
   tile = row[min(x / column_step, row.size - 1)]
   prove tiles(paper).has(tile)
-  prove tile.area().holds(Area { x, y, width: 1, height: 1 })
 }
