@@ -26,39 +26,58 @@ server, and the work is kept in the browser.
 
 ## The rules, and how each is checked
 
+The proofs run from her design, which is all that she has typed and chosen, to the layout that's
+shown and the list of syllables for each printed sheet. No proof covers a view, so taking her input
+and drawing the result are only tested, by reading the page back.
+
 **Syllables are never split, or separated from their tone marks.**
-- Proved: cutting text into pieces loses no character, and no cut falls between two Vietnamese
-  letters or before a combining accent. A layout has each syllable that it's given, once and in order.
-- Only tested: that the text is cut at every syllable, tidying the spaces in each piece, and drawing
-  each letter with its marks.
+- Proved: what she types is cut between every two syllables, and nowhere else. No cut falls between
+  two Vietnamese letters or before a combining accent. No character but a space is lost or changed,
+  apart from a byte order mark at either end of a line, and no space is put where she typed none.
+  Each letter and accent of a syllable gets a sign to draw.
+- Proved: a layout has each syllable once, and they stand on the paper in reading order, across or
+  downward as she asked. A dedication's columns start from the side that she chose.
+- Only tested: which characters are digits, Hán, loose accents or rarer punctuation; which of two
+  syllables a bracket or a quote goes with; and placing each accent by its own vowel.
 
 **A couplet's lines align position by position, and unequal counts are pointed out without changing
 the words.**
-- Proved: on every suggested paper, the two cells at each position are the same size and line up.
-  The lines are judged unequal exactly when their counts differ, and pairing them adds, drops and
-  moves no syllable.
-- Only tested: the warnings that the page shows, its outlines of empty positions and its tone hints.
+- Proved: on every suggested paper, the two cells at each position line up, and have the same size,
+  baseline and letter size. The first line comes before the second. The lines are judged unequal
+  exactly when their counts differ, and pairing them adds, drops and moves no syllable.
+- Only tested: passing the two lines to that judgment, the warnings that the page shows, its
+  outlines of empty positions and its tone hints.
 
 **A suggested paper holds everything at or above her smallest brush size.**
-- Proved: every syllable is at least that size, and its measured ink fits its cell. The cells and
-  the seal spaces are inside her margins, and none overlaps another. Every paper in her stock that's
-  as large as the composition at its smallest is suggested, if it can hang the way that she asked.
-- Only tested: measuring the ink, passing her settings to the layout, working out that smallest
-  composition, growing the letters to fill the paper, choosing the best fit, and drawing it.
+- Proved: every syllable that she typed is at least that size, and its cell has room for the box
+  around each of its letters and tone marks. Each seal that she uses has a space of its size. The
+  cells and the seal spaces are inside her margins, and none overlaps another.
+- Proved: each suggestion is in her stock, and hangs the way that she asked. Once there are words,
+  every such paper that's as large as the composition at its smallest is suggested. The layout to
+  show and print is one of the suggestions: her choice if that's among them, or else the best fit.
+- Only tested: that each letter's outline is inside its box, which is tried for the whole alphabet;
+  working out that smallest composition; wrapping a dedication; growing the letters to fill the
+  paper; and working out the fill, by which the best fit is chosen.
 
 **The guides cover the paper at full size.**
-- Proved: every millimetre of the paper falls on one of the sheets.
-- Only tested: what each sheet draws, and its scale. Page breaks were checked by hand in Chromium's
-  PDFs, and not on a real printer.
+- Proved: every millimetre of the paper falls on one of the sheets, and each sheet is given just the
+  syllables whose cells fall on it, even in part.
+- Only tested: that a sheet draws those, with the margins and the seals, and its scale. Page breaks
+  were checked by hand in Chromium's PDFs, and not on a real printer.
 
-The proofs are about calls that return, so they don't rule out a panic. Saving and Undo are only
-tested. A character that the alphabet lacks, such as a Hán character, is set in the device's own
-type in a box of a fixed size, and its ink isn't measured.
+The proofs are about calls that return, so they don't rule out a panic, which the tests look for with
+generated designs. They take Unicode's tables, and its division of text into letters with their
+accents, from Stet's library. Saving and Undo are only tested. A character that the alphabet lacks,
+such as a Hán character, is set in the device's own type in a box of a fixed size, and its ink isn't
+measured.
 
 ## Other things that it does
 
 - Spaces and punctuation separate syllables, and each Hán character is one. Punctuation stays with a
-  syllable, and doesn't count as a position.
+  syllable, and doesn't count as a position unless it's all that a line has.
+- An apostrophe, a loose accent or an invisible character doesn't separate syllables, and nor does
+  one punctuation mark between two digits, as in 6.2.2027. A combining accent joins what's on either
+  side of it, so one that's typed after a space goes back onto its letter.
 - The main word keeps its emphasis over the couplet. A paper that could only hold everything by
   shrinking the word further counts as too small.
 - A dedication is about half the couplet's size. It keeps the lines that were typed, and wraps long
@@ -75,9 +94,9 @@ type in a box of a fixed size, and its ink isn't measured.
     stet release                      # writes the site to site/dist
 
 In site/src, the rules have no vars or views. Text passes through `syllables` and `brush`, then
-`lines`, `paragraph`, `arrangement` and `script`, and then `layout`, `papers` and `tiling`. `design`
-is what's saved, `desk` has the state, and `app` draws the panels. The letters' strokes are in
-alphabet.txt.
+`lines`, `paragraph`, `arrangement` and `script`, and then `layout`, `papers`, `tiling` and `sheets`.
+`design` is what's saved, and `proposal` joins it to what's shown, so start there to read the claims.
+`desk` has the state, and `app` draws the panels. The letters' strokes are in alphabet.txt.
 
 The page uses Stet's look, tabs, dialog, tooltips, icons, data_table, zoomable and undo. It leaves
 out these parts:
