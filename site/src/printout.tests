@@ -111,3 +111,12 @@ test "unequal lines are pointed out before printing, and a blank scroll can't be
   tab.click("Next visitor")
   expect tab.is_disabled("Print")
 }
+
+// A browser shrinks the whole printout, guides and all, to fit its widest page.
+test "a line that's typed with no spaces doesn't widen the printout" {
+  set_time_limit(120s)
+  tab = open_tab("/")
+  tab.paste("First line", "Xuân,an,khang,đức,tài,như,ý,".repeat(4))
+  tab.set_printing(true)
+  expect tab.count(css(".sheet")) > 0 and not tab.overflows_horizontally(css(".page"))
+}
