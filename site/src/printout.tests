@@ -1,4 +1,8 @@
+import json
 import test_tabs { BrowserTab, css, open_tab }
+import ./arrangement { Style }
+import ./design { Design, Words }
+import ./papers { Paper }
 import ./reading { drawn, enter, open_with_word }
 
 with test_tabs
@@ -112,11 +116,43 @@ test "unequal lines are pointed out before printing, and a blank scroll can't be
   expect tab.is_disabled("Print")
 }
 
-// A browser shrinks the whole printout, guides and all, to fit its widest page.
 test "a line that's typed with no spaces doesn't widen the printout" {
   set_time_limit(120s)
   tab = open_tab("/")
   tab.paste("First line", "Xuân,an,khang,đức,tài,như,ý,".repeat(4))
   tab.set_printing(true)
   expect tab.count(css(".sheet")) > 0 and not tab.overflows_horizontally(css(".page"))
+}
+
+// Each field at great length, and then all of them, in each way that text can fail to wrap.
+fn long_words() -> List<Words> {
+  ["an ", "an,", "nghiêng", "_", "福", "an\n", "\n"].flat_map(part => {
+    long = "Ẩn{part.repeat(60)}"
+    [
+      Words { word: long },
+      Words { first: long },
+      Words { second: long },
+      Words { dedication: long },
+      Words { word: long, first: long, second: "{long} an", dedication: long },
+    ]
+  })
+}
+
+fn print_words(tab: BrowserTab, words: Words) {
+  var design = Design { words, style: Style { emphasis: 2 }, smallest: 3 }
+  design.add_paper(Paper(700, 3000))
+  tab.store(:local, "scroll", json.encode(design))
+  tab.set_printing(true)
+}
+
+// A browser shrinks the whole printout, guides and all, to fit its widest page.
+test "whatever the words, the printout is no wider than A4 inside its margins" {
+  set_time_limit(5m)
+  tab = open_tab("/")
+  tab.resize((210 - 2 * 9) * 960 / 254, 900)
+  for words in long_words() {
+    print_words(tab, words)
+    expect tab.count(css(".preview")) == 1 and tab.count(css(".sheet")) > 0
+    expect not tab.overflows_horizontally(css("html"))
+  }
 }
