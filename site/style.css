@@ -284,7 +284,12 @@
 .preview > .scroll { grid-column: 1 / -1 }
 .preview > .map { height: 58mm }
 .preview h2 { margin: 0 0 2mm; font-size: 20pt }
-.preview p { margin: 0 0 2mm; font: 12pt/1.35 var(--font-heading); white-space: pre-line }
+.preview p { margin: 0 0 2mm; font: 12pt/1.35 var(--font-heading) }
+.preview .dedication { font-style: italic }
+.preview .syllable { white-space: nowrap }
+
+/* If anything stuck out sideways, the browser would shrink the guides along with it. */
+.preview > div { overflow-x: clip }
 
 .sheet > p { height: 7mm; margin: 0; font-size: 9pt; line-height: 6mm }
 .sheet strong { margin-right: 2mm; font-size: 13pt }

@@ -1,4 +1,5 @@
 // What goes to the printer. It's always in the page, so the browser's own Print command works too.
+import ./block { Syllable }
 import ./couplet
 import ./desk
 import ./geometry { Area }
@@ -21,15 +22,28 @@ pub view UnequalWarning() {
   }
 }
 
+// A browser can wrap this between any two syllables, and nowhere else.
+view Line(syllables: [Syllable]) {
+  for i, syllable in syllables key i {
+    if i > 0 { " " }
+    <span class="syllable">{syllable.text}</span>
+  }
+}
+
 view PreviewPage(layout: Layout) {
-  words = desk.current.words
+  script = desk.script
 
   <section class="page preview">
     <Scroll layout={layout} tint={desk.current.tint}/>
     <div>
-      <h2 lang="vi">{words.word}</h2>
-      <p lang="vi">{words.first}<br/>{words.second}</p>
-      <p lang="vi"><i>{words.dedication}</i></p>
+      <h2 lang="vi"><Line syllables={script.word}/></h2>
+      <p lang="vi"><Line syllables={script.first}/><br/><Line syllables={script.second}/></p>
+      <p class="dedication" lang="vi">
+        for i, line in script.dedication key i {
+          if i > 0 { <br/> }
+          <Line syllables={line}/>
+        }
+      </p>
       <small>{caption(layout)}</small>
       <UnequalWarning/>
     </div>

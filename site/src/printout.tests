@@ -124,6 +124,15 @@ test "a line that's typed with no spaces doesn't widen the printout" {
   expect tab.count(css(".sheet")) > 0 and not tab.overflows_horizontally(css(".page"))
 }
 
+test "the preview spells out the same syllables as the scroll, each with its tone mark" {
+  set_time_limit(120s)
+  tab = open_tab("/")
+  tab.type("Main word", "Phu \u{301}c,Lộc")
+  tab.set_printing(true)
+  expect tab.texts(css(".preview h2")) == ["Phu\u{301}c, Lộc"]
+  expect tab.texts(css(".preview .syllable")).join(" | ") == drawn(tab, picture: ".preview .scroll")
+}
+
 // Each field at great length, and then all of them, in each way that text can fail to wrap.
 fn long_words() -> List<Words> {
   ["an ", "an,", "nghiêng", "_", "福", "an\n", "\n"].flat_map(part => {
@@ -140,7 +149,7 @@ fn long_words() -> List<Words> {
 
 fn print_words(tab: BrowserTab, words: Words) {
   var design = Design { words, style: Style { emphasis: 2 }, smallest: 3 }
-  design.add_paper(Paper(700, 3000))
+  design.add_paper(Paper(800, 1400))
   tab.store(:local, "scroll", json.encode(design))
   tab.set_printing(true)
 }
