@@ -165,3 +165,12 @@ test "whatever the words, the printout is no wider than A4 inside its margins" {
     expect not tab.overflows_horizontally(css("html"))
   }
 }
+
+test "a dedication of many lines leaves room for the scroll, and stays off the first sheet" {
+  set_time_limit(120s)
+  tab = open_tab("/")
+  print_words(tab, Words { word: "Phúc", dedication: "Kính tặng ông bà\n".repeat(45) })
+  caption = tab.bounding_box(css(".preview small"))
+  expect caption.y + caption.height <= tab.bounding_boxes(css(".sheet"))[0].y
+  expect tab.bounding_box(css(".preview .scroll")).height > 300.0
+}
