@@ -174,3 +174,18 @@ test "a dedication of many lines leaves room for the scroll, and stays off the f
   expect caption.y + caption.height <= tab.bounding_boxes(css(".sheet"))[0].y
   expect tab.bounding_box(css(".preview .scroll")).height > 300.0
 }
+
+test "whatever the words, the preview's page has the scroll, the caption, the warning and the map" {
+  set_time_limit(5m)
+  tab = open_tab("/")
+  for words in long_words() {
+    print_words(tab, words)
+    page = tab.bounding_box(css(".preview"))
+    expect millimetres(page.height) == "255"
+    expect tab.bounding_box(css(".preview .scroll")).height > page.height / 4.0
+    expect tab.is_visible(css(".preview .alert")) == (words.first != words.second)
+    for part in tab.bounding_boxes(css(".preview :is(.scroll, h2, p, small, .map)")) {
+      expect page.y <= part.y and part.y + part.height < page.y + page.height + 0.1
+    }
+  }
+}
