@@ -274,7 +274,6 @@
 .page { width: 190mm; margin: 0 auto; break-inside: avoid }
 .page + .page { break-before: page }
 
-/* The picture gives way to a long dedication, so that the preview stays on one page. */
 .preview {
   display: grid;
   grid-template: minmax(0, 1fr) auto / minmax(0, 1fr) 60mm;
@@ -283,13 +282,20 @@
 }
 .preview > .scroll { grid-column: 1 / -1 }
 .preview > .map { height: 58mm }
-.preview h2 { margin: 0 0 2mm; font-size: 20pt }
-.preview p { margin: 0 0 2mm; font: 12pt/1.35 var(--font-heading) }
-.preview .dedication { font-style: italic }
+.preview h2 { --lines: 2; margin: 0 0 1mm; font-size: 20pt; line-height: 1.5 }
+.preview p { --lines: 3; margin: 0 0 2mm; font: 12pt/1.35 var(--font-heading) }
+.preview .first { margin: 0 }
+.preview .dedication { --lines: 16; font-style: italic }
 .preview .syllable { white-space: nowrap }
 
-/* If anything stuck out sideways, the browser would shrink the guides along with it. */
-.preview > div { overflow-x: clip }
+/* Very long words are cut short here, since the picture has them all. If they stuck out sideways,
+   the browser would shrink the guides along with them. */
+.preview [lang=vi] {
+  display: -webkit-box;
+  -webkit-box-orient: vertical;
+  -webkit-line-clamp: var(--lines);
+  overflow: hidden;
+}
 
 .sheet > p { height: 7mm; margin: 0; font-size: 9pt; line-height: 6mm }
 .sheet strong { margin-right: 2mm; font-size: 13pt }

@@ -37,7 +37,8 @@ view PreviewPage(layout: Layout) {
     <Scroll layout={layout} tint={desk.current.tint}/>
     <div>
       <h2 lang="vi"><Line syllables={script.word}/></h2>
-      <p lang="vi"><Line syllables={script.first}/><br/><Line syllables={script.second}/></p>
+      <p class="first" lang="vi"><Line syllables={script.first}/></p>
+      <p lang="vi"><Line syllables={script.second}/></p>
       <p class="dedication" lang="vi">
         for i, line in script.dedication key i {
           if i > 0 { <br/> }
