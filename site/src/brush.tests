@@ -74,3 +74,7 @@ test "each tone mark is above or below its own vowel, between the letters on eit
     }
   }
 }
+
+test "a tone mark is drawn on its vowel, though pasted text has an invisible character between" {
+  expect signs("Phu\u{200b}\u{301}c") == signs("Phúc")
+}
