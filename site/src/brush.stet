@@ -89,15 +89,55 @@ fn flush_left(all: [Sign]) -> List<Sign> {
   moved
 }
 
+fn is_visible(char: Char) -> Bool {
+  not char.is_space() and not unicode.is_default_ignorable(char)
+}
+
+fn is_accent(char: Char) -> Bool { char is '\u{300}'..='\u{36f}' and is_visible(char) }
+
+// Drops whatever invisible stands before an accent, since Unicode would part it from its letter.
+fn closed_up(syllable: Str) -> Text {
+  spec kept = result.char_list()
+  claim kept.filter(is_visible) == syllable.char_list().filter(is_visible)
+  claim every at in 1..kept.size {
+    if is_accent(kept[at]) { is_visible(kept[at - 1]) }
+  }
+
+  typed = syllable.char_list()
+  var chars = List<Char>(), gap = List<Char>()
+  for i, char in typed {
+    invariant chars.filter(is_visible) == typed[..i].filter(is_visible)
+    invariant gap.filter(is_visible) == [] and every it in gap { not is_visible(it) }
+    invariant chars.is_empty() or is_visible(chars[chars.size - 1])
+    invariant every at in 1..chars.size {
+      if is_accent(chars[at]) { is_visible(chars[at - 1]) }
+    }
+
+    if is_visible(char) {
+      if not is_accent(char) { chars.extend(gap) }
+      gap.clear()
+      chars.push(char)
+    } else {
+      gap.push(char)
+    }
+  }
+
+  chars.extend(gap)
+  text = Text.from_chars(chars)
+  prove text.char_list() == chars
+  text
+}
+
 fn graphemes_of(syllable: Str) -> List<Str> { unicode.graphemes(syllable).list() }
 
 // The signs of a syllable, with the left edge of their ink at 0.
 pub fn signs(syllable: Str) -> List<Sign> {
   // No letter or tone mark is left out, added or changed.
-  claim result.flat_map(parts_drawn) == graphemes_of(syllable).flat_map(parts_of)
+  claim result.flat_map(parts_drawn) == graphemes_of(closed_up(syllable)).flat_map(parts_of)
   claim every sign in result { 0 <= sign.x + sign.form.bounds().left }
 
-  graphemes = graphemes_of(syllable)
+  text = closed_up(syllable)
+  graphemes = graphemes_of(text)
   var all = List<Sign>(), x = 0
   for at, grapheme in graphemes {
     invariant all.flat_map(parts_drawn) == graphemes[..at].flat_map(parts_of)
