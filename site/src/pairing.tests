@@ -48,3 +48,12 @@ test "lines that seem reversed are swapped only when she asks" {
   expect tab.value("First line") == "như ý" and tab.value("Second line") == "vô biên"
   expect not tab.is_visible("Swap the lines")
 }
+
+test "a pasted blank or a keycap doesn't make unequal lines seem matched" {
+  tab = open_tab("/")
+  tab.type("Second line", "vạn sự")
+  for typed in ["an\u{3164}khang vui", "an #\u{fe0f}\u{20e3}khang vui", "an \u{34f}khang vui"] {
+    tab.type("First line", typed)
+    expect tab.has_text(css(".verdict"), "has 3 syllables, and the second has 2.")
+  }
+}
