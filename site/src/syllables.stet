@@ -6,8 +6,9 @@ import unicode
 // `joiner`, such as an apostrophe or a loose accent, may be at either end or in the middle.
 type Kind = letter | digit | mark | joiner | han | opener | punctuation | space
 
-// The five tone marks, and the circumflex, the breve and the horn, are all in this range.
-spec fn is_accent(char: Char) -> Bool { '\u{300}' <= char <= '\u{36f}' }
+// The five tone marks, and the circumflex, the breve and the horn, are all in this range. U+034F is
+// there too, but it's invisible.
+spec fn is_accent(char: Char) -> Bool { '\u{300}' <= char <= '\u{36f}' and char != '\u{34f}' }
 
 // These ranges have all the letters of Vietnamese, with their accents or without.
 spec fn is_vietnamese_letter(char: Char) -> Bool {
@@ -99,6 +100,24 @@ spec fn lacks_a_cut(piece: [Char]) -> Bool {
   }
 }
 
+// Whether a piece has a letter and then a space, with no accent after that to close it up.
+spec fn ends_in_a_gap(piece: [Char]) -> Bool {
+  char = piece.last() else return false
+  before = piece[..piece.size - 1]
+  if char.is_space() {
+    return before.any(is_vietnamese_letter) or ends_in_a_gap(before)
+  }
+
+  not is_accent(char) and ends_in_a_gap(before)
+}
+
+// Whether a piece has letters on both sides of such a space, whatever else is between them.
+spec fn spans_a_gap(piece: [Char]) -> Bool {
+  any at in 0..piece.size {
+    is_vietnamese_letter(piece[at]) and ends_in_a_gap(piece[..at])
+  }
+}
+
 spec fn is_sounded(char: Char) -> Bool { kind_of(char) is :letter | :digit | :han | :mark }
 
 // The kinds of the last two characters that aren't joiners.
@@ -135,7 +154,9 @@ spec fn syllables_in(chars: [Char]) -> [[Char]] {
 spec fn are_pieces_of(cut: [List<Char>], chars: [Char]) -> Bool {
   cut.flat_map(piece => piece) == chars
     and (chars.is_empty() or cut.map(piece => piece.filter(is_sounded)) == syllables_in(chars))
-    and (every piece in cut { piece.size > 0 and not lacks_a_cut(piece) })
+    and (every piece in cut {
+      piece.size > 0 and not lacks_a_cut(piece) and not spans_a_gap(piece)
+    })
     and every i in 1..cut.size { may_follow(cut[i - 1], cut[i]) }
 }
 

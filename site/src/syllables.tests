@@ -100,3 +100,18 @@ test "a line that's built from known syllables is cut back into them" (
 
   expect split(typed) == expected
 }
+
+// These are drawn as part of a word, or take no room at all.
+fn may_join(char: Char) -> Bool {
+  if unicode.is_default_ignorable(char) { return unicode.category(char) != :other_letter }
+  if unicode.mark_category(char) is not none or "'’´`^~˜˘".char_list().has(char) { return true }
+  (unicode.is_letter(char) or unicode.is_digit(char)) and unicode.script(char) != :han
+}
+
+test "every other character between two syllables parts them" {
+  set_time_limit(120s)
+  for code in 0..0x20000 {
+    char = Char.of(code) else continue
+    if not may_join(char) { expect split("an{char}khang").size >= 2 }
+  }
+}
