@@ -2,9 +2,15 @@
 // place where one could be split or lose a tone mark.
 import unicode
 
-// A `mark` clings to whatever is before it, and an `opener`, such as a bracket, to what follows. A
-// `joiner`, such as an apostrophe or a loose accent, may be at either end or in the middle.
-type Kind = letter | digit | mark | joiner | han | opener | punctuation | space
+// An `accent` joins what's on either side of it. Any other `mark`, such as a keycap, only clings to
+// what's before it, and an `opener`, such as a bracket, to what follows. A `joiner`, such as an
+// apostrophe or a loose accent, may be at either end or in the middle.
+type Kind = letter | digit | accent | mark | joiner | han | opener | punctuation | space
+
+// These neither make a cut nor prevent one.
+fn Kind.is_neutral(self) -> Bool { self is :mark | :joiner }
+
+fn Kind.clings(self) -> Bool { self is :accent | :mark }
 
 // The five tone marks, and the circumflex, the breve and the horn, are all in this range. U+034F is
 // there too, but it's invisible.
@@ -26,13 +32,15 @@ spec fn is_separator(char: Char) -> Bool {
 fn kind_of(char: Char) -> Kind {
   claim (result == :space) == char.is_space()
   claim if is_separator(char) { result is :space | :opener | :punctuation }
-  claim if is_accent(char) { result == :mark }
+  claim is_accent(char) == (result == :accent)
   claim if is_vietnamese_letter(char) { result == :letter }
 
   match char {
     '×' | '÷' => :punctuation
     'A'..='Z' | 'a'..='z' | '\u{c0}'..='\u{24f}' | '\u{1e00}'..='\u{1eff}' => :letter
-    '\u{300}'..='\u{36f}' => :mark
+    '\u{34f}' => :mark
+    '\u{300}'..='\u{36f}' => :accent
+    '\u{115f}' | '\u{1160}' | '\u{3164}' | '\u{ffa0}' => :punctuation  // These look like spaces.
     '\'' | '’' | '´' | '`' | '^' | '~' | 'ˆ' | '˜' | '˘' => :joiner
     '(' | '[' | '“' | '‘' | '«' | '「' | '《' => :opener
     else => kind_by_unicode(char)
@@ -74,7 +82,7 @@ fn part_opening(piece: [Char]) -> (List<Char>, List<Char>) {
 
   var size = piece.size
   for at in reverse 1..piece.size {
-    if is_spoken(piece[at]) or kind_of(piece[at]) == :mark { break }
+    if is_spoken(piece[at]) or kind_of(piece[at]).clings() { break }
     if opens(piece[at - 1], piece[at]) { size = at }
   }
 
@@ -102,6 +110,8 @@ spec fn lacks_a_cut(piece: [Char]) -> Bool {
 
 // Whether a piece has a letter and then a space, with no accent after that to close it up.
 spec fn ends_in_a_gap(piece: [Char]) -> Bool {
+  claim if result { piece.any(is_vietnamese_letter) }
+
   char = piece.last() else return false
   before = piece[..piece.size - 1]
   if char.is_space() {
@@ -118,13 +128,15 @@ spec fn spans_a_gap(piece: [Char]) -> Bool {
   }
 }
 
-spec fn is_sounded(char: Char) -> Bool { kind_of(char) is :letter | :digit | :han | :mark }
+spec fn is_sounded(char: Char) -> Bool {
+  kind_of(char) is :letter | :digit | :han | :accent | :mark
+}
 
-// The kinds of the last two characters that aren't joiners.
+// The kinds of the last two characters that aren't neutral.
 spec fn last_kinds(chars: [Char]) -> (Kind, Kind) {
   char = chars.last() else return (:space, :space)
   before = last_kinds(chars[..chars.size - 1])
-  if kind_of(char) == :joiner { before } else { (before.1, kind_of(char)) }
+  if kind_of(char).is_neutral() { before } else { (before.1, kind_of(char)) }
 }
 
 // Whether `char` starts a syllable other than the first.
@@ -170,12 +182,17 @@ fn pieces(chars: [Char]) -> List<List<Char>> {
   var earlier = Kind.space, last = Kind.space
   for at, char in chars {
     invariant done.flat_map(it => it) + piece == chars[..at]
-    invariant every it in done { it.size > 0 and not lacks_a_cut(it) }
-    invariant not lacks_a_cut(piece)
+    invariant every it in done { it.size > 0 and not lacks_a_cut(it) and not spans_a_gap(it) }
+    invariant not lacks_a_cut(piece) and not spans_a_gap(piece)
+    invariant if piece.any(is_vietnamese_letter) { at > first_spoken }
+    invariant if ends_in_a_gap(piece) { is_break(earlier, last, :digit) }
     invariant every i in 1..done.size { may_follow(done[i - 1], done[i]) }
     invariant if done.last() is some(before) { at > 0 and may_follow(before, piece) }
     invariant if at > 0 { piece.size > 0 and piece[piece.size - 1] == chars[at - 1] }
-    invariant if at > 0 and kind_of(chars[at - 1]) != :joiner { last == kind_of(chars[at - 1]) }
+    invariant if at > 0 and not kind_of(chars[at - 1]).is_neutral() {
+      last == kind_of(chars[at - 1])
+    }
+
     invariant (earlier, last) == last_kinds(chars[..at])
     invariant done.map(it => it.filter(is_sounded)) + [piece.filter(is_sounded)]
       == syllables_in(chars[..at])
@@ -191,7 +208,7 @@ fn pieces(chars: [Char]) -> List<List<Char>> {
     }
 
     piece.push(char)
-    if kind != :joiner { (earlier, last) = (last, kind) }
+    if not kind.is_neutral() { (earlier, last) = (last, kind) }
   }
 
   if not piece.is_empty() { done.push(piece) }
@@ -224,7 +241,7 @@ fn spell(piece: [Char]) -> Text {
     invariant spelled.is_empty() or not spelled[spelled.size - 1].is_space()
 
     if char.is_space() { continue }
-    if not spelled.is_empty() and piece[at - 1].is_space() and kind_of(char) != :mark {
+    if not spelled.is_empty() and piece[at - 1].is_space() and not kind_of(char).clings() {
       spelled.push(' ')
     }
 
