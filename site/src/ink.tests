@@ -1,4 +1,4 @@
-import test_tabs { css, open_tab, role }
+import test_tabs { BrowserTab, css, open_tab, role }
 import ./design { Design }
 import ./proposal { Proposal }
 import ./reading { open_with_word }
@@ -44,4 +44,18 @@ test "each seal is drawn, and listed, in the space that the layout keeps for it"
     expect listed[row + 1].to_float() == F64(2 * area.x + area.width) / 2.0
     expect listed[row + 2] == "{area.y + area.height}"
   }
+}
+
+test "a Đức that's pasted with the look-alike letter Eth is brushed just like any other" {
+  (pasted, typed) = (brush.measure_line("\u{d0}ức")[0], brush.measure_line("Đức")[0])
+  expect (pasted.width, pasted.rise, pasted.drop) == (typed.width, typed.rise, typed.drop)
+}
+
+// A capital is at least 0.65 of the font's size, in each of the fonts that style.css names.
+fn capital_height(tab: BrowserTab, text: Str) -> F64 {
+  0.65 * (tab.attribute(css(text), "font-size")?.to_float() else panic("it has a size"))
+}
+
+test "the capital of a foreign visitor's name is as tall as the other capitals" {
+  expect capital_height(open_with_word("Łucja"), ".stage .ink text") >= 100.0
 }
