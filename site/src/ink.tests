@@ -1,4 +1,5 @@
 import test_tabs { BrowserTab, css, open_tab, role }
+import unicode
 import ./design { Design }
 import ./proposal { Proposal }
 import ./reading { open_with_word }
@@ -51,11 +52,30 @@ test "a Đức that's pasted with the look-alike letter Eth is brushed just like
   expect (pasted.width, pasted.rise, pasted.drop) == (typed.width, typed.rise, typed.drop)
 }
 
-// A capital is at least 0.65 of the font's size, in each of the fonts that style.css names.
+// A capital is 0.65 of the font's size in Liberation Serif, and a little more in most serif fonts.
 fn capital_height(tab: BrowserTab, text: Str) -> F64 {
   0.65 * (tab.attribute(css(text), "font-size")?.to_float() else panic("it has a size"))
 }
 
 test "the capital of a foreign visitor's name is as tall as the other capitals" {
   expect capital_height(open_with_word("Łucja"), ".stage .ink text") >= 100.0
+}
+
+test "each Latin, Greek and Cyrillic capital is drawn as tall as its cell's size, and has the room" {
+  set_time_limit(5m)
+  tab = open_with_word("")
+  for code in 0..0x2000 {
+    capital = Char(code)
+    if not unicode.is_upper(capital) or unicode.script(capital) is not :latin | :greek | :cyrillic {
+      continue
+    }
+
+    expect brush.measure_line("{capital}")[0].rise >= 100
+    if brush.signs("{capital}")[0].form is :brushed(letter) {
+      expect glyphs[letter].bounds.top >= 100 and glyphs[letter].bounds.bottom <= 2
+    } else {
+      tab.type("Main word", "{capital}")
+      expect capital_height(tab, ".stage .ink text") >= 100.0
+    }
+  }
 }
