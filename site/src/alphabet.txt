@@ -34,6 +34,8 @@ B 78 | 25,95,8 22,55,14 18,4,9 | 1,82,2 20,97,6 48,100,8 64,83,13 54,62,7 32,53,
 C 74 | 63,76,5 68,91,12 54,101,7 27,88,8 9,52,15 13,15,14 35,0,9 58,7,5 75,23,1
 D 88 | 27,93,8 24,55,14 20,5,9 | 0,84,2 20,98,7 50,97,9 74,75,14 76,40,14 56,9,8 28,0,7 3,7,2
 Đ 88 | 27,93,8 24,55,14 20,5,9 | 0,84,2 20,98,7 50,97,9 74,75,14 76,40,14 56,9,8 28,0,7 3,7,2 | -1,47,5 24,51,9 52,55,2
+# This is Eth, U+00D0, which text from the web often has for the letter above.
+Ð 88 | 27,93,8 24,55,14 20,5,9 | 0,84,2 20,98,7 50,97,9 74,75,14 76,40,14 56,9,8 28,0,7 3,7,2 | -1,47,5 24,51,9 52,55,2
 E 70 | 20,95,8 17,52,14 14,5,9 | 7,93,3 34,97,10 68,102,3 | 17,50,4 36,53,8 56,56,2 | 13,4,7 40,2,11 69,9,1
 F 64 | 22,95,8 19,52,14 14,-4,3 | 3,91,3 34,97,11 72,102,3 | 18,50,4 37,53,8 57,56,2
 G 84 | 65,77,5 69,91,12 55,101,7 27,88,8 9,52,15 13,16,14 33,2,8 55,12,4 68,38,2 | 70,46,9 69,15,13 63,-16,9 47,-35,1 | 42,43,2 60,47,7 78,48,4

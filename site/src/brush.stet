@@ -9,8 +9,21 @@ const horn = '\u{31b}'
 const dot_below = '\u{323}'
 const space_width = 28
 
+// The size of type for a character, and the room that's left for it. A font's capitals are about
+// two thirds of its size, so they need larger type to match the brushed ones.
+pub table Face | font_size: Int | width: Int | top: Int | bottom: Int {
+  narrow       | 100            | 56         | 100      | -26
+  wide         | 100            | 100        | 100      | -26
+  capital      | 155            | 88         | 170      | -40
+}
+
+fn face_for(grapheme: Str) -> Face {
+  if grapheme.char_list().any(unicode.is_upper) { return :capital }
+  if unicode.display_width(grapheme) > 1 { :wide } else { :narrow }
+}
+
 // What the alphabet lacks, such as a Hán character, is set in the device's type.
-pub type Form = brushed(Char) | typeset(text: Text, width: Int)
+pub type Form = brushed(Char) | typeset(text: Text, face: Face)
 
 // `y` goes up from the baseline.
 pub data Sign { form: Form, x: Int, y: Int = 0 }
@@ -18,7 +31,7 @@ pub data Sign { form: Form, x: Int, y: Int = 0 }
 fn Form.bounds(self) -> Bounds {
   match self {
     :brushed(char) => glyphs[char].bounds
-    :typeset(_, width) => Bounds { left: 0, right: width, top: 100, bottom: -26 }
+    :typeset(_, face) => Bounds { left: 0, right: face.width, top: face.top, bottom: face.bottom }
   }
 }
 
@@ -151,9 +164,9 @@ pub fn signs(syllable: Str) -> List<Sign> {
       all.append(letter)
       x = end
     } else {
-      width = if unicode.display_width(grapheme) > 1 { 100 } else { 56 }
-      all.push(Sign { form: :typeset(grapheme, width), x })
-      x += width
+      face = face_for(grapheme)
+      all.push(Sign { form: :typeset(grapheme, face), x })
+      x += face.width
     }
   }
 

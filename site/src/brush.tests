@@ -3,7 +3,7 @@ import unicode
 fn forms(syllable: Str) -> List<Form> { signs(syllable).map(sign => sign.form) }
 
 expect forms("ệ") == [:brushed('e'), :brushed('\u{323}'), :brushed('\u{302}')]
-expect forms("福ç") == [:typeset("福", 100), :typeset("ç", 56)]
+expect forms("福ç") == [:typeset("福", :wide), :typeset("ç", :narrow)]
 
 test "an i loses its dot only to a mark that goes above it" {
   expect forms("í")[0] == :brushed('ı') and forms("ị")[0] == :brushed('i')

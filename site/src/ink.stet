@@ -9,10 +9,10 @@ view Letters(syllable: Str) {
   for i, sign in brush.signs(syllable) key i {
     match sign.form {
       :brushed(char) => <path transform="translate({sign.x} {-sign.y})" d={glyphs[char].path}/>
-      :typeset(text, width) => <text
+      :typeset(text, face) => <text
         x={sign.x}
-        font-size="100"
-        textLength={width}
+        font-size={face.font_size}
+        textLength={face.width}
         lengthAdjust="spacingAndGlyphs"
       >
         {text}
