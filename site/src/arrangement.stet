@@ -170,3 +170,10 @@ pub fn arrange(sizes: Parts<Extent>, style: Style, spacing: Spacing) -> Plan {
 
   Plan { extent, areas }
 }
+
+// Each way, air widens at most four gaps.
+pub proof fn air_adds_little(sizes: Parts<Extent>, style: Style, unit: Length, air: Extent) {
+  spec tight = arrange(sizes, style, Spacing { unit }).extent
+  spec airy = arrange(sizes, style, Spacing { unit, air }).extent
+  claim airy.width <= tight.width + 4 * air.width and airy.height <= tight.height + 4 * air.height
+}

@@ -128,6 +128,9 @@ fn place(
 // Halves its way to a size that fits where one millimetre more doesn't.
 fn largest_word_size(script: Script, margins: Margins, paper: Extent) -> Length {
   claim result >= script.smallest
+  claim if paper.holds(least_paper(script, margins)) {
+    paper.holds(paper_needed(script, margins, result, Extent {}))
+  }
 
   var fitting = script.least_word_size()
   var too_large = max(paper.width, paper.height) * script.style.emphasis * 2
@@ -153,7 +156,7 @@ pub fn fit(script: Script, margins: Margins, paper: Extent) -> Layout? {
   claim if result is some(layout) { layout.aligns_couplet(script.style.couplet) }
   claim if result is some(layout) { layout.reads_in_order(script.style) }
 
-  tightest = try place(script, margins, paper, script.least_word_size(), Extent {})
+  if not paper.holds(least_paper(script, margins)) { return none }
   size = largest_word_size(script, margins, paper)
   needed = paper_needed(script, margins, size, Extent {})
   air = Extent {
@@ -161,7 +164,13 @@ pub fn fit(script: Script, margins: Margins, paper: Extent) -> Layout? {
     height: air_for(paper.height - needed.height, script.verse_size(size)),
   }
 
-  place(script, margins, paper, size, air) else tightest
+  proof arrangement.air_adds_little(
+    script.write(size).sizes(script.seals),
+    script.style,
+    script.verse_size(size),
+    air,
+  )
+  place(script, margins, paper, size, air)
 }
 
 // What would spoil a sheet of good paper never happens to any one syllable.
