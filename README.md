@@ -20,9 +20,17 @@ server, and the work is kept in the browser.
 ## Open questions about the brief
 
 - **What is a brush size?** Here it's the height of a capital, in millimetres, and not the width of
-  the brush's tip. Small letters are half that height.
+  the brush's tip. Small letters are half that height, and digits three quarters. A Hán character is
+  set in type of that size, so its ink is a little smaller.
 - **May a printed sheet's edge cross a syllable?** It does here, since a main word is often wider
   than A4. The syllable is whole again once the sheets are taped.
+- **Should a long dedication spread out to use the paper?** Here it wraps to the length of what it
+  sits beside, and a paper is judged with every letter at its smallest. So with some 30 syllables or
+  more on one typed line, a paper can be called too small though longer lines would fit it. Wrapping
+  to the margins would offer more papers, but could make a crowded one the best fit.
+- **Does an apostrophe, a loose accent or a zero-width space part two syllables?** Here it doesn't,
+  so that H'Hen and Nguye^~n stay whole. But then `an~khang` takes one position in a couplet. So does
+  a line of nothing but punctuation or invisible characters.
 
 ## The rules, and how each is checked
 
@@ -31,10 +39,11 @@ shown and the list of syllables for each printed sheet. No proof covers a view, 
 and drawing the result are only tested, by reading the page back.
 
 **Syllables are never split, or separated from their tone marks.**
-- Proved: what she types is cut between every two syllables, and nowhere else. No cut falls between
-  two Vietnamese letters or before a combining accent. No character but a space is lost or changed,
-  apart from a byte order mark at either end of a line, and no space is put where she typed none.
-  Each letter and accent of a syllable gets a sign to draw.
+- Proved: what she types is cut by the rules under "Other things that it does", and nowhere else.
+  A space between two Vietnamese letters always parts them, unless a combining accent closes it up.
+  No cut falls between two Vietnamese letters or before a combining accent. No character but a space
+  is lost or changed, apart from a byte order mark at either end of a line, and no space is put where
+  she typed none. Each letter and accent of a syllable gets a sign to draw.
 - Proved: a layout has each syllable once, and they stand on the paper in reading order, across or
   downward as she asked. A dedication's columns start from the side that she chose.
 - Only tested: which characters are digits, Hán, loose accents or rarer punctuation; which of two
@@ -49,35 +58,39 @@ the words.**
   outlines of empty positions and its tone hints.
 
 **A suggested paper holds everything at or above her smallest brush size.**
-- Proved: every syllable that she typed is at least that size, and its cell has room for the box
-  around each of its letters and tone marks. Each seal that she uses has a space of its size. The
+- Proved: every syllable that she typed is given at least that size, and its cell has room for the
+  box around each of its letters and tone marks. Each seal that she uses has a space of its size. The
   cells and the seal spaces are inside her margins, and none overlaps another.
 - Proved: each suggestion is in her stock, and hangs the way that she asked. Once there are words,
   every such paper that's as large as the composition at its smallest is suggested. The layout to
   show and print is one of the suggestions: her choice if that's among them, or else the best fit.
-- Only tested: that each letter's outline is inside its box, which is tried for the whole alphabet;
-  working out that smallest composition; wrapping a dedication; growing the letters to fill the
-  paper; and working out the fill, by which the best fit is chosen.
+- Only tested: that a capital is drawn as tall as its size; that each letter's outline is inside its
+  box, which is tried for the whole alphabet; working out that smallest composition; wrapping a
+  dedication; growing the letters to fill the paper; and working out the fill, by which the best fit
+  is chosen.
 
 **The guides cover the paper at full size.**
 - Proved: every millimetre of the paper falls on one of the sheets, and each sheet is given just the
   syllables whose cells fall on it, even in part.
-- Only tested: that a sheet draws those, with the margins and the seals, and its scale. Page breaks
-  were checked by hand in Chromium's PDFs, and not on a real printer.
+- Only tested: that a sheet draws those, with the margins and the seals, and its scale; and that
+  the preview stays inside its page, since a browser would otherwise shrink the guides. Page breaks
+  and the printed scale were checked by hand in Chromium's PDFs, and not on a real printer.
 
 The proofs are about calls that return, so they don't rule out a panic, which the tests look for with
 generated designs. They take Unicode's tables, and its division of text into letters with their
 accents, from Stet's library. Saving and Undo are only tested. A character that the alphabet lacks,
-such as a Hán character, is set in the device's own type in a box of a fixed size, and its ink isn't
-measured.
+such as a Hán character, is set in the device's own type in a box of a fixed size, which is larger
+for a capital. Its ink isn't measured, so an unusual font or a pile of accents can stick out of that.
 
 ## Other things that it does
 
 - Spaces and punctuation separate syllables, and each Hán character is one. Punctuation stays with a
   syllable, and doesn't count as a position unless it's all that a line has.
 - An apostrophe, a loose accent or an invisible character doesn't separate syllables, and nor does
-  one punctuation mark between two digits, as in 6.2.2027. A combining accent joins what's on either
-  side of it, so one that's typed after a space goes back onto its letter.
+  one punctuation mark between two digits, as in 6.2.2027. A Hangul filler, which looks like a space,
+  does. A combining accent joins what's on either side of it, so one that's typed after a space or an
+  invisible character goes back onto its letter.
+- The letter Eth (Ð), which text from the web often has for Đ, is brushed as Đ.
 - The main word keeps its emphasis over the couplet. A paper that could only hold everything by
   shrinking the word further counts as too small.
 - A dedication is about half the couplet's size. It keeps the lines that were typed, and wraps long
@@ -85,6 +98,8 @@ measured.
 - The best fit is the smallest paper whose fill is within 10 points of the fullest.
 - If the words outgrow a chosen paper, the page says so, and shows and prints the best fit. If no
   paper fits, it offers a size to cut, up to 3 m.
+- The printed preview spells out the words under its picture, up to 16 lines of the dedication, 3 for
+  each line of the couplet and 2 for the main word. The picture and the guides always have them all.
 
 ## Working on it
 
