@@ -106,9 +106,14 @@ fn is_visible(char: Char) -> Bool {
   not char.is_space() and not unicode.is_default_ignorable(char)
 }
 
-fn is_accent(char: Char) -> Bool { char is '\u{300}'..='\u{36f}' and is_visible(char) }
+fn is_accent(char: Char) -> Bool {
+  // The five tone marks, the circumflex, the breve and the horn.
+  claim if char is '\u{300}'..='\u{303}' | '\u{306}' | '\u{309}' | '\u{31b}' | '\u{323}' { result }
 
-// Drops whatever invisible stands before an accent, since Unicode would part it from its letter.
+  char is '\u{300}'..='\u{36f}' and is_visible(char)
+}
+
+// Drops the spaces and invisible characters before an accent, which would part it from its letter.
 fn closed_up(syllable: Str) -> Text {
   spec kept = result.char_list()
   claim kept.filter(is_visible) == syllable.char_list().filter(is_visible)
