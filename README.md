@@ -11,26 +11,55 @@ server, and the work is kept in the browser.
 
 1. In **My stall**, set your smallest brush size, margins, seals and papers, once.
 2. In **Words**, type the text or pick from the book of New Year words.
-3. In **Layout**, choose where the main word goes, and whether each part runs across or downward.
+3. In **Layout**, choose one scroll or a pair of strips. For a scroll, choose where the main word
+   goes, and whether each part runs across or downward.
 4. Take the best fit under **Paper**, or pick another.
 5. **Print** on A4 or Letter at 100%, and tape the sheets together at their crosses. With no
    printer, **Measurements** says where to mark the paper.
-6. **Next visitor** clears the words and the chosen paper. Undo brings them back.
+6. **Next visitor** clears the words and every chosen paper. Undo brings them back.
 
-## Open questions about the brief
+## A pair of strips
 
-- **What is a brush size?** Here it's the height of a capital, in millimetres, and not the width of
-  the brush's tip. Small letters are half that height, and digits three quarters. A Hán character is
-  set in type of that size, so its ink is a little smaller.
-- **May a printed sheet's edge cross a syllable?** It does here, since a main word is often wider
-  than A4. The syllable is whole again once the sheets are taped.
-- **Should a long dedication spread out to use the paper?** Here it wraps to the length of what it
-  sits beside, and a paper is judged with every letter at its smallest. So with some 30 syllables or
-  more on one typed line, a paper can be called too small though longer lines would fit it. Wrapping
-  to the margins would offer more papers, but could make a crowded one the best fit.
-- **Does an apostrophe, a loose accent or a zero-width space part two syllables?** Here it doesn't,
-  so that H'Hen and Nguye^~n stay whole. But then `an~khang` takes one position in a couplet. So does
-  a line of nothing but punctuation or invisible characters.
+- Each line runs downward, centred on its own upright strip, at the largest size that fits both.
+  The first hangs on the left, or on the right with "Start from the right". Unequal lines start
+  level, and the shorter one's empty positions are outlined, unless it has no syllables at all.
+- The dedication and the seals stand on each strip's outer side. The opening seal is at the head of
+  the first, over the first line of a dedication that has several. The rest, or an only line, is low
+  on the second, over the name and studio seals. It runs downward at a quarter of the couplet's
+  size, or at her smallest size if that's larger.
+- A main word gets a third paper, the headpiece, and is laid out as a lone word without seals.
+  "Hang it" and the main word's direction apply to that paper alone. The other directions, the
+  arrangement and the emphasis are hidden, and keep their values.
+- The scroll, the strips and the headpiece each have their own chosen paper. A paper is listed for
+  the strips if they fit it at any size that she can write. Their fill is that of the fuller one.
+- The strips' best fit is picked among the listed papers that are at least twice as long as wide,
+  and the headpiece's among those where the word is no smaller than the letters on the strips shown.
+  If there are none of those, it's picked among them all.
+- If a piece has no paper, the page says which, offers a size to cut, and prints nothing. A strip is
+  never cut wider than it's long. As on a scroll, cutting a headpiece sets "Hang it" to either way.
+- She can print one piece's guides alone. If that piece goes, the page goes back to printing it all.
+- While both lines are empty, the page says that strips need a couplet, and works as for one scroll.
+- The choice of strips is saved, can be undone, and stays for the next visitor. Work that was saved
+  before there were strips opens as one scroll.
+
+## Meanings and limits
+
+- **A brush size is the height of a capital,** in millimetres, and not the width of the brush's tip.
+  Small letters are half that height, and digits three quarters. A Hán character is set in type of
+  that size, so its ink is a little smaller.
+- **A printed sheet's edge may cross a syllable,** since a main word is often wider than A4. The
+  syllable is whole again once the sheets are taped.
+- **A dedication wraps to the length of what it sits beside,** and doesn't spread out to the margins.
+  A scroll's paper is judged with every letter at its smallest, and so is any size to cut. So with
+  some 30 syllables or more on one typed line, a paper can be called too small though longer lines
+  would fit it.
+- **An apostrophe, a loose accent or a zero-width space doesn't part two syllables,** so that H'Hen
+  and Nguye^~n stay whole. So `an~khang` takes one position in a couplet, as does a line of nothing
+  but punctuation or invisible characters.
+- **The work is saved in this browser alone,** and Undo's history ends at a reload. If what was saved
+  is damaged, the page starts afresh without saying so, with the usual margins, brush and papers. A
+  number in My stall that's typed but not yet entered is lost on a reload. A browser that's killed
+  can lose the last minute's work, and if two tabs save at the same instant, one change can be lost.
 
 ## The rules, and how each is checked
 
@@ -98,6 +127,9 @@ for a capital. Its ink isn't measured, so an unusual font or a pile of accents c
 - The best fit is the smallest paper whose fill is within 10 points of the fullest.
 - If the words outgrow a chosen paper, the page says so, and shows and prints the best fit. If no
   paper fits, it offers a size to cut, up to 3 m.
+- A refused number in My stall leaves the old one in force, and the message gives the range.
+- Guides letters the sheets' columns and numbers their rows outside the paper, as on a map, so that
+  no name hides a syllable.
 - The printed preview spells out the words under its picture, up to 16 lines of the dedication, 3 for
   each line of the couplet and 2 for the main word. The picture and the guides always have them all.
 
