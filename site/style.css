@@ -148,6 +148,7 @@
 .measures input { width: 100%; min-width: 0 }
 .measures > button { align-self: end; justify-self: stretch }
 .measures > small { grid-column: span 2 }
+.measures > .danger { grid-column: 1 / -1; order: 1 }
 
 .stock { display: flex; flex-wrap: wrap; gap: .35rem; margin: 0; padding: 0 }
 .stock li {

@@ -1,6 +1,7 @@
 // What stays the same from one visitor to the next: her brush, margins, seals and papers.
 import icons { Icon }
-import ./design { SealSize }
+import unicode
+import ./design { BrushSize, SealSize }
 import ./desk
 import ./layout { Margin }
 import ./papers { Paper, Side }
@@ -10,16 +11,57 @@ view Measure(title: Str, unit: Str = "mm", children: view()) {
   <label>{title} <span class="input">children() <span class="muted">{unit}</span></span></label>
 }
 
-view MarginField(title: Str, margin: Margin, on.set: Margin) {
+// A keyboard for Hán characters, among others, has digits of its own.
+fn whole_number(typed: Str) -> Int? {
+  chars = unicode.trim(typed).char_list()
+  chars.map(char => unicode.digit_value(char).map(it => "{it}") else "{char}").join("").to_int()
+}
+
+// This reads the text itself, since a field of the number's type would only say "This isn't valid."
+view NumberField<T: Owned + Copy>(
+  title: Str,
+  number: Int,
+  range: Str,
+  accept: fn(Int) -> T?,
+  on.set: T,
+) {
+  var is_refused = false
+
+  fn enter(typed: Str) {
+    @is_refused = true
+    accepted = accept(whole_number(typed) else return) else return
+    @is_refused = false
+    on.set(accepted)
+  }
+
   <Measure title={title}>
-    <input inputmode="numeric" aria-label={title} value={margin} on.change={on.set(value)}/>
+    <input inputmode="numeric" aria-label={title} value="{number}" on.change={enter(value)}/>
   </Measure>
+  if @is_refused {
+    <p class="danger" role="alert">
+      "{title}: use a whole number from {range} mm. It's still {number} mm."
+    </p>
+  }
+}
+
+view MarginField(title: Str, margin: Margin, on.set: Margin) {
+  <NumberField
+    title={title}
+    number={margin}
+    range="0 to 500"
+    accept={Margin.of}
+    on.set={on.set(value)}
+  />
 }
 
 view SealField(title: Str, size: SealSize, on.set: SealSize) {
-  <Measure title={title}>
-    <input inputmode="numeric" aria-label={title} value={size} on.change={on.set(value)}/>
-  </Measure>
+  <NumberField
+    title={title}
+    number={size}
+    range="5 to 150"
+    accept={SealSize.of}
+    on.set={on.set(value)}
+  />
 }
 
 // A tenth of a centimetre is a millimetre, so its `units` are a Side.
@@ -79,14 +121,13 @@ pub view StallPanel() {
   <fieldset>
     <legend>"Brush " <i lang="vi">"bút lông"</i></legend>
     <div class="measures">
-      <Measure title="Smallest size">
-        <input
-          inputmode="numeric"
-          aria-label="Smallest size"
-          value={@design.smallest}
-          on.change={desk.change(it => it.smallest = value)}
-        />
-      </Measure>
+      <NumberField
+        title="Smallest size"
+        number={@design.smallest}
+        range="3 to 200"
+        accept={BrushSize.of}
+        on.set={desk.change(it => it.smallest = value)}
+      />
       <small class="muted">
         "The height of the smallest capital that your finest brush writes cleanly."
       </small>

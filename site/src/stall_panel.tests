@@ -36,6 +36,38 @@ test "a size that makes no sense is refused, and the old one stays" {
   expect first_row(tab) == ["30 × 20 cm", "99 mm"]
 }
 
+test "a refused number is answered with its range, and both ends of that range are taken" {
+  set_time_limit(120s)
+  tab = open_with_word("An")
+  tab.click("My stall")
+  for (field, least, most) in [
+    ("Smallest size", 3, 200), ("Top", 0, 500), ("Bottom", 0, 500), ("Sides", 0, 500),
+    ("Opening, oval", 5, 150), ("Name, square", 5, 150), ("Studio, round", 5, 150),
+  ] {
+    before = tab.value(field)
+    for typed in ["{least - 1}", "{most + 1}", "abc", "7.5", "", "9".repeat(30)] {
+      enter(tab, field, typed)
+      expect tab.texts(css(".controls [role=alert]"))
+        == ["{field}: use a whole number from {least} to {most} mm. It's still {before} mm."]
+      expect tab.value(field) == before
+    }
+
+    for number in [least, most] {
+      enter(tab, field, "{number}")
+      expect tab.value(field) == "{number}" and tab.count(css(".controls [role=alert]")) == 0
+    }
+  }
+}
+
+test "a number may have spaces around it, or another keyboard's digits" {
+  tab = open_with_word("An")
+  tab.click("My stall")
+  for (typed, read) in [(" 61 ", "61"), ("６２", "62"), ("٦٣", "63")] {
+    enter(tab, "Top", typed)
+    expect tab.value("Top") == read
+  }
+}
+
 test "a paper is added once, whichever way round it's given" {
   tab = open_with_word("An")
   tab.click("My stall")
