@@ -258,7 +258,7 @@
 .map :is(rect, path) { vector-effect: non-scaling-stroke }
 .map .seal { stroke-width: 1 }
 .map .tile rect { fill: #2660a40d; stroke: #2660a488 }
-.map .tile text { fill: #1c4c85; font-weight: 700 }
+.map .tile text { fill: #1c4c85; font-weight: 700; text-anchor: middle }
 
 /* The printout */
 

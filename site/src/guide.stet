@@ -1,5 +1,6 @@
 // The placement guide: pale letters in their cells, with the margins and the paper's edge.
 import ./block { Cell }
+import ./geometry { Extent }
 import ./ink { Ink, Outlines, SealSpaces }
 import ./layout { Layout, Margins }
 import ./tiling
@@ -23,6 +24,19 @@ pub view Guide(layout: Layout, margins: Margins, cells: [Cell]) {
   <SealSpaces areas={layout.areas}/>
 }
 
+// The names go along the paper's edges, since a large word can leave no room on the sheet itself.
+view Tiles(paper: Extent, unit: Int) {
+  for tile in tiling.tiles(paper) key tile.name() {
+    area = tile.area()
+    (width, height) = (min(area.width, paper.width - area.x), min(area.height, paper.height - area.y))
+    <g class="tile" font-size={unit}>
+      <rect x={area.x} y={area.y} width={width} height={height}><title>{tile.name()}</title></rect>
+      if tile.row == 0 { <text x={area.x + width / 2} y={-unit / 2}>"{tile.letter()}"</text> }
+      if tile.column == 0 { <text x={-unit} y={area.y + height / 2 + unit / 3}>"{tile.row + 1}"</text> }
+    </g>
+  }
+}
+
 // The whole guide, showing which sheet has which part of it.
 pub view SheetMap(layout: Layout, margins: Margins) {
   paper = layout.paper
@@ -32,20 +46,9 @@ pub view SheetMap(layout: Layout, margins: Margins) {
     class="guide map"
     role="img"
     aria-label="The guide, divided into sheets"
-    viewBox="{-unit} {-unit} {paper.width + 2 * unit} {paper.height + 2 * unit}"
+    viewBox="{-2 * unit} {-2 * unit} {paper.width + 4 * unit} {paper.height + 4 * unit}"
   >
     <Guide layout={layout} margins={margins} cells={layout.cells()}/>
-    for tile in tiling.tiles(paper) key tile.name() {
-      area = tile.area()
-      <g class="tile">
-        <rect
-          x={area.x}
-          y={area.y}
-          width={min(area.width, paper.width - area.x)}
-          height={min(area.height, paper.height - area.y)}
-        />
-        <text x={area.x + 2} y={area.y + unit} font-size={unit}>{tile.name()}</text>
-      </g>
-    }
+    <Tiles paper={paper} unit={unit}/>
   </svg>
 }

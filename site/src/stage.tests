@@ -20,7 +20,8 @@ test "the measurements say where the word and each seal go" {
   expect tab.attribute(css(".stage .baseline"), "d") == "M120 217h159"
   expect tab.attribute(css(".stage .margin"), "d") == "M120 50H280V360H120Z"
   expect tab.attribute(css(".stage .centre"), "d") == "M200 0v400"
-  expect tab.texts(css(".stage .tile text")) == ["A1", "B1", "C1", "A2", "B2", "C2"]
+  expect tab.texts(css(".stage .tile text")) == ["A", "1", "B", "C", "2"]
+  expect tab.count(css(".stage .tile rect")) == 6
 }
 
 test "a long composition has a measurement for every syllable" {
@@ -54,6 +55,18 @@ test "in a real browser, all the ink is in its cells and inside the margins" {
     expect inks.size == 23
     for i, ink in inks { expect is_within(ink, cells[i]) and is_within(ink, margin) }
     expect tab.bounding_boxes(css(".stage .seal")).count(seal => is_within(seal, margin)) == 2
+  }
+}
+
+test "no sheet's name is on the paper, where it could hide a syllable, or is cut off" {
+  set_time_limit(120s)
+  tab = open_tab("/")
+  tab.click("Guides")
+  for (size, count) in [("30 × 60 cm", 2 + 3), ("69 × 138 cm", 4 + 6)] {
+    tab.click(size)
+    (map, paper) = (tab.bounding_box(css(".stage .map")), tab.bounding_box(css(".stage .paper")))
+    names = tab.bounding_boxes(css(".stage .tile text"))
+    expect names.size == count and names.all(it => is_within(it, map) and not it.overlaps(paper))
   }
 }
 

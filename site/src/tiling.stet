@@ -15,7 +15,8 @@ pub data Tile { row: Length, column: Length }
 pub fn Tile.area(self) -> Area { window.at(@column * column_step, @row * row_step) }
 
 // Columns are lettered and rows are numbered, as on a map. The longest paper only reaches Q.
-pub fn Tile.name(self) -> Text { "{Char(u8('A' + @column))}{@row + 1}" }
+pub fn Tile.letter(self) -> Char { Char(u8('A' + @column)) }
+pub fn Tile.name(self) -> Text { "{@letter()}{@row + 1}" }
 
 fn sheets_along(length: Length, step: Int) -> Int { max(1, (length - overlap).ceil_div(step)) }
 
