@@ -41,7 +41,7 @@ pub spec fn are_level(a: Area, b: Area, direction: Direction) -> Bool {
     and if direction == :across { a.x == b.x } else { a.y == b.y }
 }
 
-fn within(area: Area, frame: Area) -> Area { area.moved(frame.x, frame.y) }
+pub fn within(area: Area, frame: Area) -> Area { area.moved(frame.x, frame.y) }
 
 data Body { extent: Extent, word: Area, first: Area, second: Area }
 
@@ -73,10 +73,10 @@ fn arrange_body(sizes: Parts<Extent>, style: Style, spacing: Spacing) -> Body {
   Body { extent: whole.extent, word: whole.first, first, second }
 }
 
-data Signature { extent: Extent, dedication: Area, name: Area, studio: Area }
+pub data Signature { extent: Extent, dedication: Area, name: Area, studio: Area }
 
 // The seals follow the dedication, in the direction that it's written.
-fn arrange_signature(sizes: Parts<Extent>, direction: Direction, spacing: Spacing) -> Signature {
+pub fn arrange_signature(sizes: Parts<Extent>, direction: Direction, spacing: Spacing) -> Signature {
   claim result.dedication.extent() == sizes.dedication
   claim result.name.extent() == sizes.name and result.studio.extent() == sizes.studio
   claim are_apart_in([result.dedication, result.name, result.studio], result.extent.at(0, 0))

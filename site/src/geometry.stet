@@ -39,6 +39,12 @@ pub fn Area.moved(self, right: Length, down: Length) -> Area {
   Area { ..self, x: @x + right, y: @y + down }
 }
 
+// The smallest area that holds both.
+pub fn Area.spanning(self, other: Area) -> Area {
+  (x, y) = (min(@x, other.x), min(@y, other.y))
+  Area { x, y, width: max(@right(), other.right()) - x, height: max(@bottom(), other.bottom()) - y }
+}
+
 // Where this area would be if `frame` were flipped from left to right.
 pub fn Area.mirrored(self, frame: Area) -> Area {
   proved require frame.holds(self)

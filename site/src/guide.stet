@@ -20,7 +20,7 @@ pub view Guide(layout: Layout, margins: Margins, cells: [Cell]) {
   for i, cell in cells key i {
     <path class="baseline" d="M{cell.area.x} {cell.area.y + cell.baseline}h{cell.area.width}"/>
   }
-  <Outlines class="vacancy" areas={layout.vacancies()}/>
+  <Outlines class="vacancy" areas={layout.vacancies}/>
   <SealSpaces areas={layout.areas}/>
 }
 

@@ -14,18 +14,20 @@ pub fn Margins.around(self, content: Extent) -> Extent {
 }
 
 // Everything is measured from the paper's top left corner. `content` surrounds all the parts.
-pub data Layout { paper: Extent, content: Area, passages: Passages, areas: Parts<Area> }
+pub data Layout {
+  paper: Extent,
+  content: Area,
+  passages: Passages,
+  areas: Parts<Area>,
+  vacancies: List<Area>,
+}
 
 pub fn Layout.cells(self) -> List<Cell> {
   @passages.word.cells + @passages.first.cells + @passages.second.cells + @passages.dedication.cells
 }
 
-// The positions that the shorter line of a couplet leaves empty.
-pub fn Layout.vacancies(self) -> List<Area> {
-  vacancies_in(@passages.first, @passages.second) + vacancies_in(@passages.second, @passages.first)
-}
-
-fn vacancies_in(line: Block, other: Block) -> List<Area> {
+// The positions that `line` leaves empty, if it's the shorter line of a couplet.
+pub fn vacancies_in(line: Block, other: Block) -> List<Area> {
   if line.cells.is_empty() or line.cells.size >= other.cells.size { return [] }
   (right, down) = (line.area.x - other.area.x, line.area.y - other.area.y)
   other.cells[line.cells.size..].map(cell => Area {
@@ -122,7 +124,9 @@ fn place(
     dedication: written.dedication.moved(areas.dedication.x, areas.dedication.y),
   }
 
-  Layout { paper, content: planned.extent.at(left, top), passages, areas }
+  vacancies =
+    vacancies_in(passages.first, passages.second) + vacancies_in(passages.second, passages.first)
+  Layout { paper, content: planned.extent.at(left, top), passages, areas, vacancies }
 }
 
 // Halves its way to a size that fits where one millimetre more doesn't.
@@ -148,7 +152,7 @@ fn largest_word_size(script: Script, margins: Margins, paper: Extent) -> Length 
 
 // One side of the paper usually has room left over. Some of it goes into the gaps, but never so
 // much that the parts stop belonging together.
-fn air_for(spare: Int, unit: Length) -> Length { min(max(spare, 0) / 4, unit * 3 / 2) }
+pub fn air_for(spare: Int, unit: Length) -> Length { min(max(spare, 0) / 4, unit * 3 / 2) }
 
 pub fn fit(script: Script, margins: Margins, paper: Extent) -> Layout? {
   claim (result is not none) == paper.holds(least_paper(script, margins))

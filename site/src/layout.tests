@@ -57,8 +57,8 @@ test "a vacancy is just where the missing syllable would go" (style: Style) {
   full = Script { first: plain("an khang"), second: plain("an khang"), style, smallest: 10 }
   paper = Extent { width: 400, height: 400 }
   cells = fit(full, usual, paper)?.cells() else []
-  expect fit(Script { ..full, first: plain("an") }, usual, paper)?.vacancies()
+  expect fit(Script { ..full, first: plain("an") }, usual, paper)?.vacancies
     == some([cells[1].area])
-  expect fit(Script { ..full, second: plain("an") }, usual, paper)?.vacancies()
+  expect fit(Script { ..full, second: plain("an") }, usual, paper)?.vacancies
     == some([cells[3].area])
 }

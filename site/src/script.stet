@@ -9,7 +9,7 @@ import ./paragraph
 const dedication_percent = 52
 
 // However small the rest is, a dedication's lines may be this many times its letter size.
-const dedication_measure = 12
+pub const dedication_measure = 12
 
 // A seal that isn't used is empty.
 pub data Seals { opening: Extent = Extent {}, name: Extent = Extent {}, studio: Extent = Extent {} }

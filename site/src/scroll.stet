@@ -66,6 +66,6 @@ pub view Scroll(layout: Layout, tint: Tint) {
   >
     <Mount paper={paper} unit={unit}/>
     <Sheet layout={layout}/>
-    <Outlines class="vacancy" areas={layout.vacancies()}/>
+    <Outlines class="vacancy" areas={layout.vacancies}/>
   </svg>
 }
