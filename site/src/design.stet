@@ -17,6 +17,14 @@ pub table Tint | label: Str {
   indigo       | "Indigo"
 }
 
+pub table Format | label: Str {
+  scroll         | "One scroll"
+  strips         | "Pair of strips"
+}
+
+// What a paper is chosen for.
+pub type Purpose = scroll | strips | headpiece
+
 pub data Words { word: Text = "", first: Text = "", second: Text = "", dedication: Text = "" }
 
 // `size` is a seal's height. The opening seal is an oval, half as wide as that.
@@ -33,6 +41,7 @@ pub data Design {
     second: "Niên thịnh vượng phúc thọ vô biên",
     dedication: "Kính tặng ông bà\nXuân Đinh Mùi",
   },
+  format: Format = :scroll,
   style: Style = Style {},
   tint: Tint = :red,
   smallest: BrushSize = 10,
@@ -43,15 +52,39 @@ pub data Design {
   stock: List<Paper> = usual_stock,
   hanging: Hanging = :either,
   paper: Paper? = none,  // With none, the page picks the best fit.
+  strips_paper: Paper? = none,
+  headpiece_paper: Paper? = none,
 }
 
 pub Design is Json
 
+pub fn Design.paper_for(self, purpose: Purpose) -> Paper? {
+  match purpose {
+    :scroll => @paper
+    :strips => @strips_paper
+    :headpiece => @headpiece_paper
+  }
+}
+
+pub fn Design.choose_paper(edit self, purpose: Purpose, paper: Paper?) {
+  match purpose {
+    :scroll => @paper = paper
+    :strips => @strips_paper = paper
+    :headpiece => @headpiece_paper = paper
+  }
+}
+
 pub fn Design.clear_for_next_visitor(edit self) {
-  claim self == Design { ..old self, words: Words {}, paper: none }
+  claim self == Design {
+    ..old self,
+    words: Words {},
+    paper: none,
+    strips_paper: none,
+    headpiece_paper: none,
+  }
 
   @words = Words {}
-  @paper = none
+  (@paper, @strips_paper, @headpiece_paper) = (none, none, none)
 }
 
 pub fn Design.add_paper(edit self, paper: Paper) {
@@ -61,13 +94,15 @@ pub fn Design.add_paper(edit self, paper: Paper) {
 
 pub fn Design.remove_paper(edit self, paper: Paper) {
   @stock.retain(it => it != paper)
-  if @paper == paper { @paper = none }
+  for purpose in Purpose.all {
+    if @paper_for(purpose) == paper { @choose_paper(purpose, none) }
+  }
 }
 
-pub fn Design.use_cut_paper(edit self, paper: Paper) {
+pub fn Design.use_cut_paper(edit self, purpose: Purpose, paper: Paper) {
   @add_paper(paper)
-  @paper = paper
-  @hanging = :either
+  @choose_paper(purpose, paper)
+  if purpose != :strips { @hanging = :either }
 }
 
 spec fn Seal.has_space(self, space: Extent, width: Int) -> Bool {

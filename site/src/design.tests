@@ -13,3 +13,39 @@ test "an oval's width is rounded up, and a seal that isn't used takes no space" 
 test "a design reads back just as it was saved" (design: Design) {
   expect json.decode<Design>(json.encode(design)) == design
 }
+
+test "removing a paper clears each choice of it, and no other" {
+  (gone, kept) = (Paper(250, 700), Paper(300, 400))
+  var design = Design { paper: kept, strips_paper: gone, headpiece_paper: gone }
+  design.remove_paper(gone)
+  expect Purpose.all.map(it => design.paper_for(it)) == [kept, none, none]
+}
+
+test "cutting strips leaves alone how the headpiece hangs" {
+  var design = Design { hanging: :sideways }
+  design.use_cut_paper(:strips, Paper(210, 900))
+  expect design.hanging == :sideways and design.strips_paper == Paper(210, 900)
+}
+
+test "work that was saved before there were strips opens unchanged, as one scroll" {
+  saved = [
+    `{"words":{"word":"Lộc","first":"an khang","second":"như ý","dedication":"Tặng mẹ"},`,
+    `"style":{"arrangement":"between","word":"across","couplet":"downward",`,
+    `"dedication":"across","is_from_right":false,"emphasis":3},"tint":"gold","smallest":12,`,
+    `"margins":{"top":65,"bottom":40,"sides":30},"opening_seal":{"is_used":true,"size":30},`,
+    `"name_seal":{"is_used":true,"size":25},"studio_seal":{"is_used":false,"size":20},`,
+    `"stock":[{"short":400,"long":600}],"hanging":"upright","paper":{"short":400,"long":600}}`,
+  ]
+
+  expect json.decode<Design>(saved.join("")) == Design {
+    words: Words { word: "Lộc", first: "an khang", second: "như ý", dedication: "Tặng mẹ" },
+    format: :scroll,
+    style: Style { arrangement: :between, emphasis: 3 },
+    tint: :gold,
+    smallest: 12,
+    margins: Margins { top: 65 },
+    stock: [Paper(400, 600)],
+    hanging: :upright,
+    paper: Paper(400, 600),
+  }
+}

@@ -24,9 +24,9 @@ pub live script = @proposal.script
 pub live first_line: List<Text> = @script.first.map(syllable => syllable.text)
 pub live second_line: List<Text> = @script.second.map(syllable => syllable.text)
 
-pub live suggestions: List<Suggestion> = @proposal.suggestions
-pub live shown_paper: Paper? = @proposal.shown?.paper
-pub live shown: Layout? = @proposal.shown?.layout
+pub live suggestions: List<Suggestion> = @proposal.main.suggestions
+pub live shown_paper: Paper? = @proposal.main.shown?.paper
+pub live shown: Layout? = @proposal.main.shown?.layout
 
 pub fn change(make_change: fn(edit Design), field: Field? = none) {
   var design = copy @current

@@ -2,6 +2,7 @@
 import ./geometry { Extent }
 import ./layout { Layout, Margins, fit, least_paper }
 import ./script { Script }
+import ./strips { fit_strips }
 
 pub type Side = Int where 50 <= it <= 3000
 
@@ -26,6 +27,11 @@ pub fn Paper.cut_for(least: Extent) -> Paper? {
   Paper(width, height)
 }
 
+// A strip can't be turned, so one that has to be wide is cut at least as long.
+pub fn Paper.cut_upright_for(least: Extent) -> Paper? {
+  Paper.cut_for(Extent { ..least, height: max(least.width, least.height) })
+}
+
 pub const usual_stock: List<Paper> = [
   Paper(200, 300), Paper(300, 400), Paper(400, 400), Paper(250, 700), Paper(300, 600),
   Paper(400, 600), Paper(350, 1000), Paper(500, 700), Paper(450, 1200), Paper(690, 1380),
@@ -37,8 +43,13 @@ pub table Hanging | label: Str {
   sideways        | "Sideways"
 }
 
-// `fill` is the percentage of the space between the margins that the composition spans.
-pub data Suggestion { paper: Paper, layout: Layout, fill: Int }
+// `fill` is the percentage of the space between the margins that the composition spans. For a
+// pair of strips, `layout` is the first and `mate` is the second.
+pub data Suggestion { paper: Paper, layout: Layout, mate: Layout? = none, fill: Int }
+
+pub fn Suggestion.letter_sizes(self) -> List<Int> {
+  (@layout.cells() + (@mate?.cells() else [])).map(cell => cell.size)
+}
 
 fn fill_of(layout: Layout, margins: Margins) -> Int {
   border = margins.around(Extent {})
@@ -109,6 +120,16 @@ pub fn suggest(
   }
 
   suggestions
+}
+
+fn try_strips(script: Script, margins: Margins, paper: Paper) -> Suggestion? {
+  pair = try fit_strips(script, margins, paper.upright())
+  fill = max(fill_of(pair.first, margins), fill_of(pair.second, margins))
+  Suggestion { paper, layout: pair.first, mate: pair.second, fill }
+}
+
+pub fn suggest_strips(script: Script, margins: Margins, stock: [Paper]) -> List<Suggestion> {
+  stock.filter_map(paper => try_strips(script, margins, paper))
 }
 
 // Good paper is dear, so a smaller one wins if its fill is within this many points of the best.

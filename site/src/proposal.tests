@@ -1,7 +1,9 @@
-import ./design { Words }
+import ./design { Purpose, Seal, Words }
+import ./offer { least_for, size_to_cut }
+import ./papers { Paper }
 import ./sheets { sheets_for }
 
-fn shown_for(design: Design) -> Paper? { Proposal(design).shown?.paper }
+fn shown_for(design: Design) -> Paper? { Proposal(design).main.shown?.paper }
 
 test "her chosen paper is shown, unless it's too small or out of stock" {
   expect shown_for(Design { paper: Paper(350, 1000) }) == Paper(350, 1000)
@@ -20,13 +22,89 @@ test "whatever the design, the sheet that she's offered to cut can be shown and 
   given: Design,
 ) {
   set_time_limit(120s)
-  var design = copy given
+  var design = Design { ..given, format: :scroll }
   design.words.word.add(" An")
   paper = Paper.cut_for(least_paper(design.script(), design.margins)) else return
-  design.use_cut_paper(paper)
-  shown = Proposal(design).shown else panic("the cut sheet holds it")
+  design.use_cut_paper(:scroll, paper)
+  shown = Proposal(design).main.shown else panic("the cut sheet holds it")
   expect shown.paper == paper
 
   names = sheets_for(shown.layout).map(sheet => sheet.tile.name())
   expect Set.of(names).size == names.size
+}
+
+const pair = Design { format: :strips }
+const unused = Seal { is_used: false, size: 20 }
+
+fn papers_of(design: Design) -> List<Text> {
+  Proposal(design).pieces().map(it => "{it.layout.paper.width} by {it.layout.paper.height}")
+}
+
+test "the strips' best fit is at least twice as long as wide, if any such paper is listed" {
+  short = Words { first: "an khang", second: "thịnh vượng" }
+  design = Design {
+    ..pair,
+    words: short,
+    stock: [Paper(300, 400), Paper(300, 599), Paper(300, 600)],
+  }
+
+  expect Proposal(design).main.suggestions.size == 3 and shown_for(design) == Paper(300, 600)
+  expect shown_for(Design { ..design, stock: design.stock[..2] }) == Paper(300, 400)
+  expect shown_for(Design { ..design, strips_paper: Paper(300, 599) }) == Paper(300, 599)
+}
+
+test "the headpiece's best fit has a word as large as the strips' letters, if any paper does" {
+  var design = Design { ..pair, opening_seal: unused, name_seal: unused }
+  design.words = Words { word: "Phúc", first: "an", second: "an" }
+  design.stock = [Paper(200, 300), Paper(300, 400)]
+  design.strips_paper = Paper(200, 300)
+
+  // On 20 cm "an" is 119 mm, and on 30 cm it's 205. "Phúc" is 88 mm on one, and 147 on the other.
+  expect papers_of(design) == ["200 by 300", "200 by 300", "400 by 300"]
+  design.strips_paper = Paper(300, 400)
+  expect papers_of(design) == ["300 by 400", "300 by 400", "300 by 200"]
+}
+
+// "an" is 97 by 49 mm, in a space of 190 by 610. The seal adds 29 + 17 one way, and 123 the other.
+test "the strips' fill is that of the fuller one" {
+  for (opening, name) in [
+    (Seal { is_used: true, size: 34 }, unused),
+    (unused, Seal { is_used: true, size: 17 }),
+  ] {
+    design = Design {
+      ..pair,
+      opening_seal: opening,
+      name_seal: name,
+      strips_paper: Paper(250, 700),
+    }
+
+    shown = Proposal(Design { ..design, words: Words { first: "an", second: "an" } }).main.shown
+    expect shown?.fill == 143 * 172 * 100 / (190 * 610)
+  }
+}
+
+test "settings that strips don't use make no difference to them" (given: Design) {
+  set_time_limit(120s)
+  design = Design { ..pair, paper: given.paper, style: given.style }
+  var plain = copy pair
+  (plain.style.word, plain.style.is_from_right) = (given.style.word, given.style.is_from_right)
+  expect Proposal(design).pieces() == Proposal(plain).pieces()
+  expect Proposal(Design { ..design, hanging: given.hanging }).main == Proposal(plain).main
+}
+
+test "whatever the design, the sheets that she's offered to cut give three pieces" (given: Design) {
+  set_time_limit(120s)
+  var design = Design { ..given, format: :strips }
+  design.words.word.add(" An")
+  design.words.second.add(" an")
+  for purpose in [Purpose.strips, Purpose.headpiece] {
+    paper = size_to_cut(purpose, least_for(purpose, design, design.script())) else return
+    design.use_cut_paper(purpose, paper)
+  }
+
+  proposal = Proposal(design)
+  for offer in proposal.offers() { expect offer.shown?.paper == design.paper_for(offer.purpose) }
+  expect proposal.pieces().map(it => it.role) == [:first_strip, :second_strip, :headpiece]
+  expect design.paper == given.paper
+  for piece in proposal.pieces() { expect not sheets_for(piece.layout).is_empty() }
 }

@@ -25,9 +25,9 @@ pub data Script {
   smallest: Length,
 }
 
-fn Script.has_small_writing(self) -> Bool {
-  not (@first.is_empty() and @second.is_empty() and @dedication.is_empty())
-}
+pub fn Script.has_couplet(self) -> Bool { not (@first.is_empty() and @second.is_empty()) }
+
+fn Script.has_small_writing(self) -> Bool { @has_couplet() or not @dedication.is_empty() }
 
 pub fn Script.is_blank(self) -> Bool {
   claim result == (@word.size + @first.size + @second.size + @dedication.size == 0)

@@ -47,7 +47,7 @@ view NothingFits() {
     <p>"With your margins and your smallest brush, it needs {paper_size(@least)}."</p>
     <p>"Try another arrangement, less emphasis on the main word, or turning the paper."</p>
     if Paper.cut_for(@least) is some(paper) {
-      <button on.click={desk.change(it => it.use_cut_paper(paper))}>
+      <button on.click={desk.change(it => it.use_cut_paper(:scroll, paper))}>
         "Cut a sheet of {paper_size(paper.upright())}"
       </button>
     }

@@ -40,6 +40,10 @@ pub fn second_strip(script: Script) -> Script {
   }
 }
 
+pub fn headpiece(script: Script) -> Script {
+  Script { word: script.word, style: Style { word: script.style.word }, smallest: script.smallest }
+}
+
 // One strip, with no paper in mind. `column` is the room for a line, and is the same on both.
 data Draft { size: Length, column: Extent, passages: Passages, seals: Seals }
 

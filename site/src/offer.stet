@@ -1,0 +1,70 @@
+// The papers that hold a scroll, a pair of strips or a headpiece, and the one to show and print.
+import ./design { Design, Purpose }
+import ./geometry { Extent }
+import ./layout { least_paper }
+import ./papers { Paper, Suggestion, best_fit, is_best_fit, is_large_enough, is_sound, suggest, suggest_strips }
+import ./script { Script }
+import ./strips { headpiece, strip_needed }
+
+pub data Offer { purpose: Purpose, suggestions: List<Suggestion>, shown: Suggestion? }
+
+// The best fit is picked among the `preferred` suggestions, unless there are none.
+pub spec fn Offer.is_settled(self, chosen: Paper?, preferred: [Suggestion]) -> Bool {
+  // Only a suggestion is ever shown or printed, and if there are any, one of them is.
+  shown = @shown else return @suggestions.is_empty()
+
+  // A chosen paper gives way to the best fit, but only while it's too small.
+  @suggestions.has(shown) and if any found in @suggestions { found.paper == chosen } {
+    shown.paper == chosen
+  } else {
+    is_best_fit(shown.paper, if preferred.is_empty() { @suggestions } else { preferred })
+  }
+}
+
+fn settle(purpose: Purpose, suggestions: [Suggestion], chosen: Paper?, preferred: [Suggestion]) -> Offer {
+  proved require every one in preferred { suggestions.has(one) }
+  claim result.purpose == purpose and result.suggestions == suggestions
+  claim result.is_settled(chosen, preferred)
+
+  is_choice_suggested = suggestions.any(it => it.paper == chosen)
+  best = best_fit(if preferred.is_empty() { suggestions } else { preferred })
+  paper = if is_choice_suggested { chosen } else { best }
+  Offer { purpose, suggestions, shown: copy suggestions.first_where(it => it.paper == paper) }
+}
+
+pub fn offer_scroll(design: Design, script: Script) -> Offer {
+  suggestions: List<Suggestion> = if script.is_blank() {
+    []
+  } else {
+    suggest(script, design.margins, design.stock, design.hanging)
+  }
+
+  settle(:scroll, suggestions, design.paper, [])
+}
+
+pub fn offer_strips(design: Design, script: Script) -> Offer {
+  suggestions = suggest_strips(script, design.margins, design.stock)
+  narrow = suggestions.filter(it => it.paper.long >= 2 * it.paper.short)
+  settle(:strips, suggestions, design.strips_paper, narrow)
+}
+
+// `strips` are the ones that are shown, if they have a paper.
+pub fn offer_headpiece(design: Design, script: Script, strips: Suggestion?) -> Offer {
+  suggestions = suggest(headpiece(script), design.margins, design.stock, design.hanging)
+  letters = strips?.letter_sizes().max() else 0
+  large = suggestions.filter(it => it.layout.cells().all(cell => cell.size >= letters))
+  settle(:headpiece, suggestions, design.headpiece_paper, large)
+}
+
+// The paper that's needed with her smallest brush.
+pub fn least_for(purpose: Purpose, design: Design, script: Script) -> Extent {
+  match purpose {
+    :scroll => least_paper(script, design.margins)
+    :strips => strip_needed(script, design.margins, script.smallest)
+    :headpiece => least_paper(headpiece(script), design.margins)
+  }
+}
+
+pub fn size_to_cut(purpose: Purpose, least: Extent) -> Paper? {
+  if purpose == :strips { Paper.cut_upright_for(least) } else { Paper.cut_for(least) }
+}
