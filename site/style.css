@@ -198,6 +198,7 @@
   border-radius: var(--radius);
   background: var(--background);
 }
+.measurements h3 { margin: 1.2rem 0 .3rem; font-size: 1rem }
 .stage > .alert { margin: .75rem .75rem 0 }
 .apology {
   display: grid;
@@ -258,7 +259,7 @@
 .map :is(rect, path) { vector-effect: non-scaling-stroke }
 .map .seal { stroke-width: 1 }
 .map .tile rect { fill: #2660a40d; stroke: #2660a488 }
-.map .tile text { fill: #1c4c85; font-weight: 700; text-anchor: middle }
+.map :is(.tile text, .title) { fill: #1c4c85; font-weight: 700; text-anchor: middle }
 
 /* The printout */
 
@@ -287,6 +288,7 @@
 .preview p { --lines: 3; margin: 0 0 2mm; font: 12pt/1.35 var(--font-heading) }
 .preview .first { margin: 0 }
 .preview .dedication { --lines: 16; font-style: italic }
+.preview small { display: block }
 .preview .syllable { white-space: nowrap }
 
 /* Very long words are cut short here, since the picture has them all. If they stuck out sideways,

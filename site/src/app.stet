@@ -67,9 +67,9 @@ view Page() {
         <div class="panel"><PapersPanel/></div>
       </section>
     </main>
-    if @is_asking_to_print and desk.shown is some(layout) {
+    if @is_asking_to_print and not desk.pieces.is_empty() {
       <PrintDialog
-        layout={layout}
+        pieces={desk.pieces}
         contents={edit @contents}
         on.print={print()}
         on.close={@is_asking_to_print = false}

@@ -2,9 +2,8 @@
 import storage
 import extra/undo
 import ./design { Design }
-import ./layout { Layout }
 import ./papers { Paper, Suggestion }
-import ./proposal { Proposal }
+import ./proposal { Piece, Proposal }
 
 // A run of changes in one of these is undone as a single step.
 pub type Field = word | first_line | second_line | dedication | emphasis
@@ -26,7 +25,7 @@ pub live second_line: List<Text> = @script.second.map(syllable => syllable.text)
 
 pub live suggestions: List<Suggestion> = @proposal.main.suggestions
 pub live shown_paper: Paper? = @proposal.main.shown?.paper
-pub live shown: Layout? = @proposal.main.shown?.layout
+pub live pieces: List<Piece> = @proposal.pieces()
 
 pub fn change(make_change: fn(edit Design), field: Field? = none) {
   var design = copy @current

@@ -1,9 +1,12 @@
 // The placement guide: pale letters in their cells, with the margins and the paper's edge.
 import ./block { Cell }
+import ./design { Design }
 import ./geometry { Extent }
 import ./ink { Ink, Outlines, SealSpaces }
 import ./layout { Layout, Margins }
+import ./proposal { Piece }
 import ./tiling
+import ./wall
 
 // `cells` are the ones to draw, which on a single sheet are only a few of the layout's.
 pub view Guide(layout: Layout, margins: Margins, cells: [Cell]) {
@@ -38,17 +41,30 @@ view Tiles(paper: Extent, unit: Int) {
 }
 
 // The whole guide, showing which sheet has which part of it.
-pub view SheetMap(layout: Layout, margins: Margins) {
-  paper = layout.paper
-  unit = (paper.width + paper.height) / 80 + 2
+pub view SheetMap(pieces: [Piece], design: Design) {
+  // Several pieces are drawn smaller, so their names are larger. Each has room for its title.
+  is_titled = pieces.size > 1
+  unit = wall.span(pieces) / (if is_titled { 40 } else { 80 }) + 2
+  border = Extent { width: unit * if is_titled { 3 } else { 2 }, height: 2 * unit }
+  hung = wall.hang(pieces, border, design.style.is_from_right)
 
   <svg
     class="guide map"
     role="img"
     aria-label="The guide, divided into sheets"
-    viewBox="{-2 * unit} {-2 * unit} {paper.width + 4 * unit} {paper.height + 4 * unit}"
+    viewBox="0 0 {hung.extent.width} {hung.extent.height}"
   >
-    <Guide layout={layout} margins={margins} cells={layout.cells()}/>
-    <Tiles paper={paper} unit={unit}/>
+    for i, piece in pieces {
+      (layout, paper) = (piece.layout, hung.papers[i])
+      <g data-piece={piece.role.name} transform="translate({paper.x} {paper.y})">
+        <Guide layout={layout} margins={design.margins} cells={layout.cells()}/>
+        <Tiles paper={layout.paper} unit={unit}/>
+        if is_titled {
+          <text class="title" x={paper.width / 2} y={paper.height + unit * 5 / 4} font-size={unit}>
+            {piece.role.label}
+          </text>
+        }
+      </g>
+    }
   </svg>
 }

@@ -3,6 +3,8 @@ import fields
 import extra/data_table { Query, column }
 import ./geometry { Area }
 import ./layout { Layout }
+import ./proposal { Piece }
+import ./wording { piece_and_paper }
 
 data Row { id: Text, name: Text, centre: F64, baseline: Int, size: Int }
 pub Row is fields.Fields
@@ -35,8 +37,8 @@ fn rows_of(layout: Layout) -> List<Row> {
   rows
 }
 
-pub view Measurements(layout: Layout) {
-  live rows = rows_of(layout)
+view Marks(piece: Piece) {
+  live rows = rows_of(piece.layout)
   live columns = [
     column("name", "Mark", sortable: false),
     column("centre", "Centre", sortable: false),
@@ -45,10 +47,20 @@ pub view Measurements(layout: Layout) {
   ]
   live table = data_table.table(@rows, row => row.id, @columns, Query { page_size: @rows.size })
 
+  if piece.role == :scroll {
+    <data_table.Table table={@table} label="Measurements" cards={false}/>
+  } else {
+    <h3>{piece_and_paper(piece)}</h3>
+    <data_table.Table table={@table} label="{piece.role.label}: measurements" cards={false}/>
+  }
+}
+
+pub view Measurements(pieces: [Piece]) {
   <div class="measurements">
     <p class="muted">
       "In millimetres. Measure each centre from the paper's left edge, and each baseline from its top. A size is the height of a capital or a seal."
+      if pieces.size > 1 { " Each piece is measured from its own edges." }
     </p>
-    <data_table.Table table={@table} label="Measurements" cards={false}/>
+    for piece in pieces { <section data-piece={piece.role.name}><Marks piece={piece}/></section> }
   </div>
 }

@@ -100,7 +100,7 @@ pub view PapersPanel() {
     "Pick the best fit for me"
   </label>
   <Suggestions/>
-  if desk.shown is not none {
+  if not desk.pieces.is_empty() {
     <small class="muted">
       "Each of these keeps your margins, and needs no letters under {desk.current.smallest} mm."
     </small>

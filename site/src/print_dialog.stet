@@ -1,17 +1,19 @@
 import widgets/dialog
 import ./choice { Choice }
-import ./layout { Layout }
 import ./printout { Contents, UnequalWarning }
+import ./proposal { Piece }
 import ./tiling
 import ./wording { paper_size }
 
-pub view PrintDialog(layout: Layout, edit contents: Contents, on.print, on.close) {
-  live sheets = if @contents.has_guides { tiling.tiles(layout.paper).size } else { 0 }
+pub view PrintDialog(pieces: [Piece], edit contents: Contents, on.print, on.close) {
+  live sheets = if @contents.has_guides { pieces.sum(it => tiling.tiles(it.layout.paper).size) } else { 0 }
   live pages = @sheets + if @contents.has_preview { 1 } else { 0 }
 
   <dialog.Dialog aria-label="Printing" on.close={on.close()}>
     <div class="stack">
-      <h2>"Print for {paper_size(layout.paper)}"</h2>
+      <h2>
+        if pieces is [scroll] { "Print for {paper_size(scroll.layout.paper)}" } else { "Print for a pair of strips" }
+      </h2>
       <UnequalWarning/>
       <Choice title="Pages" options={Contents.all} chosen={@contents} on.choose={@contents = value}>
         view label(option) { {option.label} }

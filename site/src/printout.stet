@@ -4,11 +4,11 @@ import ./couplet
 import ./desk
 import ./geometry { Area }
 import ./guide { Guide, SheetMap }
-import ./layout { Layout }
+import ./proposal { Piece }
 import ./scroll { Scroll }
 import ./sheets { GuideSheet, sheets_for }
 import ./tiling { overlap, window }
-import ./wording { caption, paper_size, unequal_counts }
+import ./wording { caption, piece_and_paper, unequal_counts }
 
 pub table Contents | label: Str     | has_preview: Bool | has_guides: Bool {
   both             | "Both"         | true              | true
@@ -30,11 +30,11 @@ view Line(syllables: [Syllable]) {
   }
 }
 
-view PreviewPage(layout: Layout) {
+view PreviewPage(pieces: [Piece]) {
   script = desk.script
 
   <section class="page preview">
-    <Scroll layout={layout} tint={desk.current.tint}/>
+    <Scroll pieces={pieces} design={desk.current}/>
     <div>
       <h2 lang="vi"><Line syllables={script.word}/></h2>
       <p class="first" lang="vi"><Line syllables={script.first}/></p>
@@ -45,10 +45,10 @@ view PreviewPage(layout: Layout) {
           <Line syllables={line}/>
         }
       </p>
-      <small>{caption(layout)}</small>
+      for piece in pieces { <small>{caption(piece)}</small> }
       <UnequalWarning/>
     </div>
-    <SheetMap layout={layout} margins={desk.current.margins}/>
+    <SheetMap pieces={pieces} design={desk.current}/>
   </section>
 }
 
@@ -65,14 +65,14 @@ view Crosses(area: Area) {
   }
 }
 
-view GuidePage(layout: Layout, sheet: GuideSheet) {
+view GuidePage(piece: Piece, sheet: GuideSheet) {
   tile = sheet.tile
   area = tile.area()
 
   <section class="page sheet">
     <p>
       <strong>{tile.name()}</strong>
-      " Row {tile.row + 1}, column {tile.column + 1} · {paper_size(layout.paper)}"
+      " Row {tile.row + 1}, column {tile.column + 1} · {piece_and_paper(piece)}"
     </p>
     <svg
       class="guide"
@@ -80,7 +80,7 @@ view GuidePage(layout: Layout, sheet: GuideSheet) {
       height="{window.height}mm"
       viewBox="{area.x} {area.y} {area.width} {area.height}"
     >
-      <Guide layout={layout} margins={desk.current.margins} cells={sheet.cells}/>
+      <Guide layout={piece.layout} margins={desk.current.margins} cells={sheet.cells}/>
       <Crosses area={area}/>
     </svg>
     <p class="ruler">"At full size, this bar is 100 mm long."</p>
@@ -89,11 +89,13 @@ view GuidePage(layout: Layout, sheet: GuideSheet) {
 
 pub view Printout(contents: Contents) {
   <div class="printout">
-    if desk.shown is some(layout) {
-      if contents.has_preview { <PreviewPage layout={layout}/> }
+    if not desk.pieces.is_empty() {
+      if contents.has_preview { <PreviewPage pieces={desk.pieces}/> }
       if contents.has_guides {
-        for sheet in sheets_for(layout) key sheet.tile.name() {
-          <GuidePage layout={layout} sheet={sheet}/>
+        for piece in desk.pieces {
+          for sheet in sheets_for(piece.layout) key sheet.tile.name() {
+            <GuidePage piece={piece} sheet={sheet}/>
+          }
         }
       }
     } else {

@@ -1,5 +1,7 @@
 // Helpers with which page tests read a drawing back.
+import json
 import test_tabs { BrowserTab, css, open_tab, role }
+import ./design { Design }
 
 pub fn drawn(tab: BrowserTab, picture: Str = ".stage") -> Text {
   names = List.filled_by(tab.count(css("{picture} .ink")), i => {
@@ -20,6 +22,12 @@ pub fn open_with_word(word: Str) -> BrowserTab {
   tab.type("Main word", word)
   for field in ["First line", "Second line", "Dedication"] { tab.type(field, "") }
   for seal in ["Opening seal", "Name seal"] { tab.click(role(:checkbox, seal)) }
+  tab
+}
+
+pub fn open_with(design: Design) -> BrowserTab {
+  tab = open_tab("/")
+  tab.store(:local, "scroll", json.encode(design))
   tab
 }
 

@@ -1,8 +1,10 @@
 // The scroll as the visitor will see it, mounted on silk and hanging on a wall.
-import ./design { Tint }
+import ./design { Design }
 import ./geometry { Extent }
 import ./ink { Ink, Outlines, SealSpaces }
 import ./layout { Layout }
+import ./proposal { Piece }
+import ./wall
 
 // The mount is only for show, so it's measured in a `unit` that grows with the paper.
 view Mount(paper: Extent, unit: Int) {
@@ -54,18 +56,22 @@ pub view Sheet(layout: Layout) {
   <SealSpaces areas={layout.areas}/>
 }
 
-pub view Scroll(layout: Layout, tint: Tint) {
-  paper = layout.paper
-  unit = (paper.width + paper.height) / 150 + 1
+pub view Scroll(pieces: [Piece], design: Design) {
+  unit = wall.span(pieces) / 150 + 1
+  hung = wall.hang(pieces, Extent { width: 9 * unit, height: 14 * unit }, design.style.is_from_right)
 
   <svg
-    class="scroll tint-{tint.name}"
+    class="scroll tint-{design.tint.name}"
     role="img"
-    aria-label="The finished scroll"
-    viewBox="{-9 * unit} {-16 * unit} {paper.width + 18 * unit} {paper.height + 28 * unit}"
+    aria-label={if pieces.size > 1 { "The finished pieces, as they hang" } else { "The finished scroll" }}
+    viewBox="0 {-2 * unit} {hung.extent.width} {hung.extent.height}"
   >
-    <Mount paper={paper} unit={unit}/>
-    <Sheet layout={layout}/>
-    <Outlines class="vacancy" areas={layout.vacancies}/>
+    for i, piece in pieces {
+      <g data-piece={piece.role.name} transform="translate({hung.papers[i].x} {hung.papers[i].y})">
+        <Mount paper={piece.layout.paper} unit={unit}/>
+        <Sheet layout={piece.layout}/>
+        <Outlines class="vacancy" areas={piece.layout.vacancies}/>
+      </g>
+    }
   </svg>
 }

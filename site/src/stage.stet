@@ -3,9 +3,10 @@ import extra/zoomable { Zoomable }
 import widgets/tabs
 import ./desk
 import ./guide { SheetMap }
-import ./layout { Layout, least_paper }
+import ./layout { least_paper }
 import ./measurements { Measurements }
 import ./papers { Paper }
+import ./proposal { Piece }
 import ./scroll { Scroll }
 import ./wording { caption, paper_size }
 
@@ -15,7 +16,7 @@ table Picture  | label: Str {
   measurements | "Measurements"
 }
 
-view Pictures(layout: Layout) {
+view Pictures(pieces: [Piece]) {
   var picture = Picture.scroll
 
   <tabs.Tabs
@@ -29,14 +30,16 @@ view Pictures(layout: Layout) {
   </tabs.Tabs>
   <tabs.Panel id="pictures" class="picture">
     match @picture {
-      :scroll => <Scroll layout={layout} tint={desk.current.tint}/>
+      :scroll => <Scroll pieces={pieces} design={desk.current}/>
       :guides => <Zoomable label="Guide" fills={true}>
-        <SheetMap layout={layout} margins={desk.current.margins}/>
+        <SheetMap pieces={pieces} design={desk.current}/>
       </Zoomable>
-      :measurements => <Measurements layout={layout}/>
+      :measurements => <Measurements pieces={pieces}/>
     }
   </tabs.Panel>
-  <p class="caption">{caption(layout)}</p>
+  <div class="caption">
+    for piece in pieces { <div>{caption(piece)}</div> }
+  </div>
 }
 
 view NothingFits() {
@@ -55,13 +58,13 @@ view NothingFits() {
 }
 
 pub view Stage() {
-  if desk.shown is some(layout) {
+  if desk.pieces.first()?.layout is some(layout) {
     if desk.current.paper is some(chosen) and desk.shown_paper != chosen {
       <p class="alert warning" role="status">
         "This doesn't fit the {paper_size(chosen.upright())} that you chose, so it's shown on {paper_size(layout.paper)}."
       </p>
     }
-    <Pictures layout={layout}/>
+    <Pictures pieces={desk.pieces}/>
   } else if desk.script.is_blank() {
     <div class="apology">
       <h2>"Which word would the visitor like?"</h2>

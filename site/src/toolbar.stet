@@ -28,7 +28,7 @@ pub view Toolbar(on.next_visitor, on.print) {
     <button class="ghost" on.click={on.next_visitor()}>
       <Icon name={icons.user_plus}/>"Next visitor"
     </button>
-    <button class="primary" disabled={desk.shown is none} on.click={on.print()}>
+    <button class="primary" disabled={desk.pieces.is_empty()} on.click={on.print()}>
       <Icon name={icons.printer}/>"Print"
     </button>
   </header>
