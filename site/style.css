@@ -161,7 +161,8 @@
 }
 
 .papers { grid-area: papers }
-.papers .panel { gap: .8rem }
+.papers .panel, .offer { display: grid; grid-template-columns: minmax(0, 1fr); gap: .8rem }
+.offer + .offer { margin-top: .6rem }
 .papers th:first-child, .papers th:first-child button {
   flex-direction: row;
   justify-content: start;

@@ -2,7 +2,7 @@
 import storage
 import extra/undo
 import ./design { Design }
-import ./papers { Paper, Suggestion }
+import ./offer { Offer }
 import ./proposal { Piece, Proposal }
 
 // A run of changes in one of these is undone as a single step.
@@ -23,8 +23,8 @@ pub live script = @proposal.script
 pub live first_line: List<Text> = @script.first.map(syllable => syllable.text)
 pub live second_line: List<Text> = @script.second.map(syllable => syllable.text)
 
-pub live suggestions: List<Suggestion> = @proposal.main.suggestions
-pub live shown_paper: Paper? = @proposal.main.shown?.paper
+pub live offers: List<Offer> = @proposal.offers()
+pub live is_pair = @proposal.main.purpose == :strips
 pub live pieces: List<Piece> = @proposal.pieces()
 
 pub fn change(make_change: fn(edit Design), field: Field? = none) {

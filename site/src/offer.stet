@@ -6,7 +6,7 @@ import ./papers { Paper, Suggestion, best_fit, is_best_fit, is_large_enough, is_
 import ./script { Script }
 import ./strips { headpiece, strip_needed }
 
-pub data Offer { purpose: Purpose, suggestions: List<Suggestion>, shown: Suggestion? }
+pub data Offer { key purpose: Purpose, suggestions: List<Suggestion>, shown: Suggestion? }
 
 // The best fit is picked among the `preferred` suggestions, unless there are none.
 pub spec fn Offer.is_settled(self, chosen: Paper?, preferred: [Suggestion]) -> Bool {

@@ -4,6 +4,7 @@ import extra/data_table { Query, column }
 import ./choice { Choice }
 import ./desk
 import ./geometry { Extent }
+import ./offer { Offer }
 import ./papers { Hanging, Suggestion }
 import ./wording { paper_size }
 
@@ -12,7 +13,7 @@ data Row { position: Int, surface: Int, largest: Int, smallest: Int, fill: Int }
 pub Row is fields.Fields
 
 fn row_for(position: Int, suggestion: Suggestion) -> Row {
-  sizes = suggestion.layout.cells().map(cell => cell.size)
+  sizes = suggestion.letter_sizes()
   Row {
     position,
     surface: suggestion.paper.surface(),
@@ -28,22 +29,22 @@ view Silhouette(paper: Extent) {
   </svg>
 }
 
-view PaperButton(position: Int) {
-  suggestion = desk.suggestions.get(position) else return
+view PaperButton(offer: Offer, position: Int) {
+  suggestion = offer.suggestions.get(position) else return
   paper = suggestion.paper
 
   <button
     class="plain row-link"
-    aria-current={if desk.shown_paper == paper { "true" } else { none }}
-    on.click={desk.change(it => it.paper = paper)}
+    aria-current={if offer.shown?.paper == paper { "true" } else { none }}
+    on.click={desk.change(it => it.choose_paper(offer.purpose, paper))}
   >
     <Silhouette paper={suggestion.layout.paper}/>
     {paper_size(suggestion.layout.paper)}
   </button>
 }
 
-view Suggestions() {
-  live rows = List.filled_by(desk.suggestions.size, i => row_for(i, desk.suggestions[i]))
+view Suggestions(offer: Offer) {
+  live rows = List.filled_by(offer.suggestions.size, i => row_for(i, offer.suggestions[i]))
   live columns = [column("surface", "Size"), column("smallest", "Letters"), column("fill", "Fill")]
   var query = Query { page_size: 1000 }
   live table = data_table.table(
@@ -57,13 +58,19 @@ view Suggestions() {
 
   <data_table.Table
     table={@table}
-    label="Suggested papers"
+    label={
+      if offer.purpose == :scroll {
+        "Suggested papers"
+      } else {
+        "Suggested papers for the {offer.purpose.name}"
+      }
+    }
     cards={false}
     empty="No paper to suggest yet."
   >
     view cell(row, field) {
       match field {
-        "surface" => <PaperButton position={row.position}/>
+        "surface" => <PaperButton offer={offer} position={row.position}/>
         "smallest" if row.smallest == row.largest => "{row.largest} mm"
         "smallest" => "{row.smallest}–{row.largest} mm"
         else => "{row.fill}%"
@@ -72,45 +79,59 @@ view Suggestions() {
   </data_table.Table>
 }
 
-pub view PapersPanel() {
+view PaperList(offer: Offer) {
   live too_small =
-    desk.current.stock.filter(paper => not desk.suggestions.any(it => it.paper == paper))
+    desk.current.stock.filter(paper => not offer.suggestions.any(it => it.paper == paper))
 
   fn follow_best_fit(is_following: Bool) {
-    paper = if is_following { none } else { desk.shown_paper }
-    desk.change(it => it.paper = paper)
+    paper = if is_following { none } else { offer.shown?.paper }
+    desk.change(it => it.choose_paper(offer.purpose, paper))
   }
 
-  <h2>"Paper " <i lang="vi">"khổ giấy"</i></h2>
-  <Choice
-    title="Hang it"
-    options={Hanging.all}
-    chosen={desk.current.hanging}
-    on.choose={desk.change(it => it.hanging = value)}
-  >
-    view label(hanging) { {hanging.label} }
-  </Choice>
+  <h2>
+    if offer.purpose == :scroll { "Paper " } else { "Paper for the {offer.purpose.name} " }
+    <i lang="vi">"khổ giấy"</i>
+  </h2>
+  if offer.purpose != :strips {
+    <Choice
+      title="Hang it"
+      options={Hanging.all}
+      chosen={desk.current.hanging}
+      on.choose={desk.change(it => it.hanging = value)}
+    >
+      view label(hanging) { {hanging.label} }
+    </Choice>
+  }
   <label>
     <input
       type="checkbox"
       role="switch"
-      checked={desk.current.paper is none}
+      checked={desk.current.paper_for(offer.purpose) is none}
       on.change={follow_best_fit(checked)}
     />
     "Pick the best fit for me"
   </label>
-  <Suggestions/>
-  if not desk.pieces.is_empty() {
+  <Suggestions offer={offer}/>
+  if offer.shown is not none and not @too_small.is_empty() {
+    <small class="muted too-small">
+      "Too small: {@too_small.map(it => paper_size(it.upright())).join(", ")}."
+    </small>
+  }
+}
+
+pub view PapersPanel() {
+  for offer in desk.offers {
+    <div class="offer" role="group" aria-label="For the {offer.purpose.name}">
+      <PaperList offer={offer}/>
+    </div>
+  }
+  if desk.offers.any(offer => offer.shown is not none) {
     <small class="muted">
       "Each of these keeps your margins, and needs no letters under {desk.current.smallest} mm."
     </small>
     <small class="muted">
       "Fill is how much of the space between the margins the writing spans."
+      if desk.is_pair { " For the strips, it's that of the fuller one." }
     </small>
-    if not @too_small.is_empty() {
-      <small class="muted too-small">
-        "Too small: {@too_small.map(it => paper_size(it.upright())).join(", ")}."
-      </small>
-    }
   }
 }

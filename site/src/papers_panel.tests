@@ -1,5 +1,7 @@
-import test_tabs { css, open_tab }
-import ./reading { open_with_word, paper_shown }
+import test_tabs { BrowserTab, css, open_tab, role }
+import ./design { Design, Words }
+import ./papers { Paper }
+import ./reading { choose_paper, enter, open_with, open_with_word, paper_shown, papers_shown }
 
 with test_tabs
 
@@ -50,4 +52,81 @@ test "when nothing fits, nothing is suggested, and a sheet can be cut" {
 test "with no words, the page asks for one" {
   tab = open_with_word(" ")
   expect tab.is_visible("Which word would the visitor like?") and tab.count(css(".row-link")) == 0
+}
+
+const pair = Design { format: :strips }
+
+fn listed(tab: BrowserTab, purpose: Str) -> List<Text> {
+  tab.texts(css("[aria-label='For the {purpose}'] .row-link"))
+}
+
+fn sheets_printed(tab: BrowserTab) -> Int {
+  tab.set_printing(true)
+  count = tab.count(css(".page"))
+  tab.set_printing(false)
+  count
+}
+
+test "the headpiece's best fit keeps up with the strips' letters, and a smaller one can be chosen" {
+  tab = open_with(pair)
+  tab.type("Dedication", "")
+  for seal in ["Opening seal", "Name seal"] { tab.click(role(:checkbox, seal)) }
+  tab.click("My stall")
+  enter(tab, "Smallest size", "60")
+  expect listed(tab, "strips") == ["35 × 100 cm", "45 × 120 cm", "69 × 138 cm"]
+  choose_paper(tab, "strips", "35 × 100 cm")
+  expect tab.texts(css(".caption div"))[2] == "Headpiece, 30 × 20 cm · word 88 mm"
+  choose_paper(tab, "strips", "69 × 138 cm")
+  expect tab.texts(css(".caption div"))[1..]
+    == ["Second strip, 69 × 138 cm · couplet 108 mm", "Headpiece, 40 × 30 cm · word 147 mm"]
+  choose_paper(tab, "headpiece", "30 × 20 cm")
+  expect papers_shown(tab) == ["690 by 1380", "690 by 1380", "300 by 200"]
+  tab.click("Upright")
+  expect papers_shown(tab) == ["690 by 1380", "690 by 1380", "200 by 300"]
+}
+
+test "each piece goes back to its own best fit, and says when it outgrows its chosen paper" {
+  tab = open_with(Design {
+    ..pair,
+    strips_paper: Paper(200, 300),
+    headpiece_paper: Paper(400, 400),
+  })
+
+  tab.click("Sideways")
+  tab.type("First line", "khang ".repeat(14))
+  expect tab.texts(css(".stage .alert"))
+    == ["The strips don't fit the 20 × 30 cm that you chose, so they're shown on 25 × 70 cm."]
+  tab.click(css("[aria-label='For the strips'] [role=switch]"))
+  expect tab.count(css(".stage .alert")) == 0
+  expect papers_shown(tab) == ["250 by 700", "250 by 700", "400 by 400"]
+}
+
+test "strips with no paper aren't printed, until the size that's offered is cut" {
+  set_time_limit(120s)
+  wide = Words { ..pair.words, first: "Nghiêng", second: "Thương" }
+  for (words, smallest, cut, pages) in [
+    (pair.words, 40, "41 × 57 cm", 1 + 9 + 9 + 2),
+    (wide, 50, "56 × 56 cm", 1 + 12 + 12 + 2),
+  ] {
+    tab = open_with(Design { ..pair, words, smallest, stock: [Paper(200, 300)] })
+    expect tab.texts(css(".apology h2")) == ["The strips have no paper"]
+    expect tab.is_disabled("Print") and sheets_printed(tab) == 0
+    tab.click("Cut two strips of {cut}")
+    expect listed(tab, "strips") == [cut] and papers_shown(tab).size == 3
+    expect tab.is_enabled("Print") and sheets_printed(tab) == pages
+    tab.close()
+  }
+}
+
+test "a headpiece with no paper stops the strips from printing too, and has its own size to cut" {
+  set_time_limit(120s)
+  tab = open_with(Design { ..pair, stock: [Paper(250, 700)], hanging: :upright })
+  tab.type("Main word", "khang ".repeat(8))
+  expect tab.texts(css(".apology h2")) == ["The headpiece has no paper"]
+  expect tab.is_disabled("Print") and sheets_printed(tab) == 0
+  tab.click("Cut a sheet of 11 × 32 cm")
+  expect papers_shown(tab) == ["250 by 700", "250 by 700", "320 by 110"]
+  tab.click("My stall")
+  enter(tab, "Smallest size", "200")
+  expect tab.texts(css(".apology h2")) == ["The strips have no paper", "The headpiece has no paper"]
 }

@@ -35,3 +35,14 @@ pub fn enter(tab: BrowserTab, field: Str, text: Str) {
   tab.type(field, text)
   tab.press("enter")
 }
+
+pub fn choose_paper(tab: BrowserTab, purpose: Str, size: Str) {
+  tab.click(css("[aria-label='For the {purpose}'] .row-link", text: size))
+}
+
+// The papers of the first strip, the second and the headpiece, or of those that are shown.
+pub fn papers_shown(tab: BrowserTab) -> List<Text> {
+  List.filled_by(tab.count(css(".stage .paper")), i => {
+    paper_shown(tab, picture: ".stage [data-piece]:nth-child({i + 1})")
+  })
+}

@@ -1,11 +1,11 @@
 // The middle of the page, which shows the scroll, or says why there isn't one.
 import extra/zoomable { Zoomable }
 import widgets/tabs
+import ./design { Purpose }
 import ./desk
 import ./guide { SheetMap }
-import ./layout { least_paper }
 import ./measurements { Measurements }
-import ./papers { Paper }
+import ./offer { Offer, least_for, size_to_cut }
 import ./proposal { Piece }
 import ./scroll { Scroll }
 import ./wording { caption, paper_size }
@@ -42,28 +42,56 @@ view Pictures(pieces: [Piece]) {
   </div>
 }
 
-view NothingFits() {
-  live least = least_paper(desk.script, desk.current.margins)
+table no_paper(purpose: Purpose) -> Str {
+  :scroll => "None of your papers holds all of this"
+  :strips => "The strips have no paper"
+  :headpiece => "The headpiece has no paper"
+}
+
+table advice(purpose: Purpose) -> Str {
+  :scroll => "Try another arrangement, less emphasis on the main word, or turning the paper."
+  :strips => "Try shorter lines, a shorter dedication, or fewer seals."
+  :headpiece => "Try turning the main word, or the paper."
+}
+
+view NothingFits(purpose: Purpose) {
+  live least = least_for(purpose, desk.current, desk.script)
+  subject = if purpose == :strips { "each" } else { "it" }
 
   <div class="apology">
-    <h2>"None of your papers holds all of this"</h2>
-    <p>"With your margins and your smallest brush, it needs {paper_size(@least)}."</p>
-    <p>"Try another arrangement, less emphasis on the main word, or turning the paper."</p>
-    if Paper.cut_for(@least) is some(paper) {
-      <button on.click={desk.change(it => it.use_cut_paper(:scroll, paper))}>
-        "Cut a sheet of {paper_size(paper.upright())}"
+    <h2>{no_paper(purpose)}</h2>
+    <p>"With your margins and your smallest brush, {subject} needs {paper_size(@least)}."</p>
+    <p>{advice(purpose)}</p>
+    if size_to_cut(purpose, @least) is some(paper) {
+      <button on.click={desk.change(it => it.use_cut_paper(purpose, paper))}>
+        if purpose == :strips { "Cut two strips of " } else { "Cut a sheet of " }
+        {paper_size(paper.upright())}
       </button>
     }
   </div>
 }
 
+view OutgrownWarning(offer: Offer) {
+  chosen = desk.current.paper_for(offer.purpose) else return
+  shown = offer.shown else return
+  if shown.paper == chosen { return }
+  (misfit, subject) = match offer.purpose {
+    :scroll => ("This doesn't fit", "it's")
+    :strips => ("The strips don't fit", "they're")
+    :headpiece => ("The headpiece doesn't fit", "it's")
+  }
+
+  <p class="alert warning" role="status">
+    "{misfit} the {paper_size(chosen.upright())} that you chose, so {subject} shown on {paper_size(shown.layout.paper)}."
+  </p>
+}
+
 pub view Stage() {
-  if desk.pieces.first()?.layout is some(layout) {
-    if desk.current.paper is some(chosen) and desk.shown_paper != chosen {
-      <p class="alert warning" role="status">
-        "This doesn't fit the {paper_size(chosen.upright())} that you chose, so it's shown on {paper_size(layout.paper)}."
-      </p>
-    }
+  if desk.current.format == :strips and not desk.is_pair {
+    <p class="alert" role="status">"Strips need a couplet. Until there is one, this is one scroll."</p>
+  }
+  if not desk.pieces.is_empty() {
+    for offer in desk.offers { <OutgrownWarning offer={offer}/> }
     <Pictures pieces={desk.pieces}/>
   } else if desk.script.is_blank() {
     <div class="apology">
@@ -71,6 +99,8 @@ pub view Stage() {
       <p>"Type a word or a couplet, and its scroll will appear here."</p>
     </div>
   } else {
-    <NothingFits/>
+    for offer in desk.offers {
+      if offer.shown is none { <NothingFits purpose={offer.purpose}/> }
+    }
   }
 }
