@@ -210,6 +210,7 @@
   padding: 1.5rem;
   text-align: center;
 }
+.stage:has(.apology + .apology) { overflow-y: auto }
 .apology > * { margin: 0 }
 .apology h2 { font: 1.9rem/1.2 var(--font-heading) }
 

@@ -1,5 +1,7 @@
+import json
 import test_tabs { css, open_tab, role }
-import ./reading { drawn }
+import ./design { Design }
+import ./reading { drawn, open_with }
 
 with test_tabs
 
@@ -25,7 +27,26 @@ test "every panel fits a phone, even with a very long syllable" {
   expect tab.bounding_box(css(".bar")).height < 70.0
 }
 
+test "a pair of strips fits a phone, and so does what's said when they have no paper" {
+  set_time_limit(120s)
+  tab = open_with(Design { format: :strips })
+  tab.resize(360, 740)
+  for step in ["Layout", "Guides", "Measurements", "My stall"] {
+    tab.click(role(:tab, step))
+    expect not tab.overflows_horizontally(css("html"))
+  }
+
+  tab.store(:local, "scroll", json.encode(Design { format: :strips, stock: [] }))
+  cut = tab.bounding_boxes(css(".apology button"))[1]
+  expect cut.y + cut.height < tab.bounding_box(css(".controls")).y
+}
+
 test "nothing that a hurried person presses makes the page panic" {
   set_time_limit(120s)
   open_tab("/").run_random_steps(80)
+}
+
+test "nor does anything that's pressed on a pair of strips" {
+  set_time_limit(120s)
+  open_with(Design { format: :strips }).run_random_steps(80)
 }

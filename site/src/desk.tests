@@ -1,5 +1,7 @@
-import test_tabs { open_tab }
-import ./reading { drawn, enter, paper_shown }
+import json
+import test_tabs { BrowserTab, css, open_tab }
+import ./design { Words }
+import ./reading { choose_paper, drawn, enter, paper_shown, papers_shown }
 
 with test_tabs
 
@@ -58,4 +60,31 @@ test "the page works when what was saved is damaged, or nothing can be saved" {
   tab.set_storage_full(true)
   tab.type("Main word", "Lộc")
   expect drawn(tab).starts_with("Lộc | Xuân")
+}
+
+fn saved_in(tab: BrowserTab) -> Design { json.decode<Design>(tab.stored(:local, "scroll") else "") }
+
+test "the strips and their papers are saved and undone, and leave the scroll's paper alone" {
+  set_time_limit(120s)
+  tab = open_tab("/")
+  tab.click("Layout")
+  tab.click("40 × 60 cm")
+  tab.click("Pair of strips")
+  choose_paper(tab, "strips", "35 × 100 cm")
+  choose_paper(tab, "headpiece", "40 × 40 cm")
+  chosen: List<Text> = ["350 by 1000", "350 by 1000", "400 by 400"]
+  tab.reload()
+  expect papers_shown(tab) == chosen
+  tab.click("Layout")
+  tab.click("One scroll")
+  expect papers_shown(tab) == ["400 by 600"]
+  tab.click("Undo")
+  expect papers_shown(tab) == chosen
+
+  before = saved_in(tab)
+  tab.click("Next visitor")
+  expect saved_in(tab) == Design { words: Words {}, format: :strips }
+  expect tab.has_text(css(".stage"), "Strips need a couplet.")
+  tab.click("Undo")
+  expect saved_in(tab) == before and papers_shown(tab) == chosen
 }

@@ -1,7 +1,7 @@
 // The choices that she agrees with the visitor, once the words are settled.
 import ./arrangement { Arrangement, Style }
 import ./choice { Choice }
-import ./design { Tint }
+import ./design { Format, Tint }
 import ./desk
 import ./geometry { Direction }
 import ./layout { Margins, fit, least_paper }
@@ -38,21 +38,31 @@ view DirectionChoice(title: Str, chosen: Direction, on.choose: Direction) {
 pub view LayoutPanel() {
   live style = desk.current.style
 
-  <fieldset>
-    <legend>"Where the main word goes"</legend>
-    <div class="tiles">
-      for arrangement in Arrangement.all {
-        <button
-          class="plain"
-          aria-pressed={arrangement == @style.arrangement}
-          on.click={desk.change(it => it.style.arrangement = arrangement)}
-        >
-          <Sketch arrangement={arrangement}/>
-          {arrangement.label}
-        </button>
-      }
-    </div>
-  </fieldset>
+  <Choice
+    title="Write it on"
+    options={Format.all}
+    chosen={desk.current.format}
+    on.choose={desk.change(it => it.format = value)}
+  >
+    view label(format) { {format.label} }
+  </Choice>
+  if not desk.is_pair {
+    <fieldset>
+      <legend>"Where the main word goes"</legend>
+      <div class="tiles">
+        for arrangement in Arrangement.all {
+          <button
+            class="plain"
+            aria-pressed={arrangement == @style.arrangement}
+            on.click={desk.change(it => it.style.arrangement = arrangement)}
+          >
+            <Sketch arrangement={arrangement}/>
+            {arrangement.label}
+          </button>
+        }
+      </div>
+    </fieldset>
+  }
   <fieldset>
     <legend>"Direction"</legend>
     <DirectionChoice
@@ -60,16 +70,18 @@ pub view LayoutPanel() {
       chosen={@style.word}
       on.choose={desk.change(it => it.style.word = value)}
     />
-    <DirectionChoice
-      title="Couplet"
-      chosen={@style.couplet}
-      on.choose={desk.change(it => it.style.couplet = value)}
-    />
-    <DirectionChoice
-      title="Dedication"
-      chosen={@style.dedication}
-      on.choose={desk.change(it => it.style.dedication = value)}
-    />
+    if not desk.is_pair {
+      <DirectionChoice
+        title="Couplet"
+        chosen={@style.couplet}
+        on.choose={desk.change(it => it.style.couplet = value)}
+      />
+      <DirectionChoice
+        title="Dedication"
+        chosen={@style.dedication}
+        on.choose={desk.change(it => it.style.dedication = value)}
+      />
+    }
     <label>
       <input
         type="checkbox"
@@ -80,18 +92,20 @@ pub view LayoutPanel() {
       "Start from the right, in the old way"
     </label>
   </fieldset>
-  <label>
-    <span>"Emphasis"</span>
-    <input
-      type="range"
-      min="2"
-      max="8"
-      aria-label="Emphasis"
-      value={@style.emphasis}
-      on.input={desk.change(it => it.style.emphasis = value, field: :emphasis)}
-    />
-    <small>"The main word is about {@style.emphasis} times the size of the couplet."</small>
-  </label>
+  if not desk.is_pair {
+    <label>
+      <span>"Emphasis"</span>
+      <input
+        type="range"
+        min="2"
+        max="8"
+        aria-label="Emphasis"
+        value={@style.emphasis}
+        on.input={desk.change(it => it.style.emphasis = value, field: :emphasis)}
+      />
+      <small>"The main word is about {@style.emphasis} times the size of the couplet."</small>
+    </label>
+  }
   <fieldset>
     <legend>"Paper colour"</legend>
     <div class="tiles">

@@ -58,3 +58,33 @@ test "the emphasis is how much larger the main word is drawn" {
   inks = tab.bounding_boxes(css(".stage .tint-indigo .ink"))
   expect 2.99 < inks[0].width / inks[1].width < 3.15
 }
+
+test "the settings that strips don't use are hidden, and keep their values" {
+  tab = open_tab("/")
+  tab.click("Layout")
+  tab.click("Beside")
+  turn(tab, "Couplet", :across)
+  tab.type("Emphasis", "3")
+  before = tab.screen()
+  tab.click("Pair of strips")
+  expect tab.texts(css(".controls .choice > span")) == ["Write it on", "Main word"]
+  expect not tab.is_visible("Beside") and not tab.is_visible("Emphasis")
+  expect tab.is_visible("Start from the right, in the old way") and tab.is_visible("Indigo")
+  tab.click("One scroll")
+  expect tab.screen() == before and tab.is_visible("Beside") and tab.is_visible("Emphasis")
+}
+
+test "without a couplet, strips are what one scroll would be, and the page says why" {
+  tab = open_tab("/")
+  for line in ["First line", "Second line"] { tab.type(line, " ") }
+  tab.click("Layout")
+  parts = css(".picture, .caption, .papers, legend")
+  (scroll, words) = (tab.texts(parts), drawn(tab))
+  tab.click("Pair of strips")
+  expect tab.texts(css(".stage .alert"))
+    == ["Strips need a couplet. Until there is one, this is one scroll."]
+  expect tab.texts(parts) == scroll and drawn(tab) == words
+  tab.click("Words")
+  tab.type("Second line", "an")
+  expect tab.count(css(".stage .alert")) == 0 and tab.count(css(".stage .paper")) == 3
+}
