@@ -18,7 +18,13 @@ table Step | label: Str {
 
 var step = Step.words
 var is_asking_to_print = false
-var contents = Contents.both
+var chosen_contents = Contents.both
+
+// The piece that she last printed may have gone since.
+live contents = match @chosen_contents {
+  :alone(role) if not desk.pieces.any(piece => piece.role == role) => Contents.both
+  else => @chosen_contents
+}
 
 action print() {
   skip if running
@@ -70,7 +76,8 @@ view Page() {
     if @is_asking_to_print and not desk.pieces.is_empty() {
       <PrintDialog
         pieces={desk.pieces}
-        contents={edit @contents}
+        contents={@contents}
+        on.choose={@chosen_contents = value}
         on.print={print()}
         on.close={@is_asking_to_print = false}
       />

@@ -76,7 +76,11 @@ fn arrange_body(sizes: Parts<Extent>, style: Style, spacing: Spacing) -> Body {
 pub data Signature { extent: Extent, dedication: Area, name: Area, studio: Area }
 
 // The seals follow the dedication, in the direction that it's written.
-pub fn arrange_signature(sizes: Parts<Extent>, direction: Direction, spacing: Spacing) -> Signature {
+pub fn arrange_signature(
+  sizes: Parts<Extent>,
+  direction: Direction,
+  spacing: Spacing,
+) -> Signature {
   claim result.dedication.extent() == sizes.dedication
   claim result.name.extent() == sizes.name and result.studio.extent() == sizes.studio
   claim are_apart_in([result.dedication, result.name, result.studio], result.extent.at(0, 0))

@@ -31,11 +31,16 @@ pub view Guide(layout: Layout, margins: Margins, cells: [Cell]) {
 view Tiles(paper: Extent, unit: Int) {
   for tile in tiling.tiles(paper) key tile.name() {
     area = tile.area()
-    (width, height) = (min(area.width, paper.width - area.x), min(area.height, paper.height - area.y))
+    (width, height) =
+      (min(area.width, paper.width - area.x), min(area.height, paper.height - area.y))
     <g class="tile" font-size={unit}>
       <rect x={area.x} y={area.y} width={width} height={height}><title>{tile.name()}</title></rect>
-      if tile.row == 0 { <text x={area.x + width / 2} y={-unit / 2}>"{tile.letter()}"</text> }
-      if tile.column == 0 { <text x={-unit} y={area.y + height / 2 + unit / 3}>"{tile.row + 1}"</text> }
+      if tile.row == 0 {
+        <text x={area.x + width / 2} y={-unit / 2}>"{tile.letter()}"</text>
+      }
+      if tile.column == 0 {
+        <text x={-unit} y={area.y + height / 2 + unit / 3}>"{tile.row + 1}"</text>
+      }
     </g>
   }
 }

@@ -61,6 +61,8 @@ pub view Measurements(pieces: [Piece]) {
       "In millimetres. Measure each centre from the paper's left edge, and each baseline from its top. A size is the height of a capital or a seal."
       if pieces.size > 1 { " Each piece is measured from its own edges." }
     </p>
-    for piece in pieces { <section data-piece={piece.role.name}><Marks piece={piece}/></section> }
+    for piece in pieces {
+      <section data-piece={piece.role.name}><Marks piece={piece}/></section>
+    }
   </div>
 }

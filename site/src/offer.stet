@@ -2,7 +2,9 @@
 import ./design { Design, Purpose }
 import ./geometry { Extent }
 import ./layout { least_paper }
-import ./papers { Paper, Suggestion, best_fit, is_best_fit, is_large_enough, is_sound, suggest, suggest_strips }
+import ./papers {
+  Paper, Suggestion, best_fit, is_best_fit, is_large_enough, is_sound, suggest, suggest_strips,
+}
 import ./script { Script }
 import ./strips { headpiece, strip_needed }
 
@@ -14,14 +16,20 @@ pub spec fn Offer.is_settled(self, chosen: Paper?, preferred: [Suggestion]) -> B
   shown = @shown else return @suggestions.is_empty()
 
   // A chosen paper gives way to the best fit, but only while it's too small.
-  @suggestions.has(shown) and if any found in @suggestions { found.paper == chosen } {
-    shown.paper == chosen
-  } else {
-    is_best_fit(shown.paper, if preferred.is_empty() { @suggestions } else { preferred })
-  }
+  @suggestions.has(shown)
+    and if any found in @suggestions { found.paper == chosen } {
+      shown.paper == chosen
+    } else {
+      is_best_fit(shown.paper, if preferred.is_empty() { @suggestions } else { preferred })
+    }
 }
 
-fn settle(purpose: Purpose, suggestions: [Suggestion], chosen: Paper?, preferred: [Suggestion]) -> Offer {
+fn settle(
+  purpose: Purpose,
+  suggestions: [Suggestion],
+  chosen: Paper?,
+  preferred: [Suggestion],
+) -> Offer {
   proved require every one in preferred { suggestions.has(one) }
   claim result.purpose == purpose and result.suggestions == suggestions
   claim result.is_settled(chosen, preferred)

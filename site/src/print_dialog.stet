@@ -5,20 +5,40 @@ import ./proposal { Piece }
 import ./tiling
 import ./wording { paper_size }
 
-pub view PrintDialog(pieces: [Piece], edit contents: Contents, on.print, on.close) {
-  live sheets = if @contents.has_guides { pieces.sum(it => tiling.tiles(it.layout.paper).size) } else { 0 }
-  live pages = @sheets + if @contents.has_preview { 1 } else { 0 }
+pub view PrintDialog(pieces: [Piece], contents: Contents, on.choose: Contents, on.print, on.close) {
+  live guided = pieces.filter(piece => contents.has_guides_for(piece))
+  live sheets = @guided.sum(piece => tiling.tiles(piece.layout.paper).size)
+  live pages = @sheets + if contents.has_preview() { 1 } else { 0 }
 
   <dialog.Dialog aria-label="Printing" on.close={on.close()}>
     <div class="stack">
       <h2>
-        if pieces is [scroll] { "Print for {paper_size(scroll.layout.paper)}" } else { "Print for a pair of strips" }
+        if pieces is [scroll] {
+          "Print for {paper_size(scroll.layout.paper)}"
+        } else {
+          "Print for a pair of strips"
+        }
       </h2>
       <UnequalWarning/>
-      <Choice title="Pages" options={Contents.all} chosen={@contents} on.choose={@contents = value}>
-        view label(option) { {option.label} }
+      <Choice
+        title="Pages"
+        options={[Contents.both, :preview, :guides]}
+        chosen={contents}
+        on.choose={on.choose(value)}
+      >
+        view label(option) { {option.label()} }
       </Choice>
-      if @contents.has_guides {
+      if pieces.size > 1 {
+        <Choice
+          title="Or one piece's guides"
+          options={pieces.map(piece => Contents.alone(piece.role))}
+          chosen={contents}
+          on.choose={on.choose(value)}
+        >
+          view label(option) { {option.label()} }
+        </Choice>
+      }
+      if @sheets > 0 {
         <ol>
           <li>"Print on A4 or Letter, one-sided and at 100%, and not to fit the page."</li>
           <li>"Check the 100 mm bar on a sheet with a ruler."</li>

@@ -4,16 +4,26 @@ import ./couplet
 import ./desk
 import ./geometry { Area }
 import ./guide { Guide, SheetMap }
-import ./proposal { Piece }
+import ./proposal { Piece, Role }
 import ./scroll { Scroll }
 import ./sheets { GuideSheet, sheets_for }
 import ./tiling { overlap, window }
 import ./wording { caption, piece_and_paper, unequal_counts }
 
-pub table Contents | label: Str     | has_preview: Bool | has_guides: Bool {
-  both             | "Both"         | true              | true
-  preview          | "Preview only" | true              | false
-  guides           | "Guides only"  | false             | true
+// `alone` is the guides of one piece, and nothing else.
+pub type Contents = both | preview | guides | alone(Role)
+
+pub table Contents.label(self) -> Str {
+  :both        => "Both"
+  :preview     => "Preview only"
+  :guides      => "Guides only"
+  :alone(role) => role.label
+}
+
+pub fn Contents.has_preview(self) -> Bool { self is :both | :preview }
+
+pub fn Contents.has_guides_for(self, piece: Piece) -> Bool {
+  self is :both | :guides or self == :alone(piece.role)
 }
 
 pub view UnequalWarning() {
@@ -90,12 +100,11 @@ view GuidePage(piece: Piece, sheet: GuideSheet) {
 pub view Printout(contents: Contents) {
   <div class="printout">
     if not desk.pieces.is_empty() {
-      if contents.has_preview { <PreviewPage pieces={desk.pieces}/> }
-      if contents.has_guides {
-        for piece in desk.pieces {
-          for sheet in sheets_for(piece.layout) key sheet.tile.name() {
-            <GuidePage piece={piece} sheet={sheet}/>
-          }
+      if contents.has_preview() { <PreviewPage pieces={desk.pieces}/> }
+      for piece in desk.pieces {
+        if not contents.has_guides_for(piece) { continue }
+        for sheet in sheets_for(piece.layout) key sheet.tile.name() {
+          <GuidePage piece={piece} sheet={sheet}/>
         }
       }
     } else {

@@ -1,9 +1,9 @@
 import json
 import test_tabs { BrowserTab, css, open_tab }
 import ./arrangement { Style }
-import ./design { Design, Words }
+import ./design { Design, Format, Words }
 import ./papers { Paper }
-import ./reading { drawn, enter, open_with_word }
+import ./reading { choose_paper, drawn, enter, open_with_word }
 
 with test_tabs
 
@@ -147,8 +147,8 @@ fn long_words() -> List<Words> {
   })
 }
 
-fn print_words(tab: BrowserTab, words: Words) {
-  var design = Design { words, style: Style { emphasis: 2 }, smallest: 3 }
+fn print_words(tab: BrowserTab, words: Words, format: Format = :scroll) {
+  var design = Design { words, format, style: Style { emphasis: 2 }, smallest: 3 }
   design.add_paper(Paper(800, 1400))
   tab.store(:local, "scroll", json.encode(design))
   tab.set_printing(true)
@@ -186,6 +186,87 @@ test "whatever the words, the preview's page has the scroll, the caption, the wa
     expect tab.is_visible(css(".preview .alert")) == (words.first != words.second)
     for part in tab.bounding_boxes(css(".preview :is(.scroll, h2, p, small, .map)")) {
       expect page.y <= part.y and part.y + part.height < page.y + page.height + 0.1
+    }
+  }
+}
+
+fn open_strips() -> BrowserTab {
+  tab = open_tab("/")
+  tab.click("Layout")
+  tab.click("Pair of strips")
+  choose_paper(tab, "strips", "25 × 70 cm")
+  tab.click("Upright")
+  choose_paper(tab, "headpiece", "30 × 40 cm")
+  tab
+}
+
+test "each sheet of a pair names its piece, and draws just what that piece's guide has there" {
+  set_time_limit(5m)
+  tab = open_strips()
+  tab.click("Guides")
+  wholes = Role.all.map(it => marks_in(tab, ".stage [data-piece={it.name}]"))
+  expect wholes.map(it => it.size) == [0, 11, 10, 1]
+  tab.click("Print")
+  tab.click("Print 17 pages")
+  tab.set_printing(true)
+  expect tab.count(css(".preview")) == 1 and tab.count(css(".sheet")) == 16
+  for i in 0..16 {
+    (sheet, piece) = (".sheet:nth-child({i + 2})", 1 + i / 6)
+    (x, y) = (i % 2 * 180, i % 6 / 2 * 230)
+    expect tab.has_text(css("{sheet} > p:first-child"), Role.all[piece].label)
+    expect tab.attribute(css("{sheet} svg"), "viewBox") == "{x} {y} 190 240"
+    expect marks_in(tab, sheet) == wholes[piece].filter(
+      it => it.left < x + 190 and it.right > x and it.top < y + 240 and it.bottom > y
+    )
+    expect tab.count(css("{sheet} [aria-label='Opening seal']")) == if piece == 1 { 1 } else { 0 }
+    expect tab.count(css("{sheet} [aria-label='Name seal']")) == if piece == 2 { 1 } else { 0 }
+  }
+
+  expect tab.bounding_boxes(css(".sheet svg")).all(it => millimetres(it.width) == "190")
+}
+
+test "she can print all the guides of a pair, or one piece's alone" {
+  set_time_limit(120s)
+  tab = open_strips()
+  for (choice, pages) in [("Guides only", 16), ("Second strip", 6), ("Headpiece", 4)] {
+    tab.set_printing(false)
+    tab.click("Print")
+    tab.click(choice)
+    tab.click("Print {pages} pages")
+    tab.set_printing(true)
+    headings = tab.texts(css(".sheet > p:first-child"))
+    expect tab.count(css(".page")) == pages and headings.size == pages
+    expect choice == "Guides only" or headings.all(it => it.contains(choice))
+  }
+
+  // Without a main word there's no headpiece, so that choice gives way to everything.
+  tab.set_printing(false)
+  tab.click("Words")
+  tab.type("Main word", "")
+  expect tab.count(css(".stage .paper")) == 2 and tab.count(css(".offer")) == 1
+  tab.click("Print")
+  tab.click("Print 13 pages")
+  tab.set_printing(true)
+  expect tab.count(css(".page")) == 13
+}
+
+test "whatever the words, a pair's preview stays on one page, and nothing is wider than A4" {
+  set_time_limit(5m)
+  tab = open_tab("/")
+  tab.resize((210 - 2 * 9) * 960 / 254, 900)
+  for part in ["an ", "an,", "_"] {
+    long = "Ẩn{part.repeat(60)}"
+    dedication = "Kính tặng\n".repeat(20)
+    print_words(
+      tab,
+      Words { word: long, first: long, second: "{long} an", dedication },
+      format: :strips,
+    )
+    page = tab.bounding_box(css(".preview"))
+    expect tab.count(css(".preview small")) == 3 and not tab.overflows_horizontally(css("html"))
+    expect tab.bounding_box(css(".preview .scroll")).height > page.height / 4.0
+    for box in tab.bounding_boxes(css(".preview :is(.scroll, h2, p, small, .map)")) {
+      expect page.y <= box.y and box.y + box.height < page.y + page.height + 0.1
     }
   }
 }

@@ -58,12 +58,15 @@ pub view Sheet(layout: Layout) {
 
 pub view Scroll(pieces: [Piece], design: Design) {
   unit = wall.span(pieces) / 150 + 1
-  hung = wall.hang(pieces, Extent { width: 9 * unit, height: 14 * unit }, design.style.is_from_right)
+  hung =
+    wall.hang(pieces, Extent { width: 9 * unit, height: 14 * unit }, design.style.is_from_right)
 
   <svg
     class="scroll tint-{design.tint.name}"
     role="img"
-    aria-label={if pieces.size > 1 { "The finished pieces, as they hang" } else { "The finished scroll" }}
+    aria-label={
+      if pieces.size > 1 { "The finished pieces, as they hang" } else { "The finished scroll" }
+    }
     viewBox="0 {-2 * unit} {hung.extent.width} {hung.extent.height}"
   >
     for i, piece in pieces {

@@ -26,7 +26,9 @@ pub fn sheets_for(layout: Layout) -> List<GuideSheet> {
 // Each millimetre of a syllable is on a sheet. Where sheets overlap, it's drawn on all of them, so
 // it doesn't matter which she tapes on top.
 pub proof fn no_syllable_has_a_hole(proposal: Proposal, layout: Layout, cell: Cell, spot: Area) {
-  require proposal.main.purpose == :scroll and proposal.main.shown?.layout == layout and layout.cells().has(cell)
+  require proposal.main.purpose == :scroll
+    and proposal.main.shown?.layout == layout
+    and layout.cells().has(cell)
   require spot.width == 1 and spot.height == 1 and cell.area.holds(spot)
   claim any sheet in sheets_for(layout) { sheet.tile.area().holds(spot) }
   claim every sheet in sheets_for(layout) {

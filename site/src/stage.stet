@@ -43,14 +43,14 @@ view Pictures(pieces: [Piece]) {
 }
 
 table no_paper(purpose: Purpose) -> Str {
-  :scroll => "None of your papers holds all of this"
-  :strips => "The strips have no paper"
+  :scroll    => "None of your papers holds all of this"
+  :strips    => "The strips have no paper"
   :headpiece => "The headpiece has no paper"
 }
 
 table advice(purpose: Purpose) -> Str {
-  :scroll => "Try another arrangement, less emphasis on the main word, or turning the paper."
-  :strips => "Try shorter lines, a shorter dedication, or fewer seals."
+  :scroll    => "Try another arrangement, less emphasis on the main word, or turning the paper."
+  :strips    => "Try shorter lines, a shorter dedication, or fewer seals."
   :headpiece => "Try turning the main word, or the paper."
 }
 
@@ -74,7 +74,9 @@ view NothingFits(purpose: Purpose) {
 view OutgrownWarning(offer: Offer) {
   chosen = desk.current.paper_for(offer.purpose) else return
   shown = offer.shown else return
+
   if shown.paper == chosen { return }
+
   (misfit, subject) = match offer.purpose {
     :scroll => ("This doesn't fit", "it's")
     :strips => ("The strips don't fit", "they're")
@@ -88,7 +90,9 @@ view OutgrownWarning(offer: Offer) {
 
 pub view Stage() {
   if desk.current.format == :strips and not desk.is_pair {
-    <p class="alert" role="status">"Strips need a couplet. Until there is one, this is one scroll."</p>
+    <p class="alert" role="status">
+      "Strips need a couplet. Until there is one, this is one scroll."
+    </p>
   }
   if not desk.pieces.is_empty() {
     for offer in desk.offers { <OutgrownWarning offer={offer}/> }
