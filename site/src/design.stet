@@ -67,6 +67,10 @@ pub fn Design.paper_for(self, purpose: Purpose) -> Paper? {
 }
 
 pub fn Design.choose_paper(edit self, purpose: Purpose, paper: Paper?) {
+  claim every other: Purpose {
+    @paper_for(other) == if other == purpose { paper } else { old @paper_for(other) }
+  }
+
   match purpose {
     :scroll => @paper = paper
     :strips => @strips_paper = paper

@@ -44,6 +44,11 @@ fn rule(widths: [Length], hand: Hand) -> Ruling {
     }
   }
 
+  claim if hand.direction == :downward {
+    result.area.height >= widths.size * (hand.rise + hand.drop)
+      and every slot in result.slots { slot.x == 0 and slot.width == result.area.width }
+  }
+
   gap = scaled(syllable_gap(hand.direction), hand.size)
   (widest, height) = (widths.max() else 0, hand.rise + hand.drop)
   var area = Area {}, slots = List<Area>()
@@ -105,6 +110,15 @@ pub spec fn are_paired(first: Block, second: Block) -> Bool {
     }
 }
 
+// Each cell is as wide as the column, which is long enough for this many of them.
+pub spec fn is_column(line: Block, positions: Int) -> Bool {
+  every cell in line.cells {
+    cell.area.x == line.area.x
+      and cell.area.width == line.area.width
+      and line.area.height >= positions * cell.area.height
+  }
+}
+
 // Both lines are written on the same ruling, so they can't drift apart. The shorter one just leaves
 // its last positions empty.
 pub fn paired(
@@ -116,6 +130,11 @@ pub fn paired(
   claim result.0.spells(first, size) and result.1.spells(second, size)
   claim are_paired(result.0, result.1)
   claim result.0.reads_as_line(direction) and result.1.reads_as_line(direction)
+
+  spec positions = max(first.size, second.size)
+  claim if direction == :downward {
+    is_column(result.0, positions) and is_column(result.1, positions)
+  }
 
   (one, other) = (Hand(first, size, direction), Hand(second, size, direction))
   hand = Hand { ..one, rise: max(one.rise, other.rise), drop: max(one.drop, other.drop) }

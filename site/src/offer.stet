@@ -3,12 +3,49 @@ import ./design { Design, Purpose }
 import ./geometry { Extent }
 import ./layout { least_paper }
 import ./papers {
-  Paper, Suggestion, best_fit, is_best_fit, is_large_enough, is_sound, suggest, suggest_strips,
+  Paper, Suggestion, best_fit, is_best_fit, is_large_enough, is_sound, is_sound_pair, suggest,
+  suggest_strips,
 }
 import ./script { Script }
-import ./strips { headpiece, strip_needed }
+import ./strips { has_room_for_strips, headpiece, strip_needed }
 
 pub data Offer { key purpose: Purpose, suggestions: List<Suggestion>, shown: Suggestion? }
+
+// Each suggestion is a paper of hers that holds all that goes on it, inside her margins.
+pub spec fn Offer.suits(self, design: Design, script: Script) -> Bool {
+  every found in @suggestions {
+    design.stock.has(found.paper) and match @purpose {
+      :scroll => is_sound(found, script, design.margins, design.hanging)
+      :strips => is_sound_pair(found, script, design.margins)
+      :headpiece => is_sound(found, headpiece(script), design.margins, design.hanging)
+    }
+  }
+}
+
+// No paper that's large enough is left out.
+pub spec fn Offer.is_complete(self, design: Design, script: Script) -> Bool {
+  (margins, hanging) = (design.margins, design.hanging)
+  every paper in design.stock {
+    has_room = match @purpose {
+      :scroll => is_large_enough(paper, hanging, least_paper(script, margins))
+      :strips => has_room_for_strips(paper.upright(), script, margins)
+      :headpiece => is_large_enough(paper, hanging, least_paper(headpiece(script), margins))
+    }
+
+    if has_room {
+      any found in @suggestions { found.paper == paper }
+    }
+  }
+}
+
+pub spec fn Offer.twice_as_long_as_wide(self) -> [Suggestion] {
+  @suggestions.filter(it => it.paper.long >= 2 * it.paper.short)
+}
+
+pub spec fn Offer.no_smaller_than(self, strips: Suggestion?) -> [Suggestion] {
+  letters = strips?.letter_sizes().max() else 0
+  @suggestions.filter(it => it.layout.cells().all(cell => cell.size >= letters))
+}
 
 // The best fit is picked among the `preferred` suggestions, unless there are none.
 pub spec fn Offer.is_settled(self, chosen: Paper?, preferred: [Suggestion]) -> Bool {
@@ -41,6 +78,10 @@ fn settle(
 }
 
 pub fn offer_scroll(design: Design, script: Script) -> Offer {
+  claim result.purpose == :scroll and result.suits(design, script)
+  claim script.is_blank() or result.is_complete(design, script)
+  claim result.is_settled(design.paper, [])
+
   suggestions: List<Suggestion> = if script.is_blank() {
     []
   } else {
@@ -51,6 +92,10 @@ pub fn offer_scroll(design: Design, script: Script) -> Offer {
 }
 
 pub fn offer_strips(design: Design, script: Script) -> Offer {
+  claim result.purpose == :strips and result.suits(design, script)
+  claim result.is_complete(design, script)
+  claim result.is_settled(design.strips_paper, result.twice_as_long_as_wide())
+
   suggestions = suggest_strips(script, design.margins, design.stock)
   narrow = suggestions.filter(it => it.paper.long >= 2 * it.paper.short)
   settle(:strips, suggestions, design.strips_paper, narrow)
@@ -58,6 +103,10 @@ pub fn offer_strips(design: Design, script: Script) -> Offer {
 
 // `strips` are the ones that are shown, if they have a paper.
 pub fn offer_headpiece(design: Design, script: Script, strips: Suggestion?) -> Offer {
+  claim result.purpose == :headpiece and result.suits(design, script)
+  claim result.is_complete(design, script)
+  claim result.is_settled(design.headpiece_paper, result.no_smaller_than(strips))
+
   suggestions = suggest(headpiece(script), design.margins, design.stock, design.hanging)
   letters = strips?.letter_sizes().max() else 0
   large = suggestions.filter(it => it.layout.cells().all(cell => cell.size >= letters))

@@ -2,7 +2,7 @@
 import ./geometry { Extent }
 import ./layout { Layout, Margins, fit, least_paper }
 import ./script { Script }
-import ./strips { fit_strips }
+import ./strips { are_strips_of, fit_strips, has_room_for_strips }
 
 pub type Side = Int where 50 <= it <= 3000
 
@@ -29,6 +29,9 @@ pub fn Paper.cut_for(least: Extent) -> Paper? {
 
 // A strip can't be turned, so one that has to be wide is cut at least as long.
 pub fn Paper.cut_upright_for(least: Extent) -> Paper? {
+  claim if result is some(paper) { paper.upright().holds(least) }
+  claim (result is none) == (max(least.width, least.height) > 3000)
+
   Paper.cut_for(Extent { ..least, height: max(least.width, least.height) })
 }
 
@@ -69,7 +72,8 @@ pub spec fn is_sound(
   hanging: Hanging,
 ) -> Bool {
   (paper, layout) = (suggestion.paper, suggestion.layout)
-  hangs_as_asked(paper, layout.paper, hanging)
+  suggestion.mate is none
+    and hangs_as_asked(paper, layout.paper, hanging)
     and layout.holds(script, margins)
     and layout.aligns_couplet(script.style.couplet)
     and layout.reads_in_order(script.style)
@@ -122,13 +126,34 @@ pub fn suggest(
   suggestions
 }
 
+pub spec fn is_sound_pair(suggestion: Suggestion, script: Script, margins: Margins) -> Bool {
+  mate = suggestion.mate else return false
+  suggestion.layout.paper == suggestion.paper.upright()
+    and are_strips_of(suggestion.layout, mate, script, margins)
+}
+
 fn try_strips(script: Script, margins: Margins, paper: Paper) -> Suggestion? {
+  claim if has_room_for_strips(paper.upright(), script, margins) { result is not none }
+  claim if result is some(found) {
+    found.paper == paper and is_sound_pair(found, script, margins)
+  }
+
   pair = try fit_strips(script, margins, paper.upright())
   fill = max(fill_of(pair.first, margins), fill_of(pair.second, margins))
   Suggestion { paper, layout: pair.first, mate: pair.second, fill }
 }
 
 pub fn suggest_strips(script: Script, margins: Margins, stock: [Paper]) -> List<Suggestion> {
+  claim every found in result {
+    stock.has(found.paper) and is_sound_pair(found, script, margins)
+  }
+
+  claim every paper in stock {
+    if has_room_for_strips(paper.upright(), script, margins) {
+      any found in result { found.paper == paper }
+    }
+  }
+
   stock.filter_map(paper => try_strips(script, margins, paper))
 }
 

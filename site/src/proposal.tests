@@ -1,4 +1,5 @@
 import ./design { Purpose, Seal, Words }
+import ./layout { least_paper }
 import ./offer { least_for, size_to_cut }
 import ./papers { Paper }
 import ./sheets { sheets_for }

@@ -1,8 +1,8 @@
 // Decides which syllables each printed sheet draws.
 import ./block { Cell }
 import ./geometry { Area, Length }
-import ./layout { Layout, no_syllable_is_spoiled }
-import ./proposal { Proposal }
+import ./layout { Layout }
+import ./proposal { Piece, Proposal, no_piece_is_spoiled }
 import ./tiling { Tile, every_millimetre_is_printed, tiles }
 
 pub data GuideSheet { tile: Tile, cells: List<Cell> }
@@ -25,16 +25,14 @@ pub fn sheets_for(layout: Layout) -> List<GuideSheet> {
 
 // Each millimetre of a syllable is on a sheet. Where sheets overlap, it's drawn on all of them, so
 // it doesn't matter which she tapes on top.
-pub proof fn no_syllable_has_a_hole(proposal: Proposal, layout: Layout, cell: Cell, spot: Area) {
-  require proposal.main.purpose == :scroll
-    and proposal.main.shown?.layout == layout
-    and layout.cells().has(cell)
+pub proof fn no_syllable_has_a_hole(proposal: Proposal, piece: Piece, cell: Cell, spot: Area) {
+  require proposal.pieces().has(piece) and piece.layout.cells().has(cell)
   require spot.width == 1 and spot.height == 1 and cell.area.holds(spot)
-  claim any sheet in sheets_for(layout) { sheet.tile.area().holds(spot) }
-  claim every sheet in sheets_for(layout) {
+  claim any sheet in sheets_for(piece.layout) { sheet.tile.area().holds(spot) }
+  claim every sheet in sheets_for(piece.layout) {
     if sheet.tile.area().holds(spot) { sheet.cells.has(cell) }
   }
 
-  no_syllable_is_spoiled(layout, proposal.script, proposal.design.margins)
-  every_millimetre_is_printed(layout.paper, spot.x, spot.y)
+  no_piece_is_spoiled(proposal, piece)
+  every_millimetre_is_printed(piece.layout.paper, spot.x, spot.y)
 }
