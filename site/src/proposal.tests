@@ -93,6 +93,22 @@ test "settings that strips don't use make no difference to them" (given: Design)
   expect Proposal(Design { ..design, hanging: given.hanging }).main == Proposal(plain).main
 }
 
+test "a headpiece gets just the layouts that its word would alone, without seals" (given: Design) {
+  set_time_limit(120s)
+  words = Words { ..pair.words, word: "{given.words.word} An" }
+  design = Design { ..pair, words, style: given.style, hanging: given.hanging }
+  alone = Design {
+    ..design,
+    format: :scroll,
+    words: Words { word: words.word },
+    opening_seal: unused,
+    name_seal: unused,
+  }
+
+  expect Proposal(design).headpiece?.suggestions.map(it => (it.paper, it.fill, it.layout.cells()))
+    == Proposal(alone).main.suggestions.map(it => (it.paper, it.fill, it.layout.cells()))
+}
+
 test "whatever the design, the sheets that she's offered to cut give three pieces" (given: Design) {
   set_time_limit(120s)
   var design = Design { ..given, format: :strips }
