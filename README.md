@@ -1,8 +1,8 @@
 # Calligraphy Scroll Layout
 
 A page for a calligrapher's New Year stall. She and a visitor settle on a main word, a couplet, a
-dedication and seals. The page lays them out in a brush alphabet of its own, suggests the papers
-that hold them, and prints a preview and full-size guides.
+dedication and seals. The page lays them out in a brush alphabet of its own, on one scroll or a pair
+of strips. It suggests the papers that hold them, and prints a preview and full-size guides.
 
 It's written in Stet, whose pages are experimental, and has only been tried in Chromium. There's no
 server, and the work is kept in the browser.
@@ -32,6 +32,7 @@ server, and the work is kept in the browser.
   arrangement and the emphasis are hidden, and keep their values.
 - The scroll, the strips and the headpiece each have their own chosen paper. A paper is listed for
   the strips if they fit it at any size that she can write. Their fill is that of the fuller one.
+  Sizes are tried one by one, so a dedication of a hundred syllables or more can slow her typing.
 - The strips' best fit is picked among the listed papers that are at least twice as long as wide,
   and the headpiece's among those where the word is no smaller than the letters on the strips shown.
   If there are none of those, it's picked among them all.
@@ -52,7 +53,7 @@ server, and the work is kept in the browser.
 - **A dedication wraps to the length of what it sits beside,** and doesn't spread out to the margins.
   A scroll's paper is judged with every letter at its smallest, and so is any size to cut. So with
   some 30 syllables or more on one typed line, a paper can be called too small though longer lines
-  would fit it.
+  would fit it. On strips, beside a short couplet, that can happen with fewer.
 - **An apostrophe, a loose accent or a zero-width space doesn't part two syllables,** so that H'Hen
   and Nguye^~n stay whole. So `an~khang` takes one position in a couplet, as does a line of nothing
   but punctuation or invisible characters.
@@ -63,8 +64,8 @@ server, and the work is kept in the browser.
 
 ## The rules, and how each is checked
 
-The proofs run from her design, which is all that she has typed and chosen, to the layout that's
-shown and the list of syllables for each printed sheet. No proof covers a view, so taking her input
+The proofs run from her design, which is all that she has typed and chosen, to the layouts that
+are shown and the list of syllables for each printed sheet. No proof covers a view, so taking her input
 and drawing the result are only tested, by reading the page back.
 
 **Syllables are never split, or separated from their tone marks.**
@@ -80,30 +81,43 @@ and drawing the result are only tested, by reading the page back.
 
 **A couplet's lines align position by position, and unequal counts are pointed out without changing
 the words.**
-- Proved: on every suggested paper, the two cells at each position line up, and have the same size,
-  baseline and letter size. The first line comes before the second. The lines are judged unequal
-  exactly when their counts differ, and pairing them adds, drops and moves no syllable.
+- Proved: on every paper that's suggested for a scroll, the two cells at each position line up, and
+  have the same size, baseline and letter size. The first line comes before the second. The lines are
+  judged unequal exactly when their counts differ, and pairing them adds, drops and moves no syllable.
 - Only tested: passing the two lines to that judgment, the warnings that the page shows, its
   outlines of empty positions and its tone hints.
+
+**Hung with their tops level, the two strips match, and each syllable and seal is on one piece.**
+- Proved: the strips are the same size of upright paper, and each position has the same letter size
+  and baseline on both, whatever dedication and seals either carries. Each line runs downward, and
+  its cells are centred to half a millimetre. The dedication and seals are on the side that should
+  face outward, with the opening seal over the dedication, and that over the other seals.
+- Proved: taken together, the pieces have each syllable once and a space for each seal once. There's
+  a headpiece just when strips have a main word. There are no pieces to print unless all have a paper.
+- Only tested: which strip gets which seal and which lines of the dedication, and how high those
+  stand; that the headpiece is laid out as a lone word is; and hanging the pieces in the picture.
 
 **A suggested paper holds everything at or above her smallest brush size.**
 - Proved: every syllable that she typed is given at least that size, and its cell has room for the
   box around each of its letters and tone marks. Each seal that she uses has a space of its size. The
   cells and the seal spaces are inside her margins, and none overlaps another.
 - Proved: each suggestion is in her stock, and hangs the way that she asked. Once there are words,
-  every such paper that's as large as the composition at its smallest is suggested. The layout to
-  show and print is one of the suggestions: her choice if that's among them, or else the best fit.
+  every such paper that's as large as the scroll or the headpiece at its smallest is suggested. So is
+  every paper that holds the strips at some size, and they get the largest such size, up to a capital
+  as tall as the paper. The layout to show and print is one of the suggestions: her choice if that's
+  among them, or else the best fit among the papers that are preferred for that piece.
 - Only tested: that a capital is drawn as tall as its size; that each letter's outline is inside its
-  box, which is tried for the whole alphabet; working out that smallest composition; wrapping a
-  dedication; growing the letters to fill the paper; and working out the fill, by which the best fit
-  is chosen.
+  box, which is tried for the whole alphabet; working out how much paper is needed at a size;
+  wrapping a dedication; growing a scroll's or a headpiece's letters to fill the paper; and working
+  out the fill and the size of the strips' letters, by which the best fits are chosen.
 
-**The guides cover the paper at full size.**
+**The guides cover each piece at full size.**
 - Proved: every millimetre of the paper falls on one of the sheets, and each sheet is given just the
   syllables whose cells fall on it, even in part.
-- Only tested: that a sheet draws those, with the margins and the seals, and its scale; and that
-  the preview stays inside its page, since a browser would otherwise shrink the guides. Page breaks
-  and the printed scale were checked by hand in Chromium's PDFs, and not on a real printer.
+- Only tested: that a sheet draws those, with the margins and the seals, and its scale; which pieces
+  are printed, and the count of pages; and that the preview stays inside its page, since a browser
+  would otherwise shrink the guides. Page breaks and the printed scale were checked by hand in
+  Chromium's PDFs, and not on a real printer.
 
 The proofs are about calls that return, so they don't rule out a panic, which the tests look for with
 generated designs. They take Unicode's tables, and its division of text into letters with their
@@ -120,10 +134,10 @@ for a capital. Its ink isn't measured, so an unusual font or a pile of accents c
   does. A combining accent joins what's on either side of it, so one that's typed after a space or an
   invisible character goes back onto its letter.
 - The letter Eth (Ð), which text from the web often has for Đ, is brushed as Đ.
-- The main word keeps its emphasis over the couplet. A paper that could only hold everything by
+- On a scroll, the main word keeps its emphasis. A paper that could only hold everything by
   shrinking the word further counts as too small.
-- A dedication is about half the couplet's size. It keeps the lines that were typed, and wraps long
-  ones between syllables.
+- A scroll's dedication is about half the couplet's size. It keeps the lines that were typed, and
+  wraps long ones between syllables.
 - The best fit is the smallest paper whose fill is within 10 points of the fullest.
 - If the words outgrow a chosen paper, the page says so, and shows and prints the best fit. If no
   paper fits, it offers a size to cut, up to 3 m.
@@ -138,12 +152,13 @@ for a capital. Its ink isn't measured, so an unusual font or a pile of accents c
     stet run --watch                  # serves the page, and needs Node 22.15 or later
     stet prove --thorough
     stet test --thorough --scripts    # some tests need Chromium
-    stet release                      # writes the site to site/dist
+    stet release --scripts            # writes the site to site/dist
 
 In site/src, the rules have no vars or views. Text passes through `syllables` and `brush`, then
-`lines`, `paragraph`, `arrangement` and `script`, and then `layout`, `papers`, `tiling` and `sheets`.
-`design` is what's saved, and `proposal` joins it to what's shown, so start there to read the claims.
-`desk` has the state, and `app` draws the panels. The letters' strokes are in alphabet.txt.
+`lines`, `paragraph`, `arrangement` and `script`, and then `layout` or `strips`, `papers`, `offer`,
+`tiling` and `sheets`. `design` is what's saved, and `proposal` joins it to the pieces that are shown,
+so start there to read the claims. `desk` has the state, `wall` hangs the pieces in one picture, and
+`app` draws the panels. The letters' strokes are in alphabet.txt.
 
 The page uses Stet's look, tabs, dialog, tooltips, icons, data_table, zoomable and undo. It leaves
 out these parts:
