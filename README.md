@@ -7,9 +7,17 @@ of strips. It suggests the papers that hold them, and prints a preview and full-
 It's written in Stet, whose pages are experimental, and has only been tried in Chromium. There's no
 server, and the work is kept in the browser.
 
+## Open questions for the owner
+
+1. **Should the main word give up its emphasis to your largest size?** With sizes of 10 to 40 mm, a
+   word can't be five times a couplet that you can write. For now the word is 40 mm and the couplet
+   stays at 10, and Layout says so. The other choice is to suggest no paper until you lower the emphasis.
+2. **Should a largest size under your smallest be refused?** For now it's taken, so that you can
+   change the two in either order. No paper is suggested until they agree, and the page says why.
+
 ## Using it
 
-1. In **My stall**, set your smallest brush size, margins, seals and papers, once.
+1. In **My stall**, set your smallest and largest brush sizes, margins, seals and papers, once.
 2. In **Words**, type the text or pick from the book of New Year words.
 3. In **Layout**, choose one scroll or a pair of strips. For a scroll, choose where the main word
    goes, and whether each part runs across or downward.
@@ -42,6 +50,22 @@ server, and the work is kept in the browser.
 - While both lines are empty, the page says that strips need a couplet, and works as for one scroll.
 - The choice of strips is saved, can be undone, and stays for the next visitor. Work that was saved
   before there were strips opens as one scroll.
+
+## The largest size
+
+- It's a whole number from 3 to 1000 mm, or empty for no limit. It starts empty, also in work that
+  was saved before. It's saved, can be undone, and stays for the next visitor. While there's a limit,
+  the note under the papers gives it.
+- Where the tallest letters on a scroll, a pair of strips or a headpiece would be over it, they come
+  down to just that size. The rest come down in proportion, but never under her smallest size. Seals
+  keep their sizes, and the paper hangs as it would with no limit. A paper that's already within the
+  limit is laid out as before. Fill and best fit are worked out from the new layouts.
+- Her margins come first. Beside smaller letters a long dedication wraps into more lines, and may not
+  fit at just that size. Then the letters take the next size down that fits. Strips that fit at no
+  size within the limit count as too small.
+- Where the limit is under her smallest size times the emphasis, a scroll's main word is written at
+  the limit, and the rest at her smallest. Papers and the size to cut are then judged by that layout,
+  so one can join or leave the list. It's turned only if it doesn't fit the way it would have hung.
 
 ## Meanings and limits
 
@@ -134,8 +158,8 @@ for a capital. Its ink isn't measured, so an unusual font or a pile of accents c
   does. A combining accent joins what's on either side of it, so one that's typed after a space or an
   invisible character goes back onto its letter.
 - The letter Eth (Ð), which text from the web often has for Đ, is brushed as Đ.
-- On a scroll, the main word keeps its emphasis. A paper that could only hold everything by
-  shrinking the word further counts as too small.
+- On a scroll, the main word keeps its emphasis, as far as her largest size allows. A paper that
+  could only hold everything by shrinking the word further counts as too small.
 - A scroll's dedication is about half the couplet's size. It keeps the lines that were typed, and
   wraps long ones between syllables.
 - The best fit is the smallest paper whose fill is within 10 points of the fullest.
@@ -144,6 +168,7 @@ for a capital. Its ink isn't measured, so an unusual font or a pile of accents c
 - A refused number in My stall leaves the old one in force, and the message gives the range.
 - Guides letters the sheets' columns and numbers their rows outside the paper, as on a map, so that
   no name hides a syllable.
+- On the printed preview, the map's labels are at least 6 pt for the usual ten papers.
 - The printed preview spells out the words under its picture, up to 16 lines of the dedication, 3 for
   each line of the couplet and 2 for the main word. The picture and the guides always have them all.
 
