@@ -1,4 +1,4 @@
-// Fits a script to a paper, as large as her margins allow.
+// Fits a script to a paper, as large as her margins and her brushes allow.
 import ./arrangement { Parts, Plan, Spacing, Style, are_apart_in, are_level, arrange, listed }
 import ./block { Block, Cell }
 import ./geometry { Area, Direction, Extent, Length }
@@ -150,18 +150,31 @@ fn largest_word_size(script: Script, margins: Margins, paper: Extent) -> Length 
   fitting
 }
 
+// Brings a size that fits down to her limit. Beside smaller letters a dedication can wrap into more
+// lines, so the limit itself may not fit, and then this is the next size down that does.
+fn brought_down(script: Script, margins: Margins, paper: Extent, grown: Length) -> Length {
+  limit = script.word_size_limit() else return grown
+  least = script.least_word_size()
+  for size in reverse least + 1..=min(grown, limit) {
+    if paper.holds(paper_needed(script, margins, size, Extent {})) { return size }
+  }
+
+  least
+}
+
 // One side of the paper usually has room left over. Some of it goes into the gaps, but never so
 // much that the parts stop belonging together.
 pub fn air_for(spare: Int, unit: Length) -> Length { min(max(spare, 0) / 4, unit * 3 / 2) }
 
 pub fn fit(script: Script, margins: Margins, paper: Extent) -> Layout? {
-  claim (result is not none) == paper.holds(least_paper(script, margins))
+  claim (result is not none)
+    == (script.can_be_written() and paper.holds(least_paper(script, margins)))
   claim if result is some(layout) { layout.paper == paper and layout.holds(script, margins) }
   claim if result is some(layout) { layout.aligns_couplet(script.style.couplet) }
   claim if result is some(layout) { layout.reads_in_order(script.style) }
 
-  if not paper.holds(least_paper(script, margins)) { return none }
-  size = largest_word_size(script, margins, paper)
+  if not script.can_be_written() or not paper.holds(least_paper(script, margins)) { return none }
+  size = brought_down(script, margins, paper, largest_word_size(script, margins, paper))
   needed = paper_needed(script, margins, size, Extent {})
   air = Extent {
     width: air_for(paper.width - needed.width, script.verse_size(size)),

@@ -62,3 +62,62 @@ test "a vacancy is just where the missing syllable would go" (style: Style) {
   expect fit(Script { ..full, second: plain("an") }, usual, paper)?.vacancies
     == some([cells[3].area])
 }
+
+const large = Extent { width: 1060, height: 1090 }
+
+fn sizes_on(paper: Extent, script: Script) -> List<Int> {
+  passages = fit(script, usual, paper)?.passages else return []
+  [passages.word, passages.first, passages.dedication].filter_map(it => it.cells.first()?.size)
+}
+
+test "a word that's brought down to her largest size is still centred between the margins" {
+  script = Script { word: plain("Phúc"), smallest: 10, largest: 100 }
+  expect fit(script, usual, Extent { width: 300, height: 400 })?.areas.word
+    == Area { x: 50, y: 145, width: 200, height: 120 }
+}
+
+test "whichever part has the tallest letters comes down to the limit, and the rest in proportion" {
+  script = Script { ..whole_script(Style {}), largest: 60 }
+  expect sizes_on(large, script) == [60, 12, 9]
+  expect sizes_on(large, Script { ..script, word: [] }) == [60, 31]
+  expect sizes_on(large, Script { ..script, word: [], first: [], second: [] }) == [60]
+}
+
+test "under a tight limit the word gives up its emphasis, and no letter is too small" {
+  script = whole_script(Style {})
+  expect sizes_on(large, Script { ..script, largest: 44 }) == [44, 9, 9]
+  expect sizes_on(large, Script { ..script, largest: 9 }) == [9, 9, 9]
+  expect fit(Script { ..script, largest: 8 }, usual, large) is none
+}
+
+test "where a dedication would cross the margins at the limit, the next size down is taken" {
+  script = Script {
+    first: plain("an ".repeat(7)),
+    dedication: [plain("khang ".repeat(40))],
+    style: Style { dedication: :downward },
+    smallest: 10,
+  }
+
+  paper = Extent { width: 400, height: 700 }
+  expect [none, 16, 15].map(largest => sizes_on(paper, Script { ..script, largest })[0])
+    == [23, 16, 14]
+  expect not paper.holds(paper_needed(script, usual, 15 * 5, Extent {}))
+}
+
+test "letters within the limit are left alone, and taller ones come down to just that size" (
+  style: Style,
+  parts: u8,
+  over: u8,
+) {
+  var script = whole_script(style)
+  if parts % 3 > 0 { script.word = [] }
+  if parts % 3 > 1 { (script.first, script.second) = ([], []) }
+  tallest = sizes_on(large, script)[0]
+  for largest in [9 + Int(over), tallest - 1, tallest] {
+    limited = Script { ..script, largest }
+    expect sizes_on(large, limited).max() == min(tallest, largest)
+    if tallest <= largest {
+      expect fit(limited, usual, large) == fit(script, usual, large)
+    }
+  }
+}

@@ -32,7 +32,7 @@ pub spec fn Offer.is_complete(self, design: Design, script: Script) -> Bool {
       :headpiece => is_large_enough(paper, hanging, least_paper(headpiece(script), margins))
     }
 
-    if has_room {
+    if script.can_be_written() and has_room {
       any found in @suggestions { found.paper == paper }
     }
   }

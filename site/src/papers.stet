@@ -85,18 +85,30 @@ pub spec fn is_large_enough(paper: Paper, hanging: Hanging, least: Extent) -> Bo
 }
 
 // Turns the paper whichever allowed way the script fills better.
-fn try_paper(script: Script, margins: Margins, paper: Paper, hanging: Hanging) -> Suggestion? {
-  claim (result is not none) == is_large_enough(paper, hanging, least_paper(script, margins))
-  claim if result is some(found) {
-    found.paper == paper and is_sound(found, script, margins, hanging)
-  }
-
+fn fit_fuller_way(script: Script, margins: Margins, paper: Paper, hanging: Hanging) -> Layout? {
   var best = if hanging == :sideways { none } else { fit(script, margins, paper.upright()) }
   if hanging != :upright and fit(script, margins, paper.sideways()) is some(turned) {
     if fill_of(turned, margins) > (best.map(it => fill_of(it, margins)) else -1) { best = turned }
   }
 
-  layout = try best
+  best
+}
+
+fn try_paper(script: Script, margins: Margins, paper: Paper, hanging: Hanging) -> Suggestion? {
+  claim (result is not none)
+    == (script.can_be_written() and is_large_enough(paper, hanging, least_paper(script, margins)))
+  claim if result is some(found) {
+    found.paper == paper and is_sound(found, script, margins, hanging)
+  }
+
+  // Her limit doesn't turn a paper, so long as the writing fits the way that it would have hung.
+  var unturned: Layout? = none
+  if script.largest is not none
+      and fit_fuller_way(script.without_limit(), margins, paper, hanging) is some(unlimited) {
+    unturned = fit(script, margins, unlimited.paper)
+  }
+
+  layout = unturned else try fit_fuller_way(script, margins, paper, hanging)
   Suggestion { paper, fill: fill_of(layout, margins), layout }
 }
 
@@ -113,7 +125,7 @@ pub fn suggest(
 
   // No paper that's large enough is left out.
   claim every paper in stock {
-    if is_large_enough(paper, hanging, least_paper(script, margins)) {
+    if script.can_be_written() and is_large_enough(paper, hanging, least_paper(script, margins)) {
       any found in result { found.paper == paper }
     }
   }

@@ -1,3 +1,4 @@
+import ./arrangement { Style }
 import ./samples { plain }
 
 const margins = Margins { top: 50, bottom: 40, sides: 30 }
@@ -28,4 +29,34 @@ test "the best fit is the smallest paper that's nearly as full as any" {
   var three = found[..3].reversed()
   (three[0].fill, three[1].fill, three[2].fill) = (95, 85, 84)
   expect best_fit(three) == Paper(300, 400) and best_fit([]) is none
+}
+
+fn hung(script: Script, paper: Paper) -> List<(Int, Int)> {
+  suggest(script, margins, [paper], :either).map(it => (it.layout.paper.width, it.fill))
+}
+
+// At 40 mm the word is 40 by 102. That would fill 15% of the paper sideways, and fills 13% upright.
+test "a limit changes a paper's fill, but not the way that it hangs" {
+  script = Script { word: plain("An An"), style: Style { word: :downward }, smallest: 10 }
+  expect hung(script, Paper(200, 300)) == [(200, 58)]
+  expect hung(Script { ..script, largest: 40 }, Paper(200, 300)) == [(200, 13)]
+}
+
+test "a paper that only holds a word without its emphasis is listed if her limit takes that away" {
+  script = Script { word: plain("Nghiêng Nghiêng"), first: plain("an"), smallest: 10 }
+  expect hung(script, Paper(200, 300)) == []
+  expect hung(Script { ..script, largest: 33 }, Paper(200, 300)) == []
+  expect hung(Script { ..script, largest: 32 }, Paper(200, 300)).map(it => it.0) == [300]
+}
+
+// Beside a 50 mm word the dedication takes 328 by 228 mm. Beside one of 20, it takes 172 by 262.
+test "a paper is turned if the dedication no longer fits the way that it would have hung" {
+  script = Script {
+    word: plain("khang khang"),
+    dedication: [plain("khang ".repeat(40))],
+    smallest: 10,
+  }
+
+  expect hung(script, Paper(250, 330)).map(it => it.0) == [330]
+  expect hung(Script { ..script, largest: 20 }, Paper(250, 330)).map(it => it.0) == [250]
 }

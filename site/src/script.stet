@@ -14,7 +14,8 @@ pub const dedication_measure = 12
 // A seal that isn't used is empty.
 pub data Seals { opening: Extent = Extent {}, name: Extent = Extent {}, studio: Extent = Extent {} }
 
-// `smallest` is the height of the smallest capital that her finest brush can write.
+// `smallest` is the height of the smallest capital that her finest brush can write, and
+// `largest` that of the tallest that she can, if she has a limit.
 pub data Script {
   word: List<Syllable> = [],
   first: List<Syllable> = [],
@@ -23,7 +24,13 @@ pub data Script {
   seals: Seals = Seals {},
   style: Style = Style {},
   smallest: Length,
+  largest: Length? = none,
 }
+
+pub fn Script.without_limit(self) -> Script { Script { ..self, largest: none } }
+
+// No size is left to write in if her largest is under her smallest.
+pub fn Script.can_be_written(self) -> Bool { @smallest <= (@largest else @smallest) }
 
 pub fn Script.has_couplet(self) -> Bool { not (@first.is_empty() and @second.is_empty()) }
 
@@ -35,11 +42,23 @@ pub fn Script.is_blank(self) -> Bool {
   @word.is_empty() and not @has_small_writing()
 }
 
-// The main word keeps its emphasis even when the other letters are as small as they can be.
+// Every size follows from the main word's, even if there's no such word. This is the last at which
+// the tallest letters that there are keep to her limit.
+pub fn Script.word_size_limit(self) -> Length? {
+  largest = try @largest
+  if not @word.is_empty() { return largest }
+  unit = if @has_couplet() { largest } else { (largest * 100 + 99) / dedication_percent }
+  (unit + 1) * @style.emphasis - 1
+}
+
+// The main word keeps its emphasis even when the other letters are as small as they can be, unless
+// it would then be too large for her to write.
 pub fn Script.least_word_size(self) -> Length {
   claim result >= @smallest
 
-  if @has_small_writing() { @smallest * @style.emphasis } else { @smallest }
+  emphasized = if @has_small_writing() { @smallest * @style.emphasis } else { @smallest }
+  limit = @word_size_limit() else return emphasized
+  max(@smallest, min(emphasized, limit))
 }
 
 pub data Passages { word: Block, first: Block, second: Block, dedication: Block }
