@@ -27,6 +27,10 @@ pub data Script {
   largest: Length? = none,
 }
 
+pub spec fn is_within_limit(size: Int, largest: Length?) -> Bool {
+  if largest is some(limit) { size <= limit }
+}
+
 pub fn Script.without_limit(self) -> Script { Script { ..self, largest: none } }
 
 // No size is left to write in if her largest is under her smallest.

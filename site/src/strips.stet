@@ -5,7 +5,7 @@ import ./geometry { Area, Extent, Length, join }
 import ./layout { Layout, Margins, air_for, vacancies_in }
 import ./lines
 import ./paragraph
-import ./script { Passages, Script, Seals, dedication_measure }
+import ./script { Passages, Script, Seals, dedication_measure, is_within_limit }
 
 // A dedication's letters are this many hundredths of the couplet's, if the brush allows.
 const dedication_percent = 25
@@ -27,6 +27,7 @@ pub fn first_strip(script: Script) -> Script {
     seals: Seals { opening: script.seals.opening },
     style: strip_style(script),
     smallest: script.smallest,
+    largest: script.largest,
   }
 }
 
@@ -37,11 +38,17 @@ pub fn second_strip(script: Script) -> Script {
     seals: Seals { name: script.seals.name, studio: script.seals.studio },
     style: strip_style(script),
     smallest: script.smallest,
+    largest: script.largest,
   }
 }
 
 pub fn headpiece(script: Script) -> Script {
-  Script { word: script.word, style: Style { word: script.style.word }, smallest: script.smallest }
+  Script {
+    word: script.word,
+    style: Style { word: script.style.word },
+    smallest: script.smallest,
+    largest: script.largest,
+  }
 }
 
 // One strip, with no paper in mind. `column` is the room for a line, and is the same on both.
@@ -243,6 +250,7 @@ pub fn strip_needed(script: Script, margins: Margins, size: Length) -> Extent {
 
 spec fn fits_at(paper: Extent, script: Script, margins: Margins, size: Length) -> Bool {
   size >= script.smallest
+    and is_within_limit(size, script.largest)
     and strip_needed(script, margins, size) returns _
     and paper.holds(strip_needed(script, margins, size))
 }
@@ -268,14 +276,17 @@ fn size_ceiling(script: Script, paper: Extent) -> Length {
 // fit though a smaller one doesn't, and halving could miss it.
 fn largest_size(script: Script, margins: Margins, paper: Extent) -> Length? {
   claim if result is some(size) {
-    size >= script.smallest and paper.holds(strip_needed(script, margins, size))
+    size >= script.smallest
+      and is_within_limit(size, script.largest)
+      and paper.holds(strip_needed(script, margins, size))
   }
 
   claim every size in script.smallest..=max(script.smallest, paper.height) {
     if fits_at(paper, script, margins, size) { (result else -1) >= size }
   }
 
-  for size in reverse script.smallest..=size_ceiling(script, paper) {
+  ceiling = size_ceiling(script, paper)
+  for size in reverse script.smallest..=min(ceiling, script.largest else ceiling) {
     if paper.holds(strip_needed(script, margins, size)) { return size }
   }
 
@@ -312,7 +323,7 @@ pub fn fit_strips(script: Script, margins: Margins, paper: Extent) -> Strips? {
     pair.first.paper == paper and are_strips_of(pair.first, pair.second, script, margins)
   }
 
-  // The lines are as large as both strips allow.
+  // The lines are as large as both strips and her limit allow.
   claim if result is some(pair) {
     every size in script.smallest..=paper.height {
       if fits_at(paper, script, margins, size) {

@@ -87,3 +87,37 @@ test "no size that fits is passed over" (positions: u8, letters: u8, words: u8, 
 
   expect fit_strips(script, usual, paper).map(it => it.first.cells()[0].size) == largest
 }
+
+// "khang" is 125 wide at 50 mm. Two cells of 60, with a gap of 7, leave 241 mm above them.
+test "both lines come down to her largest size, and stay in the middle of their strips" {
+  bare = Script { ..couplet([]), seals: Seals {} }
+  strips = fitted(Script { ..bare, largest: 50 })
+  expect places(strips.first) == ["an 50 at 62,291", "khang 50 at 62,358"]
+  expect places(strips.second) == ["như 50 at 62,291", "ý 50 at 62,358"]
+  expect fitted(Script { ..bare, largest: 76 }) == fitted(bare)
+  expect fit_strips(Script { ..bare, largest: 9 }, usual, strip) is none
+}
+
+test "strips that only hold their dedication beside letters over her limit are too small" {
+  script = Script { ..couplet(["khang ".repeat(26)]), first: plain("an ".repeat(7)) }
+  expect fit_strips(script, usual, strip) is not none
+  expect fit_strips(Script { ..script, largest: 10 }, usual, strip) is none
+}
+
+test "no size that fits within her limit is passed over" (words: u8, width: u8, limit: u8) {
+  set_time_limit(120s)
+  largest = Int(limit % 60)
+  script = Script {
+    ..couplet(["khang ".repeat(words % 40)]),
+    first: plain("an ".repeat(7)),
+    largest,
+  }
+
+  paper = Extent { width: 150 + Int(width), height: 700 }
+  var expected: Length? = none
+  for size in 10..=largest {
+    if paper.holds(strip_needed(script, usual, size)) { expected = size }
+  }
+
+  expect fit_strips(script, usual, paper).map(it => it.first.cells()[0].size) == expected
+}
