@@ -8,6 +8,7 @@ import ./papers { Hanging, Paper, usual_stock }
 import ./script { Script, Seals }
 
 pub type BrushSize = Int where 3 <= it <= 200, "Use a height from 3 to 200 mm."
+pub type LargestSize = Int where 3 <= it <= 1000, "Use a height from 3 to 1000 mm."
 pub type SealSize = Int where 5 <= it <= 150, "Use a size from 5 to 150 mm."
 
 pub table Tint | label: Str {
@@ -45,6 +46,7 @@ pub data Design {
   style: Style = Style {},
   tint: Tint = :red,
   smallest: BrushSize = 10,
+  largest: LargestSize? = none,  // With none, the letters grow to fill the paper.
   margins: Margins = Margins {},
   opening_seal: Seal = Seal { is_used: true, size: 30 },
   name_seal: Seal = Seal { is_used: true, size: 25 },
@@ -113,7 +115,7 @@ spec fn Seal.has_space(self, space: Extent, width: Int) -> Bool {
   if @is_used { space.width == width and space.height == @size } else { space == Extent {} }
 }
 
-// The script has just what she typed, with her seals, her style and her smallest brush.
+// The script has just what she typed, with her seals, her style and her brush sizes.
 pub spec fn Design.is_set_out_in(self, script: Script) -> Bool {
   is_line_of(script.word, @words.word)
     and is_line_of(script.first, @words.first)
@@ -124,6 +126,7 @@ pub spec fn Design.is_set_out_in(self, script: Script) -> Bool {
     and @studio_seal.has_space(script.seals.studio, @studio_seal.size)
     and script.style == @style
     and script.smallest == @smallest
+    and script.largest == @largest
 }
 
 pub fn Design.script(self) -> Script {
@@ -142,5 +145,6 @@ pub fn Design.script(self) -> Script {
     },
     style: @style,
     smallest: @smallest,
+    largest: @largest,
   }
 }

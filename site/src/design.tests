@@ -43,6 +43,7 @@ test "work that was saved before there were strips opens unchanged, as one scrol
     style: Style { arrangement: :between, emphasis: 3 },
     tint: :gold,
     smallest: 12,
+    largest: none,
     margins: Margins { top: 65 },
     stock: [Paper(400, 600)],
     hanging: :upright,

@@ -88,3 +88,20 @@ test "the strips and their papers are saved and undone, and leave the scroll's p
   tab.click("Undo")
   expect saved_in(tab) == before and papers_shown(tab) == chosen
 }
+
+test "the largest size is undone, redone and saved, and stays for the next visitor" {
+  tab = open_tab("/")
+  tab.click("My stall")
+  expect tab.value("Largest size") == ""
+  enter(tab, "Largest size", "150")
+  tab.click("Undo")
+  expect tab.value("Largest size") == ""
+  tab.click("Redo")
+  expect tab.value("Largest size") == "150"
+  tab.click("Next visitor")
+  tab.click("My stall")
+  expect tab.value("Largest size") == "150"
+  tab.reload()
+  tab.click("My stall")
+  expect tab.value("Largest size") == "150"
+}

@@ -14,6 +14,7 @@ view Sketch(arrangement: Arrangement) {
     ..desk.script,
     style: Style { ..desk.current.style, arrangement },
     smallest: 10,
+    largest: none,
   }
 
   live sketch = fit(@script, Margins {}, least_paper(@script, Margins {}))
@@ -103,7 +104,13 @@ pub view LayoutPanel() {
         value={@style.emphasis}
         on.input={desk.change(it => it.style.emphasis = value, field: :emphasis)}
       />
-      <small>"The main word is about {@style.emphasis} times the size of the couplet."</small>
+      <small>
+        if desk.script.is_emphasis_cut() {
+          "Your largest size keeps the main word under {@style.emphasis} times the size of the couplet."
+        } else {
+          "The main word is about {@style.emphasis} times the size of the couplet."
+        }
+      </small>
     </label>
   }
   <fieldset>

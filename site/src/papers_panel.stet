@@ -126,8 +126,9 @@ pub view PapersPanel() {
     </div>
   }
   if desk.offers.any(offer => offer.shown is not none) {
+    over = desk.current.largest.map(largest => " or over {largest} mm") else ""
     <small class="muted">
-      "Each of these keeps your margins, and needs no letters under {desk.current.smallest} mm."
+      "Each of these keeps your margins, and needs no letters under {desk.current.smallest} mm{over}."
     </small>
     <small class="muted">
       "Fill is how much of the space between the margins the writing spans."

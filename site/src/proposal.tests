@@ -18,6 +18,11 @@ test "nothing is shown without words, without paper, or with too large a brush" 
   expect shown_for(Design { smallest: 200, paper: Paper(690, 1380) }) is none
 }
 
+// The page then offers no sheet to cut, since none would help.
+fn has_no_size(design: Design) -> Bool {
+  design.largest is some(largest) and largest < design.smallest
+}
+
 // The proofs are about calls that return, so this also looks for a panic.
 test "whatever the design, the sheet that she's offered to cut can be shown and printed" (
   given: Design,
@@ -27,6 +32,11 @@ test "whatever the design, the sheet that she's offered to cut can be shown and 
   design.words.word.add(" An")
   paper = Paper.cut_for(least_paper(design.script(), design.margins)) else return
   design.use_cut_paper(:scroll, paper)
+  if has_no_size(design) {
+    expect Proposal(design).main.suggestions.is_empty()
+    return
+  }
+
   shown = Proposal(design).main.shown else panic("the cut sheet holds it")
   expect shown.paper == paper
 
@@ -120,8 +130,38 @@ test "whatever the design, the sheets that she's offered to cut give three piece
   }
 
   proposal = Proposal(design)
+  if has_no_size(design) {
+    expect proposal.offers().all(offer => offer.suggestions.is_empty())
+    return
+  }
+
   for offer in proposal.offers() { expect offer.shown?.paper == design.paper_for(offer.purpose) }
   expect proposal.pieces().map(it => it.role) == [:first_strip, :second_strip, :headpiece]
   expect design.paper == given.paper
   for piece in proposal.pieces() { expect not sheets_for(piece.layout).is_empty() }
+}
+
+// A generated design seldom has much paper or a small brush, so this keeps the usual ones.
+test "against no limit, each paper keeps its layout or has its tallest letters at just the limit" (
+  given: Design,
+  parts: u8,
+  over: u8,
+) {
+  set_time_limit(120s)
+  var free = Design { format: given.format, style: given.style, hanging: given.hanging }
+  if parts % 2 == 1 { free.words.word = "" }
+  if parts / 2 % 2 == 1 { (free.words.first, free.words.second) = ("", "") }
+  largest = 10 * given.style.emphasis + Int(over) / 2
+  limited = Proposal(Design { ..free, largest }).offers()
+  for i, offer in Proposal(free).offers() {
+    expect limited[i].suggestions.size == offer.suggestions.size
+    for j, before in offer.suggestions {
+      after = limited[i].suggestions[j]
+      if before.letter_sizes().all(size => size <= largest) {
+        expect after == before
+      } else {
+        expect after.letter_sizes().max() == largest and after.layout.paper == before.layout.paper
+      }
+    }
+  }
 }

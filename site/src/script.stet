@@ -65,6 +65,10 @@ pub fn Script.least_word_size(self) -> Length {
   max(@smallest, min(emphasized, limit))
 }
 
+pub fn Script.is_emphasis_cut(self) -> Bool {
+  @least_word_size() < @without_limit().least_word_size()
+}
+
 pub data Passages { word: Block, first: Block, second: Block, dedication: Block }
 
 // The block has just these syllables, in this order, and none is too small for the brush.

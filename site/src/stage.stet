@@ -97,6 +97,13 @@ pub view Stage() {
   if not desk.pieces.is_empty() {
     for offer in desk.offers { <OutgrownWarning offer={offer}/> }
     <Pictures pieces={desk.pieces}/>
+  } else if desk.script.largest is some(largest) and not desk.script.can_be_written() {
+    <div class="apology">
+      <h2>"Your largest size is under your smallest"</h2>
+      <p>
+        "No letter can be at least {desk.script.smallest} mm and at most {largest} mm. Change one of them in My stall."
+      </p>
+    </div>
   } else if desk.script.is_blank() {
     <div class="apology">
       <h2>"Which word would the visitor like?"</h2>

@@ -1,7 +1,7 @@
 // What stays the same from one visitor to the next: her brush, margins, seals and papers.
 import icons { Icon }
 import unicode
-import ./design { BrushSize, SealSize }
+import ./design { BrushSize, LargestSize, SealSize }
 import ./desk
 import ./layout { Margin }
 import ./papers { Paper, Side }
@@ -18,16 +18,25 @@ fn whole_number(typed: Str) -> Int? {
 }
 
 // This reads the text itself, since a field of the number's type would only say "This isn't valid."
+// A field that `is_limit` may be left empty.
 view NumberField<T: Owned + Copy>(
   title: Str,
-  number: Int,
+  number: Int?,
   range: Str,
   accept: fn(Int) -> T?,
+  is_limit: Bool = false,
   on.set: T,
+  on.clear,
 ) {
   var is_refused = false
 
   fn enter(typed: Str) {
+    if is_limit and unicode.trim(typed).is_empty() {
+      @is_refused = false
+      on.clear()
+      return
+    }
+
     @is_refused = true
     accepted = accept(whole_number(typed) else return) else return
     @is_refused = false
@@ -35,11 +44,18 @@ view NumberField<T: Owned + Copy>(
   }
 
   <Measure title={title}>
-    <input inputmode="numeric" aria-label={title} value="{number}" on.change={enter(value)}/>
+    <input
+      inputmode="numeric"
+      aria-label={title}
+      placeholder={if is_limit { "No limit" } else { none }}
+      value={number.map(it => "{it}") else ""}
+      on.change={enter(value)}
+    />
   </Measure>
   if @is_refused {
     <p class="danger" role="alert">
-      "{title}: use a whole number from {range} mm. It's still {number} mm."
+      "{title}: use a whole number from {range} mm. "
+      if number is some(kept) { "It's still {kept} mm." } else { "There's still no limit." }
     </p>
   }
 }
@@ -130,6 +146,18 @@ pub view StallPanel() {
       />
       <small class="muted">
         "The height of the smallest capital that your finest brush writes cleanly."
+      </small>
+      <NumberField
+        title="Largest size"
+        number={@design.largest}
+        range="3 to 1000"
+        accept={LargestSize.of}
+        is_limit={true}
+        on.set={desk.change(it => it.largest = value)}
+        on.clear={desk.change(it => it.largest = none)}
+      />
+      <small class="muted">
+        "The height of the tallest capital that you can write. Leave it empty for no limit."
       </small>
     </div>
   </fieldset>

@@ -112,3 +112,46 @@ test "each seal's space is drawn at the size that she gives it" {
     expect tab.attribute(outline, "width") == width and tab.attribute(outline, "height") == height
   }
 }
+
+test "the largest size may be emptied, and is otherwise refused outside its range" {
+  set_time_limit(120s)
+  tab = open_with_word("An")
+  tab.click("My stall")
+  for (kept, still) in [
+    ("", "There's still no limit."),
+    ("3", "It's still 3 mm."),
+    ("1000", "It's still 1000 mm."),
+  ] {
+    enter(tab, "Largest size", kept)
+    expect tab.count(css(".controls [role=alert]")) == 0
+    for typed in ["0", "2", "1001", "150.5", "abc", "9".repeat(30)] {
+      enter(tab, "Largest size", typed)
+      expect tab.texts(css(".controls [role=alert]"))
+        == ["Largest size: use a whole number from 3 to 1000 mm. {still}"]
+      expect tab.value("Largest size") == kept
+    }
+  }
+
+  enter(tab, "Largest size", " ")
+  expect tab.value("Largest size") == "" and tab.count(css(".controls [role=alert]")) == 0
+  expect tab.is_visible("Each of these keeps your margins, and needs no letters under 10 mm.")
+}
+
+test "while her largest size is under her smallest, the page says so and offers nothing" {
+  set_time_limit(120s)
+  tab = open_tab("/")
+  for format in ["One scroll", "Pair of strips"] {
+    tab.click("Layout")
+    tab.click(format)
+    tab.click("My stall")
+    enter(tab, "Largest size", "9")
+    expect tab.texts(css(".apology > *")) == [
+      "Your largest size is under your smallest",
+      "No letter can be at least 10 mm and at most 9 mm. Change one of them in My stall.",
+    ]
+
+    expect tab.count(css(".row-link")) == 0 and tab.is_disabled("Print")
+    enter(tab, "Largest size", "10")
+    expect first_row(tab)[1] == "10 mm" and tab.is_enabled("Print")
+  }
+}
