@@ -280,12 +280,11 @@
 
 .preview {
   display: grid;
-  grid-template: minmax(0, 1fr) auto / minmax(0, 1fr) 60mm;
+  grid-template: minmax(0, 1fr) auto / minmax(0, 1fr) auto;
   gap: 4mm;
   height: 255mm;
 }
 .preview > .scroll { grid-column: 1 / -1 }
-.preview > .map { height: 58mm }
 .preview h2 { --lines: 2; margin: 0 0 1mm; font-size: 20pt; line-height: 1.5 }
 .preview p { --lines: 3; margin: 0 0 2mm; font: 12pt/1.35 var(--font-heading) }
 .preview .first { margin: 0 }

@@ -1,54 +1,7 @@
 #!/usr/bin/env node
 // Page tests don't run the built site, so this types refused numbers into that, in Chromium.
 // `stet release --scripts` runs it on the release itself.
-import assert from "node:assert/strict";
-import { spawn } from "node:child_process";
-import { once } from "node:events";
-import fs from "node:fs";
-import http from "node:http";
-import os from "node:os";
-import path from "node:path";
-import { setTimeout as sleep } from "node:timers/promises";
-
-const types = { ".html": "text/html", ".js": "text/javascript", ".css": "text/css", ".wasm": "application/wasm" };
-const server = http.createServer((request, response) => {
-  const file = path.join(process.env.SITE, request.url === "/" ? "index.html" : request.url);
-  fs.readFile(file, (error, body) => {
-    response.writeHead(error ? 404 : 200, { "content-type": types[path.extname(file)] ?? "text/plain" });
-    response.end(body);
-  });
-});
-await once(server.listen(0, "127.0.0.1"), "listening");
-
-const profile = fs.mkdtempSync(path.join(os.tmpdir(), "scroll-"));
-const browser = spawn(
-  process.env.CHROME_PATH ?? "chromium",
-  ["--headless", "--no-sandbox", "--remote-debugging-pipe", `--user-data-dir=${profile}`],
-  { stdio: ["ignore", "ignore", "ignore", "pipe", "pipe"], timeout: 120_000 },
-);
-
-const waiting = [];
-let unread = "", sessionId;
-browser.stdio[4].setEncoding("utf8").on("data", text => {
-  const messages = (unread + text).split("\0");
-  unread = messages.pop();
-  for (const message of messages.map(it => JSON.parse(it))) waiting[message.id]?.(message.result);
-});
-
-function send(method, params) {
-  return new Promise(resolve => {
-    const id = waiting.push(resolve) - 1;
-    browser.stdio[3].write(JSON.stringify({ id, method, params, sessionId }) + "\0");
-  });
-}
-
-async function until(expression) {
-  for (let tries = 0; tries < 300; tries++) {
-    if ((await send("Runtime.evaluate", { expression }))?.result.value === true) return;
-    await sleep(100);
-  }
-  assert.fail(`never true: ${expression}`);
-}
+import { send, until, withSite } from "./support/browser.mjs";
 
 const field = title => `document.querySelector("[aria-label='${title}']")`;
 
@@ -58,9 +11,7 @@ async function enter(title, typed) {
   await send("Input.dispatchKeyEvent", { type: "keyDown", key: "Enter", text: "\r", windowsVirtualKeyCode: 13 });
 }
 
-try {
-  const { targetId } = await send("Target.createTarget", { url: `http://127.0.0.1:${server.address().port}/` });
-  ({ sessionId } = await send("Target.attachToTarget", { targetId, flatten: true }));
+await withSite(async () => {
   await until(`document.querySelectorAll("[role=tab]")[2].click(), !!document.querySelector(".stock")`);
   await enter("Largest size", "150");
   for (const [title, typed, range, kept] of [
@@ -76,10 +27,4 @@ try {
     await enter(title, ` ${kept}`);
     await until(`!document.body.innerText.includes("${range}")`);
   }
-} finally {
-  sessionId = undefined;
-  send("Browser.close");
-  await once(browser, "close");
-  server.close();
-  fs.rmSync(profile, { recursive: true, force: true, maxRetries: 5 });
-}
+});

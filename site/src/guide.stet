@@ -3,6 +3,7 @@ import ./block { Cell }
 import ./design { Design }
 import ./geometry { Extent }
 import ./ink { Ink, Outlines, SealSpaces }
+import ./labels { Labels }
 import ./layout { Layout, Margins }
 import ./proposal { Piece }
 import ./tiling
@@ -46,12 +47,8 @@ view Tiles(paper: Extent, unit: Int) {
 }
 
 // The whole guide, showing which sheet has which part of it.
-pub view SheetMap(pieces: [Piece], design: Design) {
-  // Several pieces are drawn smaller, so their names are larger. Each has room for its title.
-  is_titled = pieces.size > 1
-  unit = wall.span(pieces) / (if is_titled { 40 } else { 80 }) + 2
-  border = Extent { width: unit * if is_titled { 3 } else { 2 }, height: 2 * unit }
-  hung = wall.hang(pieces, border, design.style.is_from_right)
+pub view SheetMap(pieces: [Piece], design: Design, labels: Labels) {
+  hung = wall.hang(pieces, labels.border, design.style.is_from_right)
 
   <svg
     class="guide map"
@@ -63,9 +60,9 @@ pub view SheetMap(pieces: [Piece], design: Design) {
       (layout, paper) = (piece.layout, hung.papers[i])
       <g data-piece={piece.role.name} transform="translate({paper.x} {paper.y})">
         <Guide layout={layout} margins={design.margins} cells={layout.cells()}/>
-        <Tiles paper={layout.paper} unit={unit}/>
-        if is_titled {
-          <text class="title" x={paper.width / 2} y={paper.height + unit * 5 / 4} font-size={unit}>
+        <Tiles paper={layout.paper} unit={labels.size}/>
+        if pieces.size > 1 {
+          <text class="title" x={paper.width / 2} y={paper.height + labels.title_drop} font-size={labels.size}>
             {piece.role.label}
           </text>
         }

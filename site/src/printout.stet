@@ -4,6 +4,7 @@ import ./couplet
 import ./desk
 import ./geometry { Area }
 import ./guide { Guide, SheetMap }
+import ./labels { Labels, printed_room }
 import ./proposal { Piece, Role }
 import ./scroll { Scroll }
 import ./sheets { GuideSheet, sheets_for }
@@ -42,6 +43,7 @@ view Line(syllables: [Syllable]) {
 
 view PreviewPage(pieces: [Piece]) {
   script = desk.script
+  room = printed_room(pieces)
 
   <section class="page preview">
     <Scroll pieces={pieces} design={desk.current}/>
@@ -58,7 +60,9 @@ view PreviewPage(pieces: [Piece]) {
       for piece in pieces { <small>{caption(piece)}</small> }
       <UnequalWarning/>
     </div>
-    <SheetMap pieces={pieces} design={desk.current}/>
+    <div style.width="{room.width}mm" style.height="{room.height}mm">
+      <SheetMap pieces={pieces} design={desk.current} labels={Labels.in_print(pieces)}/>
+    </div>
   </section>
 }
 

@@ -4,6 +4,7 @@ import widgets/tabs
 import ./design { Purpose }
 import ./desk
 import ./guide { SheetMap }
+import ./labels { Labels }
 import ./measurements { Measurements }
 import ./offer { Offer, least_for, size_to_cut }
 import ./proposal { Piece }
@@ -32,7 +33,7 @@ view Pictures(pieces: [Piece]) {
     match @picture {
       :scroll => <Scroll pieces={pieces} design={desk.current}/>
       :guides => <Zoomable label="Guide" fills={true}>
-        <SheetMap pieces={pieces} design={desk.current}/>
+        <SheetMap pieces={pieces} design={desk.current} labels={Labels.on_screen(pieces)}/>
       </Zoomable>
       :measurements => <Measurements pieces={pieces}/>
     }
