@@ -62,7 +62,12 @@ pub view SheetMap(pieces: [Piece], design: Design, labels: Labels) {
         <Guide layout={layout} margins={design.margins} cells={layout.cells()}/>
         <Tiles paper={layout.paper} unit={labels.size}/>
         if pieces.size > 1 {
-          <text class="title" x={paper.width / 2} y={paper.height + labels.title_drop} font-size={labels.size}>
+          <text
+            class="title"
+            x={paper.width / 2}
+            y={paper.height + labels.title_drop}
+            font-size={labels.size}
+          >
             {piece.role.label}
           </text>
         }

@@ -2,7 +2,7 @@
 import ./arrangement { Parts, Plan, Spacing, Style, are_apart_in, are_level, arrange, listed }
 import ./block { Block, Cell }
 import ./geometry { Area, Direction, Extent, Length }
-import ./script { Passages, Script }
+import ./script { Passages, Script, is_within_limit }
 
 pub type Margin = Int where 0 <= it <= 500, "Use a margin from 0 to 500 mm."
 
@@ -44,10 +44,11 @@ pub spec fn keeps_margins(area: Area, paper: Extent, margins: Margins) -> Bool {
     and area.y + area.height <= paper.height - margins.bottom
 }
 
-// Every syllable is there and large enough, and each seal has a space of its true size. All of them
-// are inside the margins, and none is on top of another.
+// Every syllable is there at a size that she can write, and each seal has a space of its true size.
+// All of them are inside the margins, and none is on top of another.
 pub spec fn Layout.holds(self, script: Script, margins: Margins) -> Bool {
   @passages.follow(script)
+    and @passages.keep_to(script.largest)
     and @passages.word.area == @areas.word
     and @passages.first.area == @areas.first
     and @passages.second.area == @areas.second
@@ -103,7 +104,7 @@ fn place(
   word_size: Length,
   air: Extent,
 ) -> Layout? {
-  proved require word_size >= script.smallest
+  proved require word_size >= script.smallest and script.allows(word_size)
   claim (result is not none) == paper.holds(paper_needed(script, margins, word_size, air))
   claim if result is some(layout) { layout.paper == paper and layout.holds(script, margins) }
   claim if result is some(layout) { layout.aligns_couplet(script.style.couplet) }
@@ -131,7 +132,7 @@ fn place(
 
 // Halves its way to a size that fits where one millimetre more doesn't.
 fn largest_word_size(script: Script, margins: Margins, paper: Extent) -> Length {
-  claim result >= script.smallest
+  claim result >= script.least_word_size()
   claim if paper.holds(least_paper(script, margins)) {
     paper.holds(paper_needed(script, margins, result, Extent {}))
   }
@@ -153,6 +154,20 @@ fn largest_word_size(script: Script, margins: Margins, paper: Extent) -> Length 
 // Brings a size that fits down to her limit. Beside smaller letters a dedication can wrap into more
 // lines, so the limit itself may not fit, and then this is the next size down that does.
 fn brought_down(script: Script, margins: Margins, paper: Extent, grown: Length) -> Length {
+  proved require script.can_be_written()
+  proved require least_paper(script, margins) returns _
+    and paper.holds(least_paper(script, margins))
+  proved require grown >= script.least_word_size()
+    and paper.holds(paper_needed(script, margins, grown, Extent {}))
+  claim script.smallest <= result <= grown and script.allows(result)
+  claim paper.holds(paper_needed(script, margins, result, Extent {}))
+
+  // It comes down no further than it has to.
+  claim if script.allows(grown) { result == grown }
+  claim every size in result + 1..=grown {
+    not (script.allows(size) and paper.holds(paper_needed(script, margins, size, Extent {})))
+  }
+
   limit = script.word_size_limit() else return grown
   least = script.least_word_size()
   for size in reverse least + 1..=min(grown, limit) {
@@ -203,9 +218,10 @@ pub proof fn no_syllable_is_spoiled(layout: Layout, script: Script, margins: Mar
     every earlier in 0..later { layout.cells()[earlier].area.is_clear_of(cell.area) }
   }
 
-  // None is too small to write, or runs into a margin or a seal.
+  // None is too small or too large to write, or runs into a margin or a seal.
   claim every cell in layout.cells() {
     cell.size >= script.smallest
+      and is_within_limit(cell.size, script.largest)
       and cell.holds_its_ink()
       and keeps_margins(cell.area, layout.paper, margins)
       and cell.area.is_clear_of(layout.areas.opening)

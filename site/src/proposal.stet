@@ -175,3 +175,17 @@ pub proof fn no_piece_is_spoiled(proposal: Proposal, piece: Piece) {
     proposal.design.margins,
   )
 }
+
+// No letter that's listed, shown or printed is too large for her brush.
+pub proof fn no_letter_is_too_large(proposal: Proposal, largest: Int) {
+  require proposal.design.largest == largest
+  claim every offer in proposal.offers() {
+    every found in offer.suggestions {
+      every size in found.letter_sizes() { size <= largest }
+    }
+  }
+
+  claim every piece in proposal.pieces() {
+    every cell in piece.layout.cells() { cell.size <= largest }
+  }
+}

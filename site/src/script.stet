@@ -55,10 +55,15 @@ pub fn Script.word_size_limit(self) -> Length? {
   (unit + 1) * @style.emphasis - 1
 }
 
+pub spec fn Script.allows(self, word_size: Length) -> Bool {
+  @can_be_written() and is_within_limit(word_size, @word_size_limit())
+}
+
 // The main word keeps its emphasis even when the other letters are as small as they can be, unless
 // it would then be too large for her to write.
 pub fn Script.least_word_size(self) -> Length {
   claim result >= @smallest
+  claim if @can_be_written() { @allows(result) }
 
   emphasized = if @has_small_writing() { @smallest * @style.emphasis } else { @smallest }
   limit = @word_size_limit() else return emphasized
@@ -82,6 +87,18 @@ pub spec fn Passages.follow(self, script: Script) -> Bool {
     and is_written(@first, script.first, script.smallest)
     and is_written(@second, script.second, script.smallest)
     and is_written(@dedication, script.dedication.flat_map(it => it), script.smallest)
+}
+
+spec fn keeps_to(block: Block, largest: Length?) -> Bool {
+  every cell in block.cells { is_within_limit(cell.size, largest) }
+}
+
+// No letter is too large for the brush.
+pub spec fn Passages.keep_to(self, largest: Length?) -> Bool {
+  keeps_to(@word, largest)
+    and keeps_to(@first, largest)
+    and keeps_to(@second, largest)
+    and keeps_to(@dedication, largest)
 }
 
 pub spec fn Passages.read_in_order(self, style: Style) -> Bool {
@@ -110,6 +127,7 @@ pub fn Script.verse_size(self, word_size: Length) -> Length {
 pub fn Script.write(self, word_size: Length) -> Passages {
   proved require word_size >= @smallest
   claim result.follow(self)
+  claim if @allows(word_size) { result.keep_to(@largest) }
   claim result.read_in_order(@style)
   claim result.word.is_at_origin() and result.dedication.is_at_origin()
   claim lines.are_paired(result.first, result.second)

@@ -54,6 +54,7 @@ pub fn headpiece(script: Script) -> Script {
 // One strip, with no paper in mind. `column` is the room for a line, and is the same on both.
 type Draft { share: Script, size: Length, column: Extent, passages: Passages }
   claim @passages.follow(@share) and @passages.read_in_order(@share.style)
+  claim if is_within_limit(@size, @share.largest) { @passages.keep_to(@share.largest) }
   claim @passages.word.area == Area {} and @passages.dedication.is_at_origin()
   claim is_one_line(@passages.first, @passages.second, @column)
 
@@ -188,7 +189,7 @@ spec fn is_lowered(line: Block, written: Block, top: Int) -> Bool {
 
 // Where the line goes depends only on the column and the paper, so no aside can move it.
 fn Draft.place(self, margins: Margins, paper: Extent, is_left: Bool, is_low: Bool) -> Layout {
-  proved require paper.holds(@paper_needed(margins))
+  proved require paper.holds(@paper_needed(margins)) and is_within_limit(@size, @share.largest)
   claim result.paper == paper and is_strip(result, @share, margins, is_left)
   spec top = margins.top + (paper.height - margins.top - margins.bottom - @column.height) / 2
   claim is_lowered(result.passages.first, @passages.first, top)
