@@ -28,9 +28,10 @@ server, and the work is kept in the browser.
 
 ## A pair of strips
 
-- Each line runs downward, centred on its own upright strip, at the largest size that fits both.
-  The first hangs on the left, or on the right with "Start from the right". Unequal lines start
-  level, and the shorter one's empty positions are outlined, unless it has no syllables at all.
+- Each line runs downward, centred on its own upright strip, at the largest size that fits both
+  and that she can write. The first hangs on the left, or on the right with "Start from the right".
+  Unequal lines start level, and the shorter one's empty positions are outlined, unless it has no
+  syllables at all.
 - The dedication and the seals stand on each strip's outer side. The opening seal is at the head of
   the first, over the first line of a dedication that has several. The rest, or an only line, is low
   on the second, over the name and studio seals. It runs downward at a quarter of the couplet's
@@ -126,22 +127,32 @@ the words.**
   box around each of its letters and tone marks. Each seal that she uses has a space of its size. The
   cells and the seal spaces are inside her margins, and none overlaps another.
 - Proved: each suggestion is in her stock, and hangs the way that she asked. Once there are words,
-  every such paper that's as large as the scroll or the headpiece at its smallest is suggested. So is
-  every paper that holds the strips at some size, and they get the largest such size, up to a capital
-  as tall as the paper. The layout to show and print is one of the suggestions: her choice if that's
-  among them, or else the best fit among the papers that are preferred for that piece.
+  and unless her largest size is under her smallest, every such paper that's as large as the scroll
+  or the headpiece at its smallest is suggested. So is every paper that holds the strips at some size
+  that she can write, and they get the largest such size, up to a capital as tall as the paper. The
+  layout to show and print is one of the suggestions: her choice if that's among them, or else the
+  best fit among the papers that are preferred for that piece.
 - Only tested: that a capital is drawn as tall as its size; that each letter's outline is inside its
   box, which is tried for the whole alphabet; working out how much paper is needed at a size;
   wrapping a dedication; growing a scroll's or a headpiece's letters to fill the paper; and working
   out the fill and the size of the strips' letters, by which the best fits are chosen.
+
+**No letter that's listed, shown or printed is larger than her largest size. With that field empty,
+every layout is as it was before there was one.**
+- Proved: on every suggested paper, and on every piece that's shown or printed, each syllable's size
+  is within her limit. That size is a capital's height, so tone marks and tails can reach past it.
+- Only tested: that the tallest letters of a scroll or a headpiece come down to just that size, and
+  the rest in proportion; that the paper hangs as it would with no limit; and that a layout doesn't
+  change if it's within the limit, or there's none.
 
 **The guides cover each piece at full size.**
 - Proved: every millimetre of the paper falls on one of the sheets, and each sheet is given just the
   syllables whose cells fall on it, even in part.
 - Only tested: that a sheet draws those, with the margins and the seals, and its scale; which pieces
   are printed, and the count of pages; and that the preview stays inside its page, since a browser
-  would otherwise shrink the guides. Page breaks and the printed scale were checked by hand in
-  Chromium's PDFs, and not on a real printer.
+  would otherwise shrink the guides. The map's labels are measured on every mix of the usual papers,
+  and the sample's preview is printed to PDF, as one page of A4 and of Letter. The guides' page breaks
+  and printed scale were checked by hand in Chromium's PDFs, and not on a real printer.
 
 The proofs are about calls that return, so they don't rule out a panic, which the tests look for with
 generated designs. They take Unicode's tables, and its division of text into letters with their
@@ -168,7 +179,9 @@ for a capital. Its ink isn't measured, so an unusual font or a pile of accents c
 - A refused number in My stall leaves the old one in force, and the message gives the range.
 - Guides letters the sheets' columns and numbers their rows outside the paper, as on a map, so that
   no name hides a syllable.
-- On the printed preview, the map's labels are at least 6 pt for the usual ten papers.
+- On the printed preview, the map's labels are at least 6 pt for the usual ten papers. On much larger
+  papers they can be smaller, since they'd otherwise run together.
+- The three sketches in Layout only show an arrangement, and ignore her brush sizes and margins.
 - The printed preview spells out the words under its picture, up to 16 lines of the dedication, 3 for
   each line of the couplet and 2 for the main word. The picture and the guides always have them all.
 
@@ -182,8 +195,9 @@ for a capital. Its ink isn't measured, so an unusual font or a pile of accents c
 In site/src, the rules have no vars or views. Text passes through `syllables` and `brush`, then
 `lines`, `paragraph`, `arrangement` and `script`, and then `layout` or `strips`, `papers`, `offer`,
 `tiling` and `sheets`. `design` is what's saved, and `proposal` joins it to the pieces that are shown,
-so start there to read the claims. `desk` has the state, `wall` hangs the pieces in one picture, and
-`app` draws the panels. The letters' strokes are in alphabet.txt.
+so start there to read the claims. `desk` has the state, `wall` hangs the pieces in one picture,
+`labels` sizes the names on its map, and `app` draws the panels. The letters' strokes are in
+alphabet.txt.
 
 The page uses Stet's look, tabs, dialog, tooltips, icons, data_table, zoomable and undo. It leaves
 out these parts:
