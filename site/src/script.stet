@@ -34,7 +34,11 @@ pub spec fn is_within_limit(size: Int, largest: Length?) -> Bool {
 pub fn Script.without_limit(self) -> Script { Script { ..self, largest: none } }
 
 // No size is left to write in if her largest is under her smallest.
-pub fn Script.can_be_written(self) -> Bool { @smallest <= (@largest else @smallest) }
+pub fn Script.can_be_written(self) -> Bool {
+  claim result == is_within_limit(@smallest, @largest)
+
+  @smallest <= (@largest else @smallest)
+}
 
 pub fn Script.has_couplet(self) -> Bool { not (@first.is_empty() and @second.is_empty()) }
 
