@@ -89,20 +89,21 @@ server, and the work is kept in the browser.
 
 ## The rules, and how each is checked
 
-The proofs run from her design, which is all that she has typed and chosen, to the layouts that
-are shown and the list of syllables for each printed sheet. No proof covers a view, so taking her input
-and drawing the result are only tested, by reading the page back.
+The proofs start from what she has typed and chosen. They end at where each syllable and seal goes,
+and which syllables each printed sheet has. Taking her input and drawing the result are only tested,
+by reading the page back. Below, a syllable's *cell* is the box that's kept for it on the paper.
 
 **Syllables are never split, or separated from their tone marks.**
 - Proved: what she types is cut by the rules under "Other things that it does", and nowhere else.
   A space between two Vietnamese letters always parts them, unless a combining accent closes it up.
   No cut falls between two Vietnamese letters or before a combining accent. No character but a space
   is lost or changed, apart from a byte order mark at either end of a line, and no space is put where
-  she typed none. Each letter and accent of a syllable gets a sign to draw.
-- Proved: a layout has each syllable once, and they stand on the paper in reading order, across or
-  downward as she asked. A dedication's columns start from the side that she chose.
-- Only tested: which characters are digits, Hán, loose accents or rarer punctuation; which of two
-  syllables a bracket or a quote goes with; and placing each accent by its own vowel.
+  she typed none. Every letter and accent is among the shapes to be drawn.
+- Proved: a layout has each syllable once, in reading order. On one scroll, each part runs across or
+  downward as she asked, and a dedication's columns start from the side that she chose.
+- Only tested: that a headpiece runs the way that she asked, and that a dedication's columns on strips
+  start from her side; which characters are digits, Hán, loose accents or rarer punctuation; which of
+  two syllables a bracket or a quote goes with; and placing each accent by its own vowel.
 
 **A couplet's lines align position by position, and unequal counts are pointed out without changing
 the words.**
@@ -126,21 +127,24 @@ the words.**
 - Proved: every syllable that she typed is given at least that size, and its cell has room for the
   box around each of its letters and tone marks. Each seal that she uses has a space of its size. The
   cells and the seal spaces are inside her margins, and none overlaps another.
-- Proved: each suggestion is in her stock, and hangs the way that she asked. Once there are words,
-  and unless her largest size is under her smallest, every such paper that's as large as the scroll
-  or the headpiece at its smallest is suggested. So is every paper that holds the strips at some size
-  that she can write, and they get the largest such size, up to a capital as tall as the paper. The
-  layout to show and print is one of the suggestions: her choice if that's among them, or else the
-  best fit among the papers that are preferred for that piece.
-- Only tested: that a capital is drawn as tall as its size; that each letter's outline is inside its
-  box, which is tried for the whole alphabet; working out how much paper is needed at a size;
-  wrapping a dedication; growing a scroll's or a headpiece's letters to fill the paper; and working
-  out the fill and the size of the strips' letters, by which the best fits are chosen.
+- Proved: each suggested paper is in her stock. Strips are upright, and the rest hang as she asked.
+  The paper that's shown and printed is her choice if that's suggested, and otherwise the best fit.
+- Proved: given words and a size that she can write, a paper is suggested if it holds the scroll or
+  the headpiece with every letter at its smallest. It's suggested for strips if they fit at any size
+  that she can write. They get the largest such size, up to a capital as tall as the paper.
+- Not proved: that a paper which is called too small couldn't hold the words. What fits is judged by
+  the page's own spacing and wrapping, which are only tested. A scroll that fits only with larger
+  letters is missed, even with a short dedication (bug 1 in REVIEWS.md).
+- Only tested: that a capital is drawn at least as tall as its size; that each letter's outline is
+  inside its box, which is tried for the whole alphabet; working out the fill and the size of the
+  strips' letters, by which the best fits are chosen; and growing a scroll's or a headpiece's letters
+  to fill the paper. A scroll's can stop short of that (bug 2 in REVIEWS.md).
 
 **No letter that's listed, shown or printed is larger than her largest size. With that field empty,
 every layout is as it was before there was one.**
 - Proved: on every suggested paper, and on every piece that's shown or printed, each syllable's size
-  is within her limit. That size is a capital's height, so tone marks and tails can reach past it.
+  is within her limit. That size is a capital's height above the baseline, and the ink can be taller.
+  At 150 mm, the P of "Phúc" is 184 mm from top to tail, and tone marks can add more.
 - Only tested: that the tallest letters of a scroll or a headpiece come down to just that size, and
   the rest in proportion; that the paper hangs as it would with no limit; and that a layout doesn't
   change if it's within the limit, or there's none.
