@@ -50,3 +50,59 @@ README.md names these gaps, or one close to them. I saw each, and each could cos
 - **Damaged saved work drops her limit without a word,** along with her margins and papers.
 - **A pasted zero-width space hides unequal lines.** With one in place of the second space,
   `Xuân an khang` against `Niên thịnh` gives "Both lines have 2 syllables."
+
+## 2027-01-08, a second look, at de99b07
+
+I drove the built page in Chromium, where the review above hadn't been. The code is the same, so its
+bugs 1 and 2 still stand, and mine are numbered on from them. These showed nothing wrong:
+
+- About 1,300 random edits, Undos and paper choices. No brushed letter or seal crossed a margin or
+  another, and every cut sheet was taken. Along the way, 161 pages matched a fresh load of the same
+  work, 126 with no limit matched the build from before this ticket, and 116 PDFs had the promised pages.
+- The printed map's labels on 230 mixes of the usual papers: 6.2 pt or more, with none cut off or touching.
+- Work saved by two older builds, and an old tab left open beside a new one.
+- Paper sizes with a decimal comma, a phone's and a tablet's screen, dark mode, printing with a dialog
+  open, and Measurements with 185 rows.
+
+I also checked the tone marks of 14,555 made-up syllables for touching other strokes (see the last
+item below). I had no real printer or touch screen, and no font for Hán characters.
+
+### Bugs
+
+Each starts from a fresh page.
+
+**3. Clicking one paper chooses another, straight after typing a number in My stall.**
+- Input: in My stall, type `12` over Smallest size. Without pressing Enter, click 30 × 60 cm in the list.
+- Right: 30 × 60 cm is chosen. It's listed both before and after the change, and it's what she gets if
+  she presses Enter first.
+- Seen: 35 × 100 cm is chosen and saved, with no warning, and Print offers 11 pages of guides for it.
+  An emulated tap does the same, and so does a Top margin of `120`. A click on 45 × 120 cm is lost
+  instead, and the page stays on 30 × 60 cm.
+
+**4. A paper is called too small for a dedication of short lines, yet holds it with a syllable more.**
+- Input: keep the sample couplet, type the main word `Hiếu`, and type this dedication:
+
+      Công cha như núi Thái Sơn
+      Nghĩa mẹ như nước trong nguồn chảy ra
+      Một lòng thờ mẹ kính cha
+      Cho tròn chữ hiếu mới là đạo con
+
+- Right: 40 × 40 cm is listed. Lengthen the main word to `Hiếu Thảo`, and the page itself lists it, with
+  letters of 10–50 mm. README.md allows such a refusal on a scroll only for "some 30 syllables or more
+  on one typed line", and the longest here has 8.
+- Seen: "Too small: 20 × 30 cm, 30 × 40 cm, 40 × 40 cm." This is like bug 1, but raising Smallest size
+  (I tried 11 to 16) doesn't bring the paper back, so try both inputs on any cure.
+
+### For the owner to decide
+
+- **Undo can't bring back words that were typed and then wiped.** Type a dedication, print it, and then
+  select it all and delete it. Undo gives the sample's dedication, and Redo gives the empty field. Edits
+  to one field are one step until something else changes, even across a print.
+- **A sheet that's cut for one visitor stays in her stock,** which README.md doesn't say. With a smallest
+  size of 60, take "Cut a sheet of 76 × 155 cm". The next visitor's "Phúc" is then put on 76 × 155 cm,
+  as a paper that she has.
+- **A name in Arabic is laid out backwards, with no warning.** `محمد` is right in the field, but on the
+  scroll its letters are unjoined and run from left to right.
+- **Two small flaws in tone marks.** In `gia đình` and `Vì`, the brushed grave runs into the letter before
+  it. In the printed preview's spelled-out words, the top is shaved off a capital's second accent, as in
+  `Ổn`. That was slight in the PDF, and may depend on the device's fonts.
