@@ -1,8 +1,12 @@
 // A press takes the focus from a field, which enters its number and can change the papers. These
 // tests press and release in one spot, as she does, whatever has moved there in between.
 import json
-import test_tabs { BrowserTab, css, open_tab, wait }
-import ./design { Design }
+import test_tabs { BrowserTab, css, open_blank_tab, open_tab, wait }
+import ./design { Design, Format }
+import ./offer { least_for, size_to_cut }
+import ./papers { Paper }
+import ./proposal { Proposal }
+import ./wording { paper_size }
 
 with test_tabs
 
@@ -14,10 +18,14 @@ fn open_while_typing(field: Str, typed: Str) -> BrowserTab {
   tab
 }
 
-fn press_and_release(tab: BrowserTab, target: Str) {
+fn press(tab: BrowserTab, target: Str) {
   box = tab.bounding_box(target)
   tab.point_at(target, box.width / 2.0, box.height / 2.0)
   tab.pointer_down()
+}
+
+fn press_and_release(tab: BrowserTab, target: Str) {
+  press(tab, target)
   wait(100ms)
   tab.pointer_up()
 }
@@ -53,4 +61,63 @@ test "if the number rules out the paper that's pressed, the page says so and sho
   expect row_shown(tab) == ["30 × 60 cm", "12–103 mm"]
   expect tab.texts(css(".stage .alert"))
     == ["This doesn't fit the 30 × 40 cm that you chose, so it's shown on 30 × 60 cm."]
+}
+
+fn saved_in(tab: BrowserTab) -> Design { json.decode<Design>(tab.stored(:local, "scroll") else "") }
+
+fn start_typing(tab: BrowserTab, design: Design, smallest: Str) {
+  tab.store(:local, "scroll", json.encode(design))
+  tab.reload()
+  tab.click("My stall")
+  tab.type("Smallest size", smallest)
+}
+
+type Pointer = mouse | finger
+
+// One number takes papers off the lists, and one puts some back. The last is refused, and on a
+// tablet its message pushes the lists down.
+test "whichever paper is pressed, and however the lists then move, just that one is chosen" {
+  set_time_limit(5m)
+  (format, pointer) = (each(Format.scroll, Format.strips), each(Pointer.mouse, Pointer.finger))
+  stock: List<Paper> = [Paper(200, 300), Paper(300, 400), Paper(300, 600), Paper(350, 1000)]
+  tab = open_blank_tab()
+  if pointer == :finger { tab.add_touch_screen() }
+  tab.resize(800, 2000)
+  tab.visit("/")
+  for (before, typed, after) in [(10, "24", 24), (14, "5", 5), (14, "2", 14)] {
+    design = Design { format, stock, smallest: before }
+    for offer in Proposal(design).offers() {
+      for found in offer.suggestions {
+        start_typing(tab, design, typed)
+        list = "[aria-label='For the {offer.purpose.name}'] .row-link"
+        row = css(list, text: paper_size(found.layout.paper))
+        if pointer == :finger { tab.tap(row) } else { press_and_release(tab, row) }
+        var expected = Design { ..design, smallest: after }
+        expected.choose_paper(offer.purpose, found.paper)
+        expect saved_in(tab) == expected
+      }
+    }
+  }
+}
+
+test "the sheet that's cut is the one that the button named when it was pressed" {
+  tab = open_tab("/")
+  design = Design { smallest: 60 }
+  paper = size_to_cut(:scroll, least_for(:scroll, design, design.script())) else panic("it's short")
+  for (typed, smallest) in [("61", 61), ("10", 10)] {
+    start_typing(tab, design, typed)
+    press_and_release(tab, "Cut a sheet of {paper_size(paper.upright())}")
+    var expected = Design { ..design, smallest }
+    expected.use_cut_paper(:scroll, paper)
+    expect saved_in(tab) == expected
+  }
+}
+
+test "if another tab moves the list during a press, no other paper is chosen" {
+  tab = open_tab("/")
+  tab.resize(1400, 900)
+  press(tab, "30 × 60 cm")
+  tab.store(:local, "scroll", json.encode(Design { smallest: 12 }))
+  tab.pointer_up()
+  expect (saved_in(tab).paper else Paper(300, 600)) == Paper(300, 600)
 }
