@@ -180,6 +180,8 @@ for a capital. Its ink isn't measured, so an unusual font or a pile of accents c
 - The best fit is the smallest paper whose fill is within 10 points of the fullest.
 - If the words outgrow a chosen paper, the page says so, and shows and prints the best fit. If no
   paper fits, it offers a size to cut, up to 3 m.
+- A click on a paper, or on a size to cut, first enters any number that's being typed in My stall,
+  and then chooses the paper that was pressed, even if that number has made it too small.
 - A refused number in My stall leaves the old one in force, and the message gives the range.
 - Guides letters the sheets' columns and numbers their rows outside the paper, as on a map, so that
   no name hides a syllable.

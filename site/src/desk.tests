@@ -1,7 +1,6 @@
-import json
-import test_tabs { BrowserTab, css, open_tab }
+import test_tabs { css, open_tab }
 import ./design { Words }
-import ./reading { choose_paper, drawn, enter, paper_shown, papers_shown }
+import ./reading { choose_paper, drawn, enter, paper_shown, papers_shown, saved_in }
 
 with test_tabs
 
@@ -61,8 +60,6 @@ test "the page works when what was saved is damaged, or nothing can be saved" {
   tab.type("Main word", "Lộc")
   expect drawn(tab).starts_with("Lộc | Xuân")
 }
-
-fn saved_in(tab: BrowserTab) -> Design { json.decode<Design>(tab.stored(:local, "scroll") else "") }
 
 test "the strips and their papers are saved and undone, and leave the scroll's paper alone" {
   set_time_limit(120s)

@@ -5,16 +5,19 @@ import ./choice { Choice }
 import ./desk
 import ./geometry { Extent }
 import ./offer { Offer }
+import ./paper_button { PaperButton }
 import ./papers { Hanging, Suggestion }
 import ./wording { paper_size }
 
+// A row is known by its paper, so a button that's being pressed never turns into another paper's.
 // `position` is the row's place among the suggestions, and the other fields are for sorting by.
-data Row { position: Int, surface: Int, largest: Int, smallest: Int, fill: Int }
+data Row { paper: Text, position: Int, surface: Int, largest: Int, smallest: Int, fill: Int }
 pub Row is fields.Fields
 
 fn row_for(position: Int, suggestion: Suggestion) -> Row {
   sizes = suggestion.letter_sizes()
   Row {
+    paper: paper_size(suggestion.paper.upright()),
     position,
     surface: suggestion.paper.surface(),
     largest: sizes.max() else 0,
@@ -29,18 +32,19 @@ view Silhouette(paper: Extent) {
   </svg>
 }
 
-view PaperButton(offer: Offer, position: Int) {
+view PaperLink(offer: Offer, position: Int) {
   suggestion = offer.suggestions.get(position) else return
   paper = suggestion.paper
 
-  <button
+  <PaperButton
+    paper={paper}
     class="plain row-link"
     aria-current={if offer.shown?.paper == paper { "true" } else { none }}
-    on.click={desk.change(it => it.choose_paper(offer.purpose, paper))}
+    on.choose={desk.change(it => it.choose_paper(offer.purpose, value))}
   >
     <Silhouette paper={suggestion.layout.paper}/>
     {paper_size(suggestion.layout.paper)}
-  </button>
+  </PaperButton>
 }
 
 view Suggestions(offer: Offer) {
@@ -49,7 +53,7 @@ view Suggestions(offer: Offer) {
   var query = Query { page_size: 1000 }
   live table = data_table.table(
     @rows,
-    row => "{row.position}",
+    row => row.paper,
     @columns,
     @query,
     default_sort: "surface",
@@ -70,7 +74,7 @@ view Suggestions(offer: Offer) {
   >
     view cell(row, field) {
       match field {
-        "surface" => <PaperButton offer={offer} position={row.position}/>
+        "surface" => <PaperLink offer={offer} position={row.position}/>
         "smallest" if row.smallest == row.largest => "{row.largest} mm"
         "smallest" => "{row.smallest}–{row.largest} mm"
         else => "{row.fill}%"

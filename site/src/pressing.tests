@@ -6,6 +6,7 @@ import ./design { Design, Format }
 import ./offer { least_for, size_to_cut }
 import ./papers { Paper }
 import ./proposal { Proposal }
+import ./reading { saved_in }
 import ./wording { paper_size }
 
 with test_tabs
@@ -63,11 +64,9 @@ test "if the number rules out the paper that's pressed, the page says so and sho
     == ["This doesn't fit the 30 × 40 cm that you chose, so it's shown on 30 × 60 cm."]
 }
 
-fn saved_in(tab: BrowserTab) -> Design { json.decode<Design>(tab.stored(:local, "scroll") else "") }
-
 fn start_typing(tab: BrowserTab, design: Design, smallest: Str) {
   tab.store(:local, "scroll", json.encode(design))
-  tab.reload()
+  tab.click("Words")
   tab.click("My stall")
   tab.type("Smallest size", smallest)
 }
@@ -120,4 +119,12 @@ test "if another tab moves the list during a press, no other paper is chosen" {
   tab.store(:local, "scroll", json.encode(Design { smallest: 12 }))
   tab.pointer_up()
   expect (saved_in(tab).paper else Paper(300, 600)) == Paper(300, 600)
+}
+
+test "the number is entered before the paper is chosen, so Undo takes back the paper first" {
+  tab = open_while_typing("Smallest size", "12")
+  press_and_release(tab, "45 × 120 cm")
+  expect tab.is_focused("45 × 120 cm")
+  tab.click("Undo")
+  expect saved_in(tab) == Design { smallest: 12 }
 }

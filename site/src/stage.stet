@@ -7,6 +7,7 @@ import ./guide { SheetMap }
 import ./labels { Labels }
 import ./measurements { Measurements }
 import ./offer { Offer, least_for, size_to_cut }
+import ./paper_button { PaperButton }
 import ./proposal { Piece }
 import ./scroll { Scroll }
 import ./wording { caption, paper_size }
@@ -64,10 +65,10 @@ view NothingFits(purpose: Purpose) {
     <p>"With your margins and your smallest brush, {subject} needs {paper_size(@least)}."</p>
     <p>{advice(purpose)}</p>
     if size_to_cut(purpose, @least) is some(paper) {
-      <button on.click={desk.change(it => it.use_cut_paper(purpose, paper))}>
+      <PaperButton paper={paper} on.choose={desk.change(it => it.use_cut_paper(purpose, value))}>
         if purpose == :strips { "Cut two strips of " } else { "Cut a sheet of " }
         {paper_size(paper.upright())}
-      </button>
+      </PaperButton>
     }
   </div>
 }
