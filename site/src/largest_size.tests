@@ -1,6 +1,6 @@
 // These tests read back what her largest size does to the lists, the pictures and the printout.
 import test_tabs { BrowserTab, css, open_tab, role }
-import ./reading { choose_paper, enter, papers_shown }
+import ./reading { choose_paper, enter, listed, papers_shown }
 
 with test_tabs
 
@@ -10,14 +10,6 @@ fn set_largest(tab: BrowserTab, size: Str) {
 }
 
 fn captions(tab: BrowserTab) -> List<Text> { tab.texts(css(".caption div")) }
-
-// Each paper in a list, with the sizes of its letters.
-fn listed(tab: BrowserTab, purpose: Str = "scroll") -> Map<Text, Text> {
-  cells = tab.texts(css("[aria-label='For the {purpose}'] tbody td"))
-  var sizes = Map<Text, Text>()
-  for at in 0..cells.size by 3 { sizes[cells[at]] = cells[at + 1] }
-  sizes
-}
 
 // Column 3 has the baselines, and column 4 the sizes.
 fn measured(tab: BrowserTab, piece: Str, column: Int) -> List<Text> {

@@ -38,6 +38,14 @@ pub fn enter(tab: BrowserTab, field: Str, text: Str) {
   tab.press("enter")
 }
 
+// Each paper in a list, with the sizes of its letters.
+pub fn listed(tab: BrowserTab, purpose: Str = "scroll") -> Map<Text, Text> {
+  cells = tab.texts(css("[aria-label='For the {purpose}'] tbody td"))
+  var sizes = Map<Text, Text>()
+  for at in 0..cells.size by 3 { sizes[cells[at]] = cells[at + 1] }
+  sizes
+}
+
 pub fn choose_paper(tab: BrowserTab, purpose: Str, size: Str) {
   tab.click(css("[aria-label='For the {purpose}'] .row-link", text: size))
 }
