@@ -1,8 +1,41 @@
+import random
+import ./arrangement { Style }
 import ./block { Syllable }
+import ./brush
+import ./geometry { Extent }
+import ./script { Script, Seals }
 import ./syllables
 
 // Syllables whose letters are each half a capital wide, so that tests can work sizes out by hand.
 pub fn plain(text: Str) -> List<Syllable> {
   syllables.split(text)
     .map(it => Syllable { text: it, width: it.char_count() * 50, rise: 100, drop: 20 })
+}
+
+const vocabulary = "ý an thọ Tết kính tặng ông bà mừng Xuân Đinh Mùi nghiêng Nguyễn mẹ thương vui"
+
+fn drawn_line(edit rng: random.Rng, count: Int) -> List<Syllable> {
+  words = brush.measure_line(vocabulary)
+  var line = List<Syllable>()
+  for _ in 0..count { line.push(words[rng.below(words.size)]) }
+  line
+}
+
+fn drawn_seal(edit rng: random.Rng) -> Extent {
+  side = if rng.below(3) == 0 { 0 } else { 15 + rng.below(20) }
+  Extent { width: side, height: side }
+}
+
+// A script such as a visitor might ask for, and a paper that may or may not hold it.
+pub fn drawn_case(seed: u64, style: Style) -> (Script, Extent) {
+  var rng = random.new(seed)
+  var script = Script { style, smallest: 6 + rng.below(10) }
+  script.word = drawn_line(edit rng, [0, 1, 1, 1, 2][rng.below(5)])
+  positions = [0, 2, 4, 7, 7][rng.below(5)]
+  (script.first, script.second) = (drawn_line(edit rng, positions), drawn_line(edit rng, positions))
+  for _ in 0..=rng.below(3) { script.dedication.push(drawn_line(edit rng, 1 + rng.below(14))) }
+  script.seals =
+    Seals { opening: drawn_seal(edit rng), name: drawn_seal(edit rng), studio: drawn_seal(edit rng) }
+  if rng.below(3) == 0 { script.largest = script.smallest + rng.below(70) }
+  (script, Extent { width: 170 + rng.below(300), height: 200 + rng.below(400) })
 }

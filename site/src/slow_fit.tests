@@ -1,0 +1,201 @@
+// The rule for a paper's letter size, followed to the letter: every size is tried, with the
+// dedication's lines at every length. It shares the page's spacing, and none of its search.
+import ./arrangement { Spacing, Style, arrange, arrange_signature }
+import ./block { Block }
+import ./geometry { Direction, Extent, Length, join }
+import ./layout { Margins, fit }
+import ./lines { Hand }
+import ./paragraph
+import ./samples { drawn_case }
+import ./script { Passages, Script }
+import ./strips { first_strip, fit_strips, second_strip }
+
+const margins = Margins { top: 50, bottom: 40, sides: 30 }
+
+// A scroll or one strip at one size, with all but its dedication written.
+data Trial { script: Script, is_strip: Bool, passages: Passages, unit: Length, small: Length }
+
+fn scroll_at(script: Script, size: Length) -> Trial {
+  unit = max(script.smallest, size / script.style.emphasis)
+  word = lines.single(script.word, Hand(script.word, size, script.style.word))
+  (first, second) = lines.paired(script.first, script.second, unit, script.style.couplet)
+  passages = Passages { word, first, second, dedication: Block.empty() }
+  Trial { script, is_strip: false, passages, unit, small: max(script.smallest, unit * 52 / 100) }
+}
+
+fn strip_at(share: Script, whole: Script, size: Length) -> Trial {
+  (first, second) = lines.paired(whole.first, whole.second, size, :downward)
+  passages = Passages { word: Block.empty(), first, second, dedication: Block.empty() }
+  Trial {
+    script: share,
+    is_strip: true,
+    passages,
+    unit: size,
+    small: max(whole.smallest, size / 4),
+  }
+}
+
+fn Trial.content(self, dedication: Extent) -> Extent {
+  var sizes = @passages.sizes(@script.seals)
+  sizes.dedication = dedication
+  if not @is_strip {
+    return arrange(sizes, @script.style, Spacing { unit: @unit }).extent
+  }
+
+  signature = arrange_signature(sizes, :downward, Spacing { unit: @unit / 2 })
+  aside = join(sizes.opening, signature.extent, :downward, @unit / 4).extent
+  reach = if aside.width == 0 { 0 } else { aside.width + @unit / 3 + 2 }
+  Extent { width: sizes.first.width + 2 * reach, height: max(sizes.first.height, aside.height) }
+}
+
+fn Trial.fits(self, dedication: Extent, paper: Extent) -> Bool {
+  paper.holds(margins.around(@content(dedication)))
+}
+
+fn Trial.usual_limit(self) -> Int {
+  (seals, way) = (@script.seals, @script.style.dedication)
+  ends = seals.name.along(way) + seals.studio.along(way)
+  beside = if @is_strip {
+    @passages.first.area.height - seals.opening.height - ends - @unit / 4
+  } else {
+    @content(Extent {}).along(way) - ends - @unit / 2
+  }
+
+  max(beside, 12 * @small)
+}
+
+fn Trial.wrapped(self, limit: Int) -> Extent {
+  paragraph.write(@script.dedication, @small, @script.style.dedication, limit, false).area.extent()
+}
+
+// The dedication's extent with its usual lines, or else with the shortest longer ones that fit.
+fn Trial.lengthened(self, paper: Extent) -> Extent? {
+  if not @fits(Extent {}, paper) { return none }
+  var limit = @usual_limit()
+  loop {
+    if @fits(@wrapped(limit), paper) { return @wrapped(limit) }
+    limit += 1
+    is_across = @script.style.dedication == :across
+    rule = if is_across {
+      Extent { width: limit, height: 1 }
+    } else {
+      Extent { width: 1, height: limit }
+    }
+
+    if not @fits(rule, paper) { return none }
+  }
+}
+
+fn Trial.fits_with_any_lines(self, paper: Extent) -> Bool {
+  if not @fits(Extent {}, paper) { return false }
+  for limit in 0..paper.along(@script.style.dedication) {
+    if @fits(@wrapped(limit), paper) { return true }
+  }
+
+  false
+}
+
+// With no main word, this is the size that one would have.
+fn word_sizes(script: Script, paper: Extent) -> List<Length> {
+  var sizes = List<Length>(), size: Length = script.least_word_size()
+  while size <= (script.word_size_limit() else size)
+      and scroll_at(script, size).small < paper.width / 2 {
+    sizes.push(size)
+    size += if script.word.is_empty() { script.style.emphasis } else { 1 }
+    if script.word.is_empty() { size -= size % script.style.emphasis }
+  }
+
+  sizes
+}
+
+fn letter_sizes(passages: Passages) -> List<Int?> {
+  [passages.word, passages.first, passages.dedication].map(it => it.cells.first()?.size)
+}
+
+test "a scroll gets the largest size that fits, with lines no longer than it needs" (
+  seed: u64,
+  style: Style,
+) {
+  set_time_limit(5m)
+  (script, paper) = drawn_case(seed, style)
+  found = fit(script, margins, paper)?.passages
+  for size in reverse word_sizes(script, paper) {
+    trial = scroll_at(script, size)
+    dedication = trial.lengthened(paper) else continue
+    expect found?.dedication.area.extent() == dedication
+    expect found.map(it => letter_sizes(it))
+      == some(letter_sizes(trial.passages)[..2] + [some(trial.small)])
+    return
+  }
+
+  // Only shorter lines than usual could save the paper now.
+  can_fit =
+    word_sizes(script, paper).any(size => scroll_at(script, size).fits_with_any_lines(paper))
+  expect found?.dedication.cells[0].size == if can_fit { some(script.smallest) } else { none }
+}
+
+test "strips get the largest size that fits, each with columns no longer than it needs" (
+  seed: u64,
+  style: Style,
+) {
+  set_time_limit(5m)
+  (script, paper) = drawn_case(seed, style)
+  if not script.has_couplet() { return }
+  found = fit_strips(script, margins, paper)
+  shares = [first_strip(script), second_strip(script)]
+  sizes = List.filled_by((script.largest else paper.height) + 1, it => it)[script.smallest..]
+  for size in reverse sizes {
+    one = strip_at(shares[0], script, size).lengthened(paper) else continue
+    other = strip_at(shares[1], script, size).lengthened(paper) else continue
+    expect found?.first.cells()[0].size == size
+    expect found?.first.areas.dedication.extent() == one
+    expect found?.second.areas.dedication.extent() == other
+    return
+  }
+
+  can_fit =
+    sizes.any(size => shares.all(it => strip_at(it, script, size).fits_with_any_lines(paper)))
+  expect found?.first.cells()[0].size == if can_fit { some(script.smallest) } else { none }
+}
+
+// The rest are about what she'd notice, and don't go by the rule. Each size is 0 if it's too small.
+fn tallest_on(paper: Extent, script: Script) -> (Int, Int) {
+  scroll = fit(script, margins, paper)?.cells()[0].size else 0
+  if not script.has_couplet() { return (scroll, 0) }
+  (scroll, fit_strips(script, margins, paper)?.first.cells()[0].size else 0)
+}
+
+test "a paper that's at least as wide and as tall never gets smaller letters" (
+  seed: u64,
+  style: Style,
+) {
+  set_time_limit(5m)
+  var (script, paper) = drawn_case(seed, style)
+  var before = tallest_on(paper, script)
+  for step in 0..20 {
+    if step % 2 == 0 { paper.width += 1 + step } else { paper.height += 1 + step }
+    after = tallest_on(paper, script)
+    expect after.0 >= before.0 and after.1 >= before.1
+    before = after
+  }
+}
+
+test "no paper is gained by a larger smallest size or by more words, or lost to a largest size" (
+  seed: u64,
+  style: Style,
+) {
+  set_time_limit(5m)
+  (script, paper) = drawn_case(seed, style)
+  (scroll, strips) = tallest_on(paper, script)
+  var longer = copy script
+  longer.dedication[0].extend(script.dedication[0])
+  for harder in [
+    Script { ..script, smallest: script.smallest + 1 },
+    Script { ..script, word: script.word + script.word },
+    Script { ..script, largest: none },
+    longer,
+  ] {
+    (harder_scroll, harder_strips) = tallest_on(paper, harder)
+    expect (scroll > 0 or harder_scroll == 0) and (strips > 0 or harder_strips == 0)
+  }
+}
