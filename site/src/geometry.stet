@@ -17,6 +17,14 @@ pub data Extent { width: Length = 0, height: Length = 0 }
 // `x` and `y` are measured from the left and the top.
 pub data Area { x: Length = 0, y: Length = 0, width: Length = 0, height: Length = 0 }
 
+// This is `length` along the direction, and `depth` across it.
+pub fn Extent.running(direction: Direction, length: Length, depth: Length) -> Extent {
+  match direction {
+    :across => Extent { width: length, height: depth }
+    :downward => Extent { width: depth, height: length }
+  }
+}
+
 pub fn Extent.along(self, direction: Direction) -> Length {
   if direction == :across { @width } else { @height }
 }

@@ -78,40 +78,42 @@ pub spec fn Layout.reads_in_order(self, style: Style) -> Bool {
   }
 }
 
-fn plan(script: Script, passages: Passages, word_size: Length, air: Extent) -> Plan {
-  arrange(passages.sizes(script.seals), script.style, Spacing {
-    unit: script.verse_size(word_size),
-    air,
-  })
+fn plan(script: Script, sizes: Parts<Extent>, word_size: Length, air: Extent) -> Plan {
+  arrange(sizes, script.style, Spacing { unit: script.verse_size(word_size), air })
 }
 
-fn paper_needed(script: Script, margins: Margins, word_size: Length, air: Extent) -> Extent {
-  proved require word_size >= script.smallest
-
-  margins.around(plan(script, script.write(word_size), word_size, air).extent)
+fn paper_needed(
+  script: Script,
+  margins: Margins,
+  sizes: Parts<Extent>,
+  word_size: Length,
+) -> Extent {
+  margins.around(plan(script, sizes, word_size, Extent {}).extent)
 }
 
-// The paper that the script needs when it's written with her smallest brush.
+// The paper that the script needs with her smallest brush, and the dedication's usual lines.
 pub fn least_paper(script: Script, margins: Margins) -> Extent {
-  paper_needed(script, margins, script.least_word_size(), Extent {})
+  size = script.least_word_size()
+  paper_needed(script, margins, script.write(size).sizes(script.seals), size)
 }
 
-// Centres the script between the margins, if it fits at this size.
+// Centres what's written between the margins, if it fits.
 fn place(
   script: Script,
   margins: Margins,
   paper: Extent,
+  written: Passages,
   word_size: Length,
   air: Extent,
 ) -> Layout? {
-  proved require word_size >= script.smallest and script.allows(word_size)
-  claim (result is not none) == paper.holds(paper_needed(script, margins, word_size, air))
+  proved require written.are_ready(script) and written.keep_to(script.largest)
+  claim (result is not none)
+    == paper.holds(margins.around(plan(script, written.sizes(script.seals), word_size, air).extent))
   claim if result is some(layout) { layout.paper == paper and layout.holds(script, margins) }
   claim if result is some(layout) { layout.aligns_couplet(script.style.couplet) }
   claim if result is some(layout) { layout.reads_in_order(script.style) }
 
-  written = script.write(word_size)
-  planned = plan(script, written, word_size, air)
+  planned = plan(script, written.sizes(script.seals), word_size, air)
   needed = margins.around(planned.extent)
   if not paper.holds(needed) { return none }
 
@@ -130,51 +132,75 @@ fn place(
   Layout { paper, content: planned.extent.at(left, top), passages, areas, vacancies }
 }
 
-// Halves its way to a size that fits where one millimetre more doesn't.
-fn largest_word_size(script: Script, margins: Margins, paper: Extent) -> Length {
-  claim result >= script.least_word_size()
-  claim if paper.holds(least_paper(script, margins)) {
-    paper.holds(paper_needed(script, margins, result, Extent {}))
+// Writes the script at this size so that it fits the paper, if it can be done. Only at the least
+// size may the dedication's lines be shorter than usual, since the paper is otherwise refused.
+fn write_for(script: Script, margins: Margins, paper: Extent, size: Length) -> Passages? {
+  proved require size >= script.smallest and script.allows(size)
+  claim if result is some(written) {
+    written.are_ready(script)
+      and written.keep_to(script.largest)
+      and paper.holds(paper_needed(script, margins, written.sizes(script.seals), size))
   }
 
-  var fitting = script.least_word_size()
-  var too_large = max(paper.width, paper.height) * script.style.emphasis * 2
-  while too_large - fitting > 1 {
-    size = (fitting + too_large) / 2
-    if paper.holds(paper_needed(script, margins, size, Extent {})) {
-      fitting = size
-    } else {
-      too_large = size
-    }
+  // If the usual lines fit, they're kept.
+  claim if paper.holds(
+    paper_needed(script, margins, script.write(size).sizes(script.seals), size)
+  ) {
+    result == script.write(size)
   }
 
-  fitting
+  usual = script.write(size)
+  sizes = usual.sizes(script.seals)
+  if paper.holds(paper_needed(script, margins, sizes, size)) { return usual }
+  body = Passages { ..usual, dedication: Block.empty() }
+  dedication = try script.dedication_beside(body, size).rewrap(
+    paper,
+    size == script.least_word_size(),
+    dedication => paper_needed(script, margins, Parts { ..sizes, dedication }, size),
+  )
+
+  Passages { ..body, dedication }
 }
 
-// Brings a size that fits down to her limit. Beside smaller letters a dedication can wrap into more
-// lines, so the limit itself may not fit, and then this is the next size down that does.
-fn brought_down(script: Script, margins: Margins, paper: Extent, grown: Length) -> Length {
+// No size over this fits, however the dedication's lines are broken. With that freedom, larger
+// letters never need less paper, so it can be found by halving.
+fn size_ceiling(script: Script, margins: Margins, paper: Extent) -> Length {
   proved require script.can_be_written()
-  proved require least_paper(script, margins) returns _
-    and paper.holds(least_paper(script, margins))
-  proved require grown >= script.least_word_size()
-    and paper.holds(paper_needed(script, margins, grown, Extent {}))
-  claim script.smallest <= result <= grown and script.allows(result)
-  claim paper.holds(paper_needed(script, margins, result, Extent {}))
+  claim result >= script.least_word_size() and script.allows(result)
 
-  // It comes down no further than it has to.
-  claim if script.allows(grown) { result == grown }
-  claim every size in result + 1..=grown {
-    not (script.allows(size) and paper.holds(paper_needed(script, margins, size, Extent {})))
-  }
-
-  limit = script.word_size_limit() else return grown
   least = script.least_word_size()
-  for size in reverse least + 1..=min(grown, limit) {
-    if paper.holds(paper_needed(script, margins, size, Extent {})) { return size }
+  vast = max(paper.width, paper.height) * script.style.emphasis * 2
+  most = max(least, min(vast, script.word_size_limit() else vast))
+  least + (most - least).partition_point(step => {
+    size = least + step + 1
+    body = script.write_body(size)
+    sizes = body.sizes(script.seals)
+    script.dedication_beside(body, size).might_fit(
+      paper,
+      dedication => paper_needed(script, margins, Parts { ..sizes, dedication }, size),
+    )
+  })
+}
+
+// The dedication wraps differently at each size, so one can fit though a smaller one doesn't.
+fn write_largest(script: Script, margins: Margins, paper: Extent) -> (Length, Passages)? {
+  proved require script.can_be_written()
+  claim if paper.holds(least_paper(script, margins)) { result is not none }
+  claim if result is some((size, written)) {
+    size >= script.smallest
+      and script.allows(size)
+      and write_for(script, margins, paper, size) == written
   }
 
-  least
+  claim every size in script.least_word_size()..=size_ceiling(script, margins, paper) {
+    if write_for(script, margins, paper, size) is not none { (result?.0 else -1) >= size }
+  }
+
+  for size in reverse script.least_word_size()..=size_ceiling(script, margins, paper) {
+    if write_for(script, margins, paper, size) is some(written) { return (size, written) }
+  }
+
+  none
 }
 
 // One side of the paper usually has room left over. Some of it goes into the gaps, but never so
@@ -182,27 +208,30 @@ fn brought_down(script: Script, margins: Margins, paper: Extent, grown: Length) 
 pub fn air_for(spare: Int, unit: Length) -> Length { min(max(spare, 0) / 4, unit * 3 / 2) }
 
 pub fn fit(script: Script, margins: Margins, paper: Extent) -> Layout? {
-  claim (result is not none)
-    == (script.can_be_written() and paper.holds(least_paper(script, margins)))
+  claim if script.can_be_written() and paper.holds(least_paper(script, margins)) {
+    result is not none
+  }
+
+  claim if not script.can_be_written() { result is none }
   claim if result is some(layout) { layout.paper == paper and layout.holds(script, margins) }
   claim if result is some(layout) { layout.aligns_couplet(script.style.couplet) }
   claim if result is some(layout) { layout.reads_in_order(script.style) }
 
-  if not script.can_be_written() or not paper.holds(least_paper(script, margins)) { return none }
-  size = brought_down(script, margins, paper, largest_word_size(script, margins, paper))
-  needed = paper_needed(script, margins, size, Extent {})
+  if not script.can_be_written() { return none }
+  (size, written) = try write_largest(script, margins, paper)
+  needed = paper_needed(script, margins, written.sizes(script.seals), size)
   air = Extent {
     width: air_for(paper.width - needed.width, script.verse_size(size)),
     height: air_for(paper.height - needed.height, script.verse_size(size)),
   }
 
   proof arrangement.air_adds_little(
-    script.write(size).sizes(script.seals),
+    written.sizes(script.seals),
     script.style,
     script.verse_size(size),
     air,
   )
-  place(script, margins, paper, size, air)
+  place(script, margins, paper, written, size, air)
 }
 
 // What would spoil a sheet of good paper never happens to any one syllable.

@@ -90,7 +90,9 @@ test "under a tight limit the word gives up its emphasis, and no letter is too s
   expect fit(Script { ..script, largest: 8 }, usual, large) is none
 }
 
-test "where a dedication would cross the margins at the limit, the next size down is taken" {
+// At 38 mm the dedication takes two columns, 108 wide in all, and the scroll 330 of the 340 between
+// the margins. At 39 it would take 341.
+test "where a dedication would cross the margins at the limit, its lines are lengthened" {
   script = Script {
     first: plain("an ".repeat(7)),
     dedication: [plain("khang ".repeat(40))],
@@ -100,8 +102,8 @@ test "where a dedication would cross the margins at the limit, the next size dow
 
   paper = Extent { width: 400, height: 700 }
   expect [none, 16, 15].map(largest => sizes_on(paper, Script { ..script, largest })[0])
-    == [23, 16, 14]
-  expect not paper.holds(paper_needed(script, usual, 15 * 5, Extent {}))
+    == [38, 16, 15]
+  expect not paper.holds(paper_needed(script, usual, script.write(75).sizes(script.seals), 75))
 }
 
 test "letters within the limit are left alone, and taller ones come down to just that size" (

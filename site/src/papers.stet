@@ -95,8 +95,12 @@ fn fit_fuller_way(script: Script, margins: Margins, paper: Paper, hanging: Hangi
 }
 
 fn try_paper(script: Script, margins: Margins, paper: Paper, hanging: Hanging) -> Suggestion? {
-  claim (result is not none)
-    == (script.can_be_written() and is_large_enough(paper, hanging, least_paper(script, margins)))
+  claim if script.can_be_written()
+      and is_large_enough(paper, hanging, least_paper(script, margins)) {
+    result is not none
+  }
+
+  claim if not script.can_be_written() { result is none }
   claim if result is some(found) {
     found.paper == paper and is_sound(found, script, margins, hanging)
   }

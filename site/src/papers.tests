@@ -49,8 +49,8 @@ test "a paper that only holds a word without its emphasis is listed if her limit
   expect hung(Script { ..script, largest: 32 }, Paper(200, 300)).map(it => it.0) == [300]
 }
 
-// Beside a 50 mm word the dedication takes 328 by 228 mm. Beside one of 20, it takes 172 by 262.
-test "a paper is turned if the dedication no longer fits the way that it would have hung" {
+// With the usual lines, this takes 172 by 262 mm beside a word of 20, so it would only fit upright.
+test "a paper isn't turned for a dedication that fits with longer lines the way it would have hung" {
   script = Script {
     word: plain("khang khang"),
     dedication: [plain("khang ".repeat(40))],
@@ -58,5 +58,5 @@ test "a paper is turned if the dedication no longer fits the way that it would h
   }
 
   expect hung(script, Paper(250, 330)).map(it => it.0) == [330]
-  expect hung(Script { ..script, largest: 20 }, Paper(250, 330)).map(it => it.0) == [250]
+  expect hung(Script { ..script, largest: 20 }, Paper(250, 330)).map(it => it.0) == [330]
 }

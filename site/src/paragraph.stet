@@ -4,12 +4,12 @@ import ./geometry { Direction, Length }
 import ./lines { Hand, syllable_gap }
 
 // The space between lines, in hundredths of the letter size.
-table line_gap(direction: Direction) -> Length {
+pub table line_gap(direction: Direction) -> Length {
   :across   => 16
   :downward => 60
 }
 
-fn length_of(syllable: Syllable, hand: Hand) -> Length {
+pub fn length_of(syllable: Syllable, hand: Hand) -> Length {
   if hand.direction == :across { scaled(syllable.width, hand.size) } else { hand.rise + hand.drop }
 }
 
@@ -34,7 +34,7 @@ fn wrap(syllables: [Syllable], hand: Hand, limit: Int) -> List<List<Syllable>> {
 }
 
 // Narrows the lines as far as it can without adding one, so that the last isn't a stub.
-fn wrap_evenly(syllables: [Syllable], hand: Hand, limit: Int) -> List<List<Syllable>> {
+pub fn wrap_evenly(syllables: [Syllable], hand: Hand, limit: Int) -> List<List<Syllable>> {
   claim result.flat_map(it => it) == syllables
 
   widest = wrap(syllables, hand, limit)

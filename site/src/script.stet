@@ -1,9 +1,9 @@
 // Writes out all that goes on a scroll, at one size and with no paper in mind.
 import ./arrangement { Parts, Spacing, Style, arrange }
 import ./block { Block, Syllable }
+import ./dedication { Dedication }
 import ./geometry { Extent, Length }
 import ./lines { Hand }
-import ./paragraph
 
 // A dedication's letters are this many hundredths of the couplet's, if the brush allows.
 const dedication_percent = 52
@@ -128,25 +128,38 @@ pub fn Script.verse_size(self, word_size: Length) -> Length {
   max(@smallest, word_size / @style.emphasis)
 }
 
+// The main word and the couplet, with no dedication yet.
+pub fn Script.write_body(self, word_size: Length) -> Passages {
+  word = lines.single(@word, Hand(@word, word_size, @style.word))
+  (first, second) = lines.paired(@first, @second, @verse_size(word_size), @style.couplet)
+  Passages { word, first, second, dedication: Block.empty() }
+}
+
+// The dedication and its seals usually wrap to the length of what they sit beside.
+pub fn Script.dedication_beside(self, body: Passages, word_size: Length) -> Dedication {
+  (unit, direction) = (@verse_size(word_size), @style.dedication)
+  size = max(@smallest, unit * dedication_percent / 100)
+  beside = arrange(body.sizes(@seals), @style, Spacing { unit }).extent.along(direction)
+  seals = @seals.name.along(direction) + @seals.studio.along(direction) + unit / 2
+  usual_limit = max(beside - seals, size * dedication_measure)
+  Dedication { typed: @dedication, size, direction, is_from_right: @style.is_from_right, usual_limit }
+}
+
+// All of the script is written out, and is ready to be put on a paper.
+pub spec fn Passages.are_ready(self, script: Script) -> Bool {
+  @follow(script)
+    and @read_in_order(script.style)
+    and @word.is_at_origin()
+    and @dedication.is_at_origin()
+    and lines.are_paired(@first, @second)
+}
+
 pub fn Script.write(self, word_size: Length) -> Passages {
   proved require word_size >= @smallest
-  claim result.follow(self)
+  claim result.are_ready(self)
   claim if @allows(word_size) { result.keep_to(@largest) }
-  claim result.read_in_order(@style)
-  claim result.word.is_at_origin() and result.dedication.is_at_origin()
-  claim lines.are_paired(result.first, result.second)
 
-  unit = @verse_size(word_size)
-  word = lines.single(@word, Hand(@word, word_size, @style.word))
-  (first, second) = lines.paired(@first, @second, unit, @style.couplet)
-  var passages = Passages { word, first, second, dedication: Block.empty() }
-
-  // The dedication and its seals wrap to the length of what they sit beside.
-  direction = @style.dedication
-  size = max(@smallest, unit * dedication_percent / 100)
-  beside = arrange(passages.sizes(@seals), @style, Spacing { unit }).extent.along(direction)
-  seals = @seals.name.along(direction) + @seals.studio.along(direction) + unit / 2
-  limit = max(beside - seals, size * dedication_measure)
-  passages.dedication = paragraph.write(@dedication, size, direction, limit, @style.is_from_right)
-  passages
+  body = @write_body(word_size)
+  dedication = @dedication_beside(body, word_size)
+  Passages { ..body, dedication: dedication.write(dedication.usual_limit) }
 }

@@ -1,0 +1,111 @@
+// Finds a length for a dedication's lines at which it fits a paper.
+import ./block { Block, Syllable, scaled }
+import ./geometry { Direction, Extent, Length }
+import ./lines { Hand, syllable_gap }
+import ./paragraph { length_of, line_gap, wrap_evenly }
+
+// Its lines wrap at `usual_limit`, unless that doesn't fit.
+pub data Dedication {
+  typed: [List<Syllable>],
+  size: Length,
+  direction: Direction,
+  is_from_right: Bool,
+  usual_limit: Int,
+}
+
+pub spec fn Dedication.is_written_in(self, block: Block) -> Bool {
+  block.spells(@typed.flat_map(it => it), @size)
+    and block.is_at_origin()
+    and block.reads_as_paragraph(@direction, @is_from_right)
+}
+
+pub fn Dedication.write(self, limit: Int) -> Block {
+  claim @is_written_in(result)
+
+  paragraph.write(@typed, @size, @direction, limit, @is_from_right)
+}
+
+fn Dedication.hand(self) -> Hand { Hand(@typed.flat_map(it => it), @size, @direction) }
+
+// However the syllables are broken into lines within `limit`, those take at least this much across
+// them, with a gap after each. It's none if a syllable is longer than that.
+fn least_depth(syllables: [Syllable], hand: Hand, limit: Int) -> Int? {
+  gap = scaled(syllable_gap(hand.direction), hand.size)
+  between_lines = scaled(line_gap(hand.direction), hand.size)
+  crosswise = Hand { ..hand, direction: hand.direction.crosswise() }
+  lengths = syllables.map(it => length_of(it, hand))
+  thicknesses = syllables.map(it => length_of(it, crosswise))
+
+  // `depths[n]` is the least for the first n syllables.
+  var depths: List<Int> = [0]
+  for last in 0..syllables.size {
+    if lengths[last] > limit { return none }
+    var length = -gap, thickness = 0, least = Int.max_value()
+    for first in reverse 0..=last {
+      length += gap + lengths[first]
+      if length > limit { break }
+      thickness = max(thickness, thicknesses[first])
+      least = min(least, depths[first] + thickness + between_lines)
+    }
+
+    depths.push(least)
+  }
+
+  depths.last()
+}
+
+// Whether the paper is deep enough for the best that lines within `limit` could do.
+fn Dedication.has_depth(self, limit: Int, paper: Extent, needed: fn(Extent) -> Extent) -> Bool {
+  hand = @hand()
+  var depth = -scaled(line_gap(@direction), @size)
+  for line in @typed { depth += least_depth(line, hand, limit) else return false }
+  paper.holds(needed(Extent.running(@direction, 1, max(depth, 0))))
+}
+
+// A line of this length, with the seals that follow it, just reaches the margins.
+fn Dedication.longest_limit(self, paper: Extent, needed: fn(Extent) -> Extent) -> Int {
+  overflow = needed(paper).along(@direction) - paper.along(@direction)
+  paper.along(@direction) - overflow
+}
+
+// This is false only if no way of breaking the lines would fit. `needed` gives the paper that's
+// needed for everything, given the dedication's extent.
+pub fn Dedication.might_fit(self, paper: Extent, needed: fn(Extent) -> Extent) -> Bool {
+  @has_depth(@longest_limit(paper, needed), paper, needed)
+}
+
+// Lengthens the lines no more than it has to. If that's no use and it `may_shorten` them, it does
+// that no more than it has to.
+pub fn Dedication.rewrap(
+  self,
+  paper: Extent,
+  may_shorten: Bool,
+  needed: fn(Extent) -> Extent,
+) -> Block? {
+  claim if result is some(block) {
+    @is_written_in(block) and paper.holds(needed(block.area.extent()))
+  }
+
+  longest = @longest_limit(paper, needed)
+  if longest <= @usual_limit and not may_shorten { return none }
+  if longest < 0 or not @has_depth(longest, paper, needed) { return none }
+  shortest = longest.partition_point(limit => not @has_depth(limit, paper, needed))
+  var limits = List<Int>()
+  for limit in max(shortest, @usual_limit + 1)..=longest { limits.push(limit) }
+  if may_shorten {
+    for limit in reverse shortest..@usual_limit { limits.push(limit) }
+  }
+
+  hand = @hand()
+  var tried = List<Int>()
+  for limit in limits {
+    // Most limits break the lines just as the last one did.
+    counts = @typed.flat_map(line => wrap_evenly(line, hand, limit).map(it => it.size))
+    if counts == tried { continue }
+    tried = counts
+    block = @write(limit)
+    if paper.holds(needed(block.area.extent())) { return block }
+  }
+
+  none
+}
