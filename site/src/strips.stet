@@ -1,10 +1,10 @@
 // Fits a couplet to a pair of strips, with the dedication and the seals beside its lines.
 import ./arrangement { Parts, Spacing, Style, are_apart_in, arrange_signature, within }
 import ./block { Block, Cell, fits_in }
+import ./dedication { Dedication }
 import ./geometry { Area, Extent, Length, join }
 import ./layout { Layout, Margins, air_for, vacancies_in }
 import ./lines
-import ./paragraph
 import ./script { Passages, Script, Seals, dedication_measure, is_within_limit }
 
 // A dedication's letters are this many hundredths of the couplet's, if the brush allows.
@@ -70,6 +70,19 @@ spec fn is_one_line(first: Block, second: Block, column: Extent) -> Bool {
     and (first.area == Area {} or second.area == Area {})
 }
 
+// The dedication and its seals usually wrap to the length of the line that they stand beside.
+fn dedication_beside(share: Script, column: Extent, size: Length) -> Dedication {
+  small = max(share.smallest, size * dedication_percent / 100)
+  seals = share.seals.opening.height + share.seals.name.height + share.seals.studio.height
+  Dedication {
+    typed: share.dedication,
+    size: small,
+    direction: share.style.dedication,
+    is_from_right: share.style.is_from_right,
+    usual_limit: max(column.height - seals - size / 4, small * dedication_measure),
+  }
+}
+
 fn draft(take share: Script, first: Block, second: Block, column: Extent, size: Length) -> Draft {
   proved require share.word.is_empty() and is_one_line(first, second, column)
   proved require first.spells(share.first, size)
@@ -77,15 +90,11 @@ fn draft(take share: Script, first: Block, second: Block, column: Extent, size: 
     and size >= share.smallest
   proved require first.reads_as_line(share.style.couplet)
     and second.reads_as_line(share.style.couplet)
-  proved require share.style.dedication == :downward
   claim result.share == share and result.size == size and result.column == column
   claim result.passages.first == first and result.passages.second == second
 
-  // The dedication and its seals wrap to the length of the line that they stand beside.
-  small = max(share.smallest, size * dedication_percent / 100)
-  seals = share.seals.opening.height + share.seals.name.height + share.seals.studio.height
-  limit = max(column.height - seals - size / 4, small * dedication_measure)
-  dedication = paragraph.write(share.dedication, small, :downward, limit, share.style.is_from_right)
+  usual = dedication_beside(share, column, size)
+  dedication = usual.write(usual.usual_limit)
   passages = Passages { word: Block.empty(), first, second, dedication }
   Draft { share, size, column, passages }
 }
@@ -123,8 +132,8 @@ spec fn are_stacked(opening: Area, dedication: Area, name: Area, studio: Area) -
 // What stands beside a line, from the top down.
 data Aside { extent: Extent, opening: Area, dedication: Area, name: Area, studio: Area }
 
-fn Draft.aside(self) -> Aside {
-  claim result.dedication.extent() == @passages.dedication.area.extent()
+fn Draft.aside(self, dedication: Extent) -> Aside {
+  claim result.dedication.extent() == dedication
   claim result.opening.extent() == @share.seals.opening
   claim result.name.extent() == @share.seals.name and result.studio.extent() == @share.seals.studio
   claim are_apart_in(
@@ -133,8 +142,8 @@ fn Draft.aside(self) -> Aside {
   )
   claim are_stacked(result.opening, result.dedication, result.name, result.studio)
 
-  signature =
-    arrange_signature(@passages.sizes(@share.seals), :downward, Spacing { unit: @size / 2 })
+  sizes = Parts { ..@passages.sizes(@share.seals), dedication }
+  signature = arrange_signature(sizes, :downward, Spacing { unit: @size / 2 })
   whole = join(@share.seals.opening, signature.extent, :downward, @size / 4)
   Aside {
     extent: whole.extent,
@@ -151,12 +160,35 @@ fn reach(aside: Extent, size: Length) -> Length {
 }
 
 // A line stays in the middle of its strip, so its inner side is left as much room as its outer one.
-fn Draft.paper_needed(self, margins: Margins) -> Extent {
-  aside = @aside().extent
+fn Draft.paper_needed_with(self, dedication: Extent, margins: Margins) -> Extent {
+  aside = @aside(dedication).extent
   margins.around(Extent {
     width: @column.width + 2 * reach(aside, @size),
     height: max(@column.height, aside.height),
   })
+}
+
+fn Draft.paper_needed(self, margins: Margins) -> Extent {
+  @paper_needed_with(@passages.dedication.area.extent(), margins)
+}
+
+// Rewraps the dedication if that's what it takes to fit the paper. Only at her smallest size may
+// its columns be shorter than usual, since the paper is otherwise refused.
+fn Draft.fitted(take self, margins: Margins, paper: Extent) -> Draft? {
+  claim if paper.holds(@paper_needed(margins)) { result == self }
+  claim if result is some(found) {
+    paper.holds(found.paper_needed(margins))
+      and found.share == @share
+      and found.size == @size
+      and found.column == @column
+      and found.passages.first == @passages.first
+      and found.passages.second == @passages.second
+  }
+
+  if paper.holds(@paper_needed(margins)) { return self }
+  dedication = try dedication_beside(@share, @column, @size)
+    .rewrap(paper, @size == @share.smallest, extent => @paper_needed_with(extent, margins))
+  Draft { ..self, passages: Passages { ..@passages, dedication } }
 }
 
 // The strip holds its share, with the line in the middle, to half a millimetre. The seals and the
@@ -199,7 +231,7 @@ fn Draft.place(self, margins: Margins, paper: Extent, is_left: Bool, is_low: Boo
   column = @column.at((paper.width - @column.width) / 2, margins.top + (room - @column.height) / 2)
 
   // Spare paper lifts the aside past the head of the line, or lowers it past the foot.
-  aside = @aside()
+  aside = @aside(@passages.dedication.area.extent())
   (width, height) = (aside.extent.width, aside.extent.height)
   spare = paper.height - @paper_needed(margins).height
   inset = spare / 2 - if height == 0 { 0 } else { air_for(spare, @size) }
@@ -239,7 +271,7 @@ spec fn has_room_for_lines(paper: Extent, script: Script, size: Int) -> Bool {
   }
 }
 
-// The paper that both strips fit when the couplet's letters are this size.
+// The paper that both strips fit with the couplet's letters at this size, and the usual wrapping.
 pub fn strip_needed(script: Script, margins: Margins, size: Length) -> Extent {
   proved require size >= script.smallest
   claim has_room_for_lines(result, script, size)
@@ -273,13 +305,21 @@ fn size_ceiling(script: Script, paper: Extent) -> Length {
   max(ceiling, script.smallest)
 }
 
-// Larger letters make a longer line, beside which a dedication takes fewer columns. So a size can
-// fit though a smaller one doesn't, and halving could miss it.
+fn write_for(script: Script, margins: Margins, paper: Extent, size: Length) -> (Draft, Draft)? {
+  proved require size >= script.smallest
+  claim if paper.holds(strip_needed(script, margins, size)) { result == write(script, size) }
+
+  (first, second) = write(script, size)
+  (try first.fitted(margins, paper), try second.fitted(margins, paper))
+}
+
+// The dedication wraps differently at each size. So a size can fit though a smaller one doesn't,
+// and halving could miss it.
 fn largest_size(script: Script, margins: Margins, paper: Extent) -> Length? {
   claim if result is some(size) {
     size >= script.smallest
       and is_within_limit(size, script.largest)
-      and paper.holds(strip_needed(script, margins, size))
+      and write_for(script, margins, paper, size) is not none
   }
 
   claim every size in script.smallest..=max(script.smallest, paper.height) {
@@ -288,7 +328,7 @@ fn largest_size(script: Script, margins: Margins, paper: Extent) -> Length? {
 
   ceiling = size_ceiling(script, paper)
   for size in reverse script.smallest..=min(ceiling, script.largest else ceiling) {
-    if paper.holds(strip_needed(script, margins, size)) { return size }
+    if write_for(script, margins, paper, size) is not none { return size }
   }
 
   none
@@ -335,7 +375,7 @@ pub fn fit_strips(script: Script, margins: Margins, paper: Extent) -> Strips? {
     }
   }
 
-  (one, other) = write(script, try largest_size(script, margins, paper))
+  (one, other) = try write_for(script, margins, paper, try largest_size(script, margins, paper))
   is_from_right = script.style.is_from_right
   var first = one.place(margins, paper, not is_from_right, false)
   var second = other.place(margins, paper, is_from_right, true)

@@ -82,7 +82,7 @@ test "no size that fits is passed over" (positions: u8, letters: u8, words: u8, 
   paper = Extent { width: 150 + Int(width), height: 400 }
   var largest: Length? = none
   for size in 10..=400 {
-    if paper.holds(strip_needed(script, usual, size)) { largest = size }
+    if write_for(script, usual, paper, size) is not none { largest = size }
   }
 
   expect fit_strips(script, usual, paper).map(it => it.first.cells()[0].size) == largest
@@ -98,10 +98,10 @@ test "both lines come down to her largest size, and stay in the middle of their 
   expect fit_strips(Script { ..bare, largest: 9 }, usual, strip) is none
 }
 
-test "strips that only hold their dedication beside letters over her limit are too small" {
+test "beside letters that her limit keeps small, a dedication's column runs on past the line" {
   script = Script { ..couplet(["khang ".repeat(26)]), first: plain("an ".repeat(7)) }
-  expect fit_strips(script, usual, strip) is not none
-  expect fit_strips(Script { ..script, largest: 10 }, usual, strip) is none
+  cells = fitted(Script { ..script, largest: 10 }).second.passages.dedication.cells
+  expect cells.all(it => it.size == 10) and Set.of(cells.map(it => it.area.x)).size == 2
 }
 
 test "no size that fits within her limit is passed over" (words: u8, width: u8, limit: u8) {
@@ -116,7 +116,7 @@ test "no size that fits within her limit is passed over" (words: u8, width: u8, 
   paper = Extent { width: 150 + Int(width), height: 700 }
   var expected: Length? = none
   for size in 10..=largest {
-    if paper.holds(strip_needed(script, usual, size)) { expected = size }
+    if write_for(script, usual, paper, size) is not none { expected = size }
   }
 
   expect fit_strips(script, usual, paper).map(it => it.first.cells()[0].size) == expected
