@@ -27,38 +27,46 @@ pub fn Dedication.write(self, limit: Int) -> Block {
 
 fn Dedication.hand(self) -> Hand { Hand(@typed.flat_map(it => it), @size, @direction) }
 
-// However the syllables are broken into lines within `limit`, those take at least this much across
-// them, with a gap after each. It's none if a syllable is longer than that.
-fn least_depth(syllables: [Syllable], hand: Hand, limit: Int) -> Int? {
-  gap = scaled(syllable_gap(hand.direction), hand.size)
-  between_lines = scaled(line_gap(hand.direction), hand.size)
-  crosswise = Hand { ..hand, direction: hand.direction.crosswise() }
-  lengths = syllables.map(it => length_of(it, hand))
-  thicknesses = syllables.map(it => length_of(it, crosswise))
+// How much room a syllable takes along its line, and across it.
+data Footprint { length: Length, depth: Length }
 
-  // `depths[n]` is the least for the first n syllables.
-  var depths: List<Int> = [0]
-  for last in 0..syllables.size {
-    if lengths[last] > limit { return none }
-    var length = -gap, thickness = 0, least = Int.max_value()
-    for first in reverse 0..=last {
-      length += gap + lengths[first]
-      if length > limit { break }
-      thickness = max(thickness, thicknesses[first])
-      least = min(least, depths[first] + thickness + between_lines)
-    }
-
-    depths.push(least)
-  }
-
-  depths.last()
+fn Dedication.footprints(self) -> List<List<Footprint>> {
+  along = @hand()
+  crosswise = Hand { ..along, direction: @direction.crosswise() }
+  @typed.map(line => {
+    line.map(it => Footprint { length: length_of(it, along), depth: length_of(it, crosswise) })
+  })
 }
 
-// Whether the paper is deep enough for the best that lines within `limit` could do.
-fn Dedication.has_depth(self, limit: Int, paper: Extent, needed: fn(Extent) -> Extent) -> Bool {
-  hand = @hand()
-  var depth = -scaled(line_gap(@direction), @size)
-  for line in @typed { depth += least_depth(line, hand, limit) else return false }
+// Whether the paper is deep enough for the best of all the ways to break lines within `limit`.
+fn Dedication.has_depth(
+  self,
+  footprints: [List<Footprint>],
+  limit: Int,
+  paper: Extent,
+  needed: fn(Extent) -> Extent,
+) -> Bool {
+  gap = scaled(syllable_gap(@direction), @size)
+  between_lines = scaled(line_gap(@direction), @size)
+  var depth = -between_lines
+  for line in footprints {
+    // `depths[n]` is the least that's taken once n of this line's syllables are written.
+    var depths: List<Int> = [depth]
+    for last in 0..line.size {
+      var length = -gap, deepest = 0
+      depth = Int.max_value()
+      for first in reverse 0..=last {
+        length += gap + line[first].length
+        if length > limit { break }
+        deepest = max(deepest, line[first].depth)
+        depth = min(depth, depths[first] + between_lines + deepest)
+      }
+
+      if depth > paper.along(@direction.crosswise()) { return false }
+      depths.push(depth)
+    }
+  }
+
   paper.holds(needed(Extent.running(@direction, 1, max(depth, 0))))
 }
 
@@ -71,7 +79,8 @@ fn Dedication.longest_limit(self, paper: Extent, needed: fn(Extent) -> Extent) -
 // This is false only if no way of breaking the lines would fit. `needed` gives the paper that's
 // needed for everything, given the dedication's extent.
 pub fn Dedication.might_fit(self, paper: Extent, needed: fn(Extent) -> Extent) -> Bool {
-  @has_depth(@longest_limit(paper, needed), paper, needed)
+  paper.holds(needed(Extent {}))
+    and @has_depth(@footprints(), @longest_limit(paper, needed), paper, needed)
 }
 
 // Lengthens the lines no more than it has to. If that's no use and it `may_shorten` them, it does
@@ -88,8 +97,9 @@ pub fn Dedication.rewrap(
 
   longest = @longest_limit(paper, needed)
   if longest <= @usual_limit and not may_shorten { return none }
-  if longest < 0 or not @has_depth(longest, paper, needed) { return none }
-  shortest = longest.partition_point(limit => not @has_depth(limit, paper, needed))
+  if longest < 0 or not @might_fit(paper, needed) { return none }
+  footprints = @footprints()
+  shortest = longest.partition_point(limit => not @has_depth(footprints, limit, paper, needed))
   var limits = List<Int>()
   for limit in max(shortest, @usual_limit + 1)..=longest { limits.push(limit) }
   if may_shorten {

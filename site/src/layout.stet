@@ -193,10 +193,13 @@ fn write_largest(script: Script, margins: Margins, paper: Extent) -> (Length, Pa
   }
 
   claim every size in script.least_word_size()..=size_ceiling(script, margins, paper) {
-    if write_for(script, margins, paper, size) is not none { (result?.0 else -1) >= size }
+    if script.is_new_size(size) and write_for(script, margins, paper, size) is not none {
+      (result?.0 else -1) >= size
+    }
   }
 
   for size in reverse script.least_word_size()..=size_ceiling(script, margins, paper) {
+    if not script.is_new_size(size) { continue }
     if write_for(script, margins, paper, size) is some(written) { return (size, written) }
   }
 

@@ -22,14 +22,18 @@ pub spec fn Offer.suits(self, design: Design, script: Script) -> Bool {
   }
 }
 
-// No paper that's large enough is left out.
+spec fn has_room_for(script: Script, paper: Paper, design: Design) -> Bool {
+  least_paper(script, design.margins) returns _
+    and is_large_enough(paper, design.hanging, least_paper(script, design.margins))
+}
+
+// No paper that's large enough for the usual wrapping is left out.
 pub spec fn Offer.is_complete(self, design: Design, script: Script) -> Bool {
-  (margins, hanging) = (design.margins, design.hanging)
   every paper in design.stock {
     has_room = match @purpose {
-      :scroll => is_large_enough(paper, hanging, least_paper(script, margins))
-      :strips => has_room_for_strips(paper.upright(), script, margins)
-      :headpiece => is_large_enough(paper, hanging, least_paper(headpiece(script), margins))
+      :scroll => has_room_for(script, paper, design)
+      :strips => has_room_for_strips(paper.upright(), script, design.margins)
+      :headpiece => has_room_for(headpiece(script), paper, design)
     }
 
     if script.can_be_written() and has_room {
@@ -113,7 +117,7 @@ pub fn offer_headpiece(design: Design, script: Script, strips: Suggestion?) -> O
   settle(:headpiece, suggestions, design.headpiece_paper, large)
 }
 
-// The paper that's needed with her smallest brush.
+// The paper that's needed with her smallest brush, and the dedication's usual lines.
 pub fn least_for(purpose: Purpose, design: Design, script: Script) -> Extent {
   match purpose {
     :scroll => least_paper(script, design.margins)

@@ -2,7 +2,8 @@ import browser
 import ./papers { Paper }
 
 // A press would take the focus from a field, and so enter a number that moves or changes this
-// button before it's released. So the focus only comes here with the click, once the paper is known.
+// button before it's released. So the focus only comes here with the click, once the paper is
+// known.
 pub view PaperButton(paper: Paper, children: view(), on.choose: Paper, ...button) {
   <button
     ...

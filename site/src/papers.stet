@@ -127,7 +127,7 @@ pub fn suggest(
     stock.has(found.paper) and is_sound(found, script, margins, hanging)
   }
 
-  // No paper that's large enough is left out.
+  // No paper that's large enough for the usual wrapping is left out.
   claim every paper in stock {
     if script.can_be_written() and is_large_enough(paper, hanging, least_paper(script, margins)) {
       any found in result { found.paper == paper }

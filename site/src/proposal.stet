@@ -39,7 +39,7 @@ spec fn wants_strips(design: Design, script: Script) -> Bool {
 pub fn Proposal.new(design: Design) -> Proposal {
   claim result.design == design
 
-  // Once there are words, no paper that's large enough is left out.
+  // Once there are words, no paper that's large enough for the usual wrapping is left out.
   claim result.script.is_blank() or result.main.is_complete(design, result.script)
   claim if result.headpiece is some(offer) { offer.is_complete(design, result.script) }
 

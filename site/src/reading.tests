@@ -31,7 +31,9 @@ pub fn open_with(design: Design) -> BrowserTab {
   tab
 }
 
-pub fn saved_in(tab: BrowserTab) -> Design { json.decode<Design>(tab.stored(:local, "scroll") else "") }
+pub fn saved_in(tab: BrowserTab) -> Design {
+  json.decode<Design>(tab.stored(:local, "scroll") else "")
+}
 
 pub fn enter(tab: BrowserTab, field: Str, text: Str) {
   tab.type(field, text)

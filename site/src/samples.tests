@@ -33,9 +33,16 @@ pub fn drawn_case(seed: u64, style: Style) -> (Script, Extent) {
   script.word = drawn_line(edit rng, [0, 1, 1, 1, 2][rng.below(5)])
   positions = [0, 2, 4, 7, 7][rng.below(5)]
   (script.first, script.second) = (drawn_line(edit rng, positions), drawn_line(edit rng, positions))
-  for _ in 0..=rng.below(3) { script.dedication.push(drawn_line(edit rng, 1 + rng.below(14))) }
-  script.seals =
-    Seals { opening: drawn_seal(edit rng), name: drawn_seal(edit rng), studio: drawn_seal(edit rng) }
+  for _ in 0..=rng.below(3) {
+    script.dedication.push(drawn_line(edit rng, 1 + rng.below(14)))
+  }
+
+  script.seals = Seals {
+    opening: drawn_seal(edit rng),
+    name: drawn_seal(edit rng),
+    studio: drawn_seal(edit rng),
+  }
+
   if rng.below(3) == 0 { script.largest = script.smallest + rng.below(70) }
   (script, Extent { width: 170 + rng.below(300), height: 200 + rng.below(400) })
 }

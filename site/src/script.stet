@@ -128,6 +128,12 @@ pub fn Script.verse_size(self, word_size: Length) -> Length {
   max(@smallest, word_size / @style.emphasis)
 }
 
+// With no main word, a size that isn't a multiple of the emphasis gives the same letters as the
+// last.
+pub fn Script.is_new_size(self, word_size: Length) -> Bool {
+  not @word.is_empty() or word_size == @least_word_size() or word_size % @style.emphasis == 0
+}
+
 // The main word and the couplet, with no dedication yet.
 pub fn Script.write_body(self, word_size: Length) -> Passages {
   word = lines.single(@word, Hand(@word, word_size, @style.word))
@@ -142,7 +148,13 @@ pub fn Script.dedication_beside(self, body: Passages, word_size: Length) -> Dedi
   beside = arrange(body.sizes(@seals), @style, Spacing { unit }).extent.along(direction)
   seals = @seals.name.along(direction) + @seals.studio.along(direction) + unit / 2
   usual_limit = max(beside - seals, size * dedication_measure)
-  Dedication { typed: @dedication, size, direction, is_from_right: @style.is_from_right, usual_limit }
+  Dedication {
+    typed: @dedication,
+    size,
+    direction,
+    is_from_right: @style.is_from_right,
+    usual_limit,
+  }
 }
 
 // All of the script is written out, and is ready to be put on a paper.
