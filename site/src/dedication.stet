@@ -4,13 +4,15 @@ import ./geometry { Direction, Extent, Length }
 import ./lines { Hand, syllable_gap }
 import ./paragraph { length_of, line_gap, wrap_evenly }
 
-// Its lines wrap at `usual_limit`, unless that doesn't fit.
+// Its lines wrap at `usual_limit`, unless that doesn't fit. They may only be shorter if its
+// letters are at her smallest size, and so can't shrink to fit instead.
 pub data Dedication {
   typed: [List<Syllable>],
   size: Length,
   direction: Direction,
   is_from_right: Bool,
   usual_limit: Int,
+  is_at_smallest: Bool,
 }
 
 pub spec fn Dedication.is_written_in(self, block: Block) -> Bool {
@@ -83,26 +85,20 @@ pub fn Dedication.might_fit(self, paper: Extent, needed: fn(Extent) -> Extent) -
     and @has_depth(@footprints(), @longest_limit(paper, needed), paper, needed)
 }
 
-// Lengthens the lines no more than it has to. If that's no use and it `may_shorten` them, it does
-// that no more than it has to.
-pub fn Dedication.rewrap(
-  self,
-  paper: Extent,
-  may_shorten: Bool,
-  needed: fn(Extent) -> Extent,
-) -> Block? {
+// Lengthens the lines no more than it takes to fit the paper, or failing that shortens them.
+pub fn Dedication.rewrap(self, paper: Extent, needed: fn(Extent) -> Extent) -> Block? {
   claim if result is some(block) {
     @is_written_in(block) and paper.holds(needed(block.area.extent()))
   }
 
   longest = @longest_limit(paper, needed)
-  if longest <= @usual_limit and not may_shorten { return none }
+  if longest <= @usual_limit and not @is_at_smallest { return none }
   if longest < 0 or not @might_fit(paper, needed) { return none }
   footprints = @footprints()
   shortest = longest.partition_point(limit => not @has_depth(footprints, limit, paper, needed))
   var limits = List<Int>()
   for limit in max(shortest, @usual_limit + 1)..=longest { limits.push(limit) }
-  if may_shorten {
+  if @is_at_smallest {
     for limit in reverse shortest..@usual_limit { limits.push(limit) }
   }
 

@@ -132,8 +132,7 @@ fn place(
   Layout { paper, content: planned.extent.at(left, top), passages, areas, vacancies }
 }
 
-// Writes the script at this size so that it fits the paper, if it can be done. Only at the least
-// size may the dedication's lines be shorter than usual, since the paper is otherwise refused.
+// Writes the script at this size so that it fits the paper, if it can be done.
 fn write_for(script: Script, margins: Margins, paper: Extent, size: Length) -> Passages? {
   proved require size >= script.smallest and script.allows(size)
   claim if result is some(written) {
@@ -153,11 +152,8 @@ fn write_for(script: Script, margins: Margins, paper: Extent, size: Length) -> P
   sizes = usual.sizes(script.seals)
   if paper.holds(paper_needed(script, margins, sizes, size)) { return usual }
   body = Passages { ..usual, dedication: Block.empty() }
-  dedication = try script.dedication_beside(body, size).rewrap(
-    paper,
-    size == script.least_word_size(),
-    dedication => paper_needed(script, margins, Parts { ..sizes, dedication }, size),
-  )
+  dedication = try script.dedication_beside(body, size)
+    .rewrap(paper, dedication => paper_needed(script, margins, Parts { ..sizes, dedication }, size))
 
   Passages { ..body, dedication }
 }

@@ -165,3 +165,12 @@ test "against no limit, each paper keeps its layout or has its tallest letters a
     }
   }
 }
+
+// Unbroken, this line and the name seal would be over the 140 between the margins.
+test "a dedication that can't be written any smaller wraps at her margins, and costs the word nothing" {
+  for dedication in ["", "Kính tặng cha mẹ nhân"] {
+    words = Words { word: "Phúc", dedication }
+    design = Design { words, hanging: :upright, stock: [Paper(200, 300)] }
+    expect Proposal(design).main.shown?.letter_sizes()[0] == 60
+  }
+}

@@ -154,6 +154,7 @@ pub fn Script.dedication_beside(self, body: Passages, word_size: Length) -> Dedi
     direction,
     is_from_right: @style.is_from_right,
     usual_limit,
+    is_at_smallest: size == @smallest,
   }
 }
 

@@ -68,22 +68,23 @@ fn Trial.wrapped(self, limit: Int) -> Extent {
   paragraph.write(@script.dedication, @small, @script.style.dedication, limit, false).area.extent()
 }
 
-// The dedication's extent with its usual lines, or else with the shortest longer ones that fit.
-fn Trial.lengthened(self, paper: Extent) -> Extent? {
+// The dedication's extent with its usual lines, or else with the shortest longer ones that fit. If
+// its letters can't be smaller, the longest shorter lines will do.
+fn Trial.fitted(self, paper: Extent) -> Extent? {
   if not @fits(Extent {}, paper) { return none }
-  var limit = @usual_limit()
-  loop {
+  usual = @usual_limit()
+  var limit = usual
+  while limit == usual or @fits(Extent.running(@script.style.dedication, limit, 1), paper) {
     if @fits(@wrapped(limit), paper) { return @wrapped(limit) }
     limit += 1
-    is_across = @script.style.dedication == :across
-    rule = if is_across {
-      Extent { width: limit, height: 1 }
-    } else {
-      Extent { width: 1, height: limit }
-    }
-
-    if not @fits(rule, paper) { return none }
   }
+
+  if @small > @script.smallest { return none }
+  for shorter in reverse 0..usual {
+    if @fits(@wrapped(shorter), paper) { return @wrapped(shorter) }
+  }
+
+  none
 }
 
 fn Trial.fits_with_any_lines(self, paper: Extent) -> Bool {
@@ -121,17 +122,15 @@ test "a scroll gets the largest size that fits, with lines no longer than it nee
   found = fit(script, margins, paper)?.passages
   for size in reverse word_sizes(script, paper) {
     trial = scroll_at(script, size)
-    dedication = trial.lengthened(paper) else continue
+    dedication = trial.fitted(paper) else continue
     expect found?.dedication.area.extent() == dedication
     expect found.map(it => letter_sizes(it))
       == some(letter_sizes(trial.passages)[..2] + [some(trial.small)])
     return
   }
 
-  // Only shorter lines than usual could save the paper now.
-  can_fit =
-    word_sizes(script, paper).any(size => scroll_at(script, size).fits_with_any_lines(paper))
-  expect found?.dedication.cells[0].size == if can_fit { some(script.smallest) } else { none }
+  expect found is none
+  for size in word_sizes(script, paper) { expect not scroll_at(script, size).fits_with_any_lines(paper) }
 }
 
 test "strips get the largest size that fits, each with columns no longer than it needs" (
@@ -145,17 +144,16 @@ test "strips get the largest size that fits, each with columns no longer than it
   shares = [first_strip(script), second_strip(script)]
   sizes = List.filled_by((script.largest else paper.height) + 1, it => it)[script.smallest..]
   for size in reverse sizes {
-    one = strip_at(shares[0], script, size).lengthened(paper) else continue
-    other = strip_at(shares[1], script, size).lengthened(paper) else continue
+    one = strip_at(shares[0], script, size).fitted(paper) else continue
+    other = strip_at(shares[1], script, size).fitted(paper) else continue
     expect found?.first.cells()[0].size == size
     expect found?.first.areas.dedication.extent() == one
     expect found?.second.areas.dedication.extent() == other
     return
   }
 
-  can_fit =
-    sizes.any(size => shares.all(it => strip_at(it, script, size).fits_with_any_lines(paper)))
-  expect found?.first.cells()[0].size == if can_fit { some(script.smallest) } else { none }
+  expect found is none
+  for size in sizes { expect not shares.all(it => strip_at(it, script, size).fits_with_any_lines(paper)) }
 }
 
 // The rest are about what she'd notice, and don't go by the rule. Each size is 0 if it's too small.

@@ -80,6 +80,7 @@ fn dedication_beside(share: Script, column: Extent, size: Length) -> Dedication 
     direction: share.style.dedication,
     is_from_right: share.style.is_from_right,
     usual_limit: max(column.height - seals - size / 4, small * dedication_measure),
+    is_at_smallest: small == share.smallest,
   }
 }
 
@@ -172,8 +173,7 @@ fn Draft.paper_needed(self, margins: Margins) -> Extent {
   @paper_needed_with(@passages.dedication.area.extent(), margins)
 }
 
-// Rewraps the dedication if that's what it takes to fit the paper. Only at her smallest size may
-// its columns be shorter than usual, since the paper is otherwise refused.
+// Rewraps the dedication if that's what it takes to fit the paper.
 fn Draft.fitted(take self, margins: Margins, paper: Extent) -> Draft? {
   claim if paper.holds(@paper_needed(margins)) { result == self }
   claim if result is some(found) {
@@ -187,7 +187,7 @@ fn Draft.fitted(take self, margins: Margins, paper: Extent) -> Draft? {
 
   if paper.holds(@paper_needed(margins)) { return self }
   dedication = try dedication_beside(@share, @column, @size)
-    .rewrap(paper, @size == @share.smallest, extent => @paper_needed_with(extent, margins))
+    .rewrap(paper, extent => @paper_needed_with(extent, margins))
   Draft { ..self, passages: Passages { ..@passages, dedication } }
 }
 
