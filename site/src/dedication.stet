@@ -4,15 +4,24 @@ import ./geometry { Direction, Extent, Length }
 import ./lines { Hand, syllable_gap }
 import ./paragraph { length_of, line_gap, wrap_evenly }
 
-// Its lines wrap at `usual_limit`, unless that doesn't fit. They may only be shorter if its
-// letters are at her smallest size, and so can't shrink to fit instead.
+// What may be done to lines that don't fit as they usually wrap. Each case allows those before it.
+pub type Leeway = longer | shorter | uneven
+
+// Letters that can't shrink to fit may have shorter lines instead. If nothing else can shrink
+// either, any breaks are better than refusing the paper.
+pub table leeway(can_letters_shrink: Bool, can_rest_shrink: Bool) -> Leeway {
+  true  | _     => :longer
+  false | true  => :shorter
+  false | false => :uneven
+}
+
 pub data Dedication {
   typed: [List<Syllable>],
   size: Length,
   direction: Direction,
   is_from_right: Bool,
   usual_limit: Int,
-  is_at_smallest: Bool,
+  leeway: Leeway,
 }
 
 pub spec fn Dedication.is_written_in(self, block: Block) -> Bool {
@@ -40,7 +49,48 @@ fn Dedication.footprints(self) -> List<List<Footprint>> {
   })
 }
 
-// Whether the paper is deep enough for the best of all the ways to break lines within `limit`.
+// The least depth for some syllables, with a gap after each line, and where their last line starts.
+data Packing { depth: Int, last_start: Int }
+
+// Tries all the ways to break a typed line within `limit`. Item n is the best for its first n
+// syllables. It gives up once that's too deep for the paper.
+fn Dedication.pack(self, line: [Footprint], limit: Int, paper: Extent) -> List<Packing>? {
+  gap = scaled(syllable_gap(@direction), @size)
+  between_lines = scaled(line_gap(@direction), @size)
+  var packings: List<Packing> = [Packing { depth: 0, last_start: 0 }]
+  for last in 0..line.size {
+    var length = -gap, deepest = 0, least = Int.max_value(), last_start = last
+    for first in reverse 0..=last {
+      length += gap + line[first].length
+      if length > limit { break }
+      deepest = max(deepest, line[first].depth)
+      depth = packings[first].depth + deepest + between_lines
+      if depth < least { (least, last_start) = (depth, first) }
+    }
+
+    if least - between_lines > paper.along(@direction.crosswise()) { return none }
+    packings.push(Packing { depth: least, last_start })
+  }
+
+  packings
+}
+
+fn break_as_packed(line: [Syllable], packings: [Packing]) -> List<List<Syllable>> {
+  claim result.flat_map(it => it) == line
+
+  var broken = List<List<Syllable>>(), end = line.size
+  while end > 0 {
+    invariant 0 <= end <= line.size and broken.flat_map(it => it) == line[end..]
+
+    start = packings[end].last_start
+    broken.insert(0, line[start..end])
+    end = start
+  }
+
+  broken
+}
+
+// Whether the paper is deep enough for the tightest lines within `limit`.
 fn Dedication.has_depth(
   self,
   footprints: [List<Footprint>],
@@ -48,28 +98,28 @@ fn Dedication.has_depth(
   paper: Extent,
   needed: fn(Extent) -> Extent,
 ) -> Bool {
-  gap = scaled(syllable_gap(@direction), @size)
-  between_lines = scaled(line_gap(@direction), @size)
-  var depth = -between_lines
+  var depth = -scaled(line_gap(@direction), @size)
   for line in footprints {
-    // `depths[n]` is the least that's taken once n of this line's syllables are written.
-    var depths: List<Int> = [depth]
-    for last in 0..line.size {
-      var length = -gap, deepest = 0
-      depth = Int.max_value()
-      for first in reverse 0..=last {
-        length += gap + line[first].length
-        if length > limit { break }
-        deepest = max(deepest, line[first].depth)
-        depth = min(depth, depths[first] + between_lines + deepest)
-      }
-
-      if depth > paper.along(@direction.crosswise()) { return false }
-      depths.push(depth)
-    }
+    packings = @pack(line, limit, paper) else return false
+    depth += packings[line.size].depth
   }
 
   paper.holds(needed(Extent.running(@direction, 1, max(depth, 0))))
+}
+
+// A column is as wide as its widest syllable, so uneven columns can be narrower than even ones.
+fn Dedication.write_tightest(self, limit: Int, paper: Extent) -> Block? {
+  claim if result is some(block) { @is_written_in(block) }
+
+  footprints = @footprints()
+  var broken = List<List<Syllable>>()
+  for i, line in @typed {
+    invariant broken.flat_map(it => it) == @typed[..i].flat_map(it => it)
+
+    broken.append(break_as_packed(line, try @pack(footprints[i], limit, paper)))
+  }
+
+  paragraph.write(broken, @size, @direction, limit, @is_from_right)
 }
 
 // A line of this length, with the seals that follow it, just reaches the margins.
@@ -85,20 +135,20 @@ pub fn Dedication.might_fit(self, paper: Extent, needed: fn(Extent) -> Extent) -
     and @has_depth(@footprints(), @longest_limit(paper, needed), paper, needed)
 }
 
-// Lengthens the lines no more than it takes to fit the paper, or failing that shortens them.
+// Lengthens the lines no more than it takes to fit the paper, or failing that uses its leeway.
 pub fn Dedication.rewrap(self, paper: Extent, needed: fn(Extent) -> Extent) -> Block? {
   claim if result is some(block) {
     @is_written_in(block) and paper.holds(needed(block.area.extent()))
   }
 
   longest = @longest_limit(paper, needed)
-  if longest <= @usual_limit and not @is_at_smallest { return none }
+  if longest <= @usual_limit and @leeway == :longer { return none }
   if longest < 0 or not @might_fit(paper, needed) { return none }
   footprints = @footprints()
   shortest = longest.partition_point(limit => not @has_depth(footprints, limit, paper, needed))
   var limits = List<Int>()
   for limit in max(shortest, @usual_limit + 1)..=longest { limits.push(limit) }
-  if @is_at_smallest {
+  if @leeway != :longer {
     for limit in reverse shortest..@usual_limit { limits.push(limit) }
   }
 
@@ -113,5 +163,7 @@ pub fn Dedication.rewrap(self, paper: Extent, needed: fn(Extent) -> Extent) -> B
     if paper.holds(needed(block.area.extent())) { return block }
   }
 
-  none
+  if @leeway != :uneven { return none }
+  tightest = try @write_tightest(shortest, paper)
+  if paper.holds(needed(tightest.area.extent())) { tightest } else { none }
 }

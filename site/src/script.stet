@@ -1,7 +1,7 @@
 // Writes out all that goes on a scroll, at one size and with no paper in mind.
 import ./arrangement { Parts, Spacing, Style, arrange }
 import ./block { Block, Syllable }
-import ./dedication { Dedication }
+import ./dedication { Dedication, leeway }
 import ./geometry { Extent, Length }
 import ./lines { Hand }
 
@@ -154,7 +154,7 @@ pub fn Script.dedication_beside(self, body: Passages, word_size: Length) -> Dedi
     direction,
     is_from_right: @style.is_from_right,
     usual_limit,
-    is_at_smallest: size == @smallest,
+    leeway: leeway(size > @smallest, word_size > @least_word_size()),
   }
 }
 

@@ -129,8 +129,16 @@ test "a scroll gets the largest size that fits, with lines no longer than it nee
     return
   }
 
-  expect found is none
-  for size in word_sizes(script, paper) { expect not scroll_at(script, size).fits_with_any_lines(paper) }
+  // Only uneven lines could save the paper now, and dedication.tests tries every way to break them.
+  if found is some(passages) {
+    expect letter_sizes(passages)[..2]
+      == letter_sizes(scroll_at(script, script.least_word_size()).passages)[..2]
+    return
+  }
+
+  for size in word_sizes(script, paper) {
+    expect not scroll_at(script, size).fits_with_any_lines(paper)
+  }
 }
 
 test "strips get the largest size that fits, each with columns no longer than it needs" (
@@ -152,8 +160,14 @@ test "strips get the largest size that fits, each with columns no longer than it
     return
   }
 
-  expect found is none
-  for size in sizes { expect not shares.all(it => strip_at(it, script, size).fits_with_any_lines(paper)) }
+  if found is some(pair) {
+    expect pair.first.cells()[0].size == script.smallest
+    return
+  }
+
+  for size in sizes {
+    expect not shares.all(it => strip_at(it, script, size).fits_with_any_lines(paper))
+  }
 }
 
 // The rest are about what she'd notice, and don't go by the rule. Each size is 0 if it's too small.
@@ -196,4 +210,10 @@ test "no paper is gained by a larger smallest size or by more words, or lost to 
     (harder_scroll, harder_strips) = tallest_on(paper, harder)
     expect (scroll > 0 or harder_scroll == 0) and (strips > 0 or harder_strips == 0)
   }
+}
+
+test "a strip isn't refused if columns of 7 and 5 fit it, where 6 and 6 are too wide" {
+  (script, paper) = drawn_case(13168438064297661304, Style {})
+  cells = fit_strips(script, margins, paper)?.second.passages.dedication.cells else []
+  expect cells.size == 12 and cells.count(it => it.area.x == cells[0].area.x) != 6
 }

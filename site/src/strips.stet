@@ -1,7 +1,7 @@
 // Fits a couplet to a pair of strips, with the dedication and the seals beside its lines.
 import ./arrangement { Parts, Spacing, Style, are_apart_in, arrange_signature, within }
 import ./block { Block, Cell, fits_in }
-import ./dedication { Dedication }
+import ./dedication { Dedication, leeway }
 import ./geometry { Area, Extent, Length, join }
 import ./layout { Layout, Margins, air_for, vacancies_in }
 import ./lines
@@ -80,7 +80,7 @@ fn dedication_beside(share: Script, column: Extent, size: Length) -> Dedication 
     direction: share.style.dedication,
     is_from_right: share.style.is_from_right,
     usual_limit: max(column.height - seals - size / 4, small * dedication_measure),
-    is_at_smallest: small == share.smallest,
+    leeway: leeway(small > share.smallest, size > share.smallest),
   }
 }
 
