@@ -7,13 +7,12 @@ of strips. It suggests the papers that hold them, and prints a preview and full-
 It's written in Stet, whose pages are experimental, and has only been tried in Chromium. There's no
 server, and the work is kept in the browser.
 
-## Open questions for the owner
+## An open question for the owner
 
-1. **Should the main word give up its emphasis to your largest size?** With sizes of 10 to 40 mm, a
-   word can't be five times a couplet that you can write. For now the word is 40 mm and the couplet
-   stays at 10, and Layout says so. The other choice is to suggest no paper until you lower the emphasis.
-2. **Should a largest size under your smallest be refused?** For now it's taken, so that you can
-   change the two in either order. No paper is suggested until they agree, and the page says why.
+**Should a dedication's lines also get shorter, so that the letters can be larger?** You asked for
+longer lines. So for now they're only shortened while the dedication is at your smallest size, which
+keeps a narrow paper from being refused. Shortening them at any size would give larger letters where
+the dedication is the widest thing, as with no main word, but often just a syllable or two to a line.
 
 ## Using it
 
@@ -25,6 +24,20 @@ server, and the work is kept in the browser.
 5. **Print** on A4 or Letter at 100%, and tape the sheets together at their crosses. With no
    printer, **Measurements** says where to mark the paper.
 6. **Next visitor** clears the words and every chosen paper. Undo brings them back.
+
+## The size of the letters
+
+This holds for a scroll and for strips.
+
+- A paper gets the largest size that she can write at which everything fits, with the dedication's
+  lines free to run as far as her margins. It's too small only if there's no such size.
+- A dedication usually wraps to the length of what it sits beside, or to 12 times its letter size if
+  that's longer. If that fits, it's kept. Otherwise the lines are lengthened no more than is needed,
+  on each strip by itself. Either way they're evened out, and each typed line starts a new one.
+- While the dedication is at her smallest size, its lines may be shortened instead. If every letter
+  is as small as it can be, its columns may be uneven too.
+- A size to cut is worked out with every letter at its smallest, and with the usual wrapping.
+- Sizes are tried one by one, so a dedication of a hundred syllables or more can slow her typing.
 
 ## A pair of strips
 
@@ -41,7 +54,6 @@ server, and the work is kept in the browser.
   arrangement and the emphasis are hidden, and keep their values.
 - The scroll, the strips and the headpiece each have their own chosen paper. A paper is listed for
   the strips if they fit it at any size that she can write. Their fill is that of the fuller one.
-  Sizes are tried one by one, so a dedication of a hundred syllables or more can slow her typing.
 - The strips' best fit is picked among the listed papers that are at least twice as long as wide,
   and the headpiece's among those where the word is no smaller than the letters on the strips shown.
   If there are none of those, it's picked among them all.
@@ -61,12 +73,12 @@ server, and the work is kept in the browser.
   down to just that size. The rest come down in proportion, but never under her smallest size. Seals
   keep their sizes, and the paper hangs as it would with no limit. A paper that's already within the
   limit is laid out as before. Fill and best fit are worked out from the new layouts.
-- Her margins come first. Beside smaller letters a long dedication wraps into more lines, and may not
-  fit at just that size. Then the letters take the next size down that fits. Strips that fit at no
-  size within the limit count as too small.
 - Where the limit is under her smallest size times the emphasis, a scroll's main word is written at
   the limit, and the rest at her smallest. Papers and the size to cut are then judged by that layout,
   so one can join or leave the list. It's turned only if it doesn't fit the way it would have hung.
+  Layout says that the word has given up some of its emphasis.
+- A largest size under her smallest is taken, so that she can change the two in either order. No
+  paper is suggested until they agree, and the page says why.
 
 ## Meanings and limits
 
@@ -75,10 +87,11 @@ server, and the work is kept in the browser.
   that size, so its ink is a little smaller.
 - **A printed sheet's edge may cross a syllable,** since a main word is often wider than A4. The
   syllable is whole again once the sheets are taped.
-- **A dedication wraps to the length of what it sits beside,** and doesn't spread out to the margins.
-  A scroll's paper is judged with every letter at its smallest, and so is any size to cut. So with
-  some 30 syllables or more on one typed line, a paper can be called too small though longer lines
-  would fit it. On strips, beside a short couplet, that can happen with fewer.
+- **Scripts that are written from right to left,** such as Arabic, aren't supported. Their letters
+  are laid out unjoined, from left to right.
+- **A sheet that's cut stays in her stock,** for later visitors too, until she removes it in My stall.
+- **A run of edits in one field is one step of Undo.** So it can't bring back words that were typed
+  and then wiped, if nothing else changed in between.
 - **An apostrophe, a loose accent or a zero-width space doesn't part two syllables,** so that H'Hen
   and Nguye^~n stay whole. So `an~khang` takes one position in a couplet, as does a line of nothing
   but punctuation or invisible characters.
@@ -129,16 +142,20 @@ the words.**
   cells and the seal spaces are inside her margins, and none overlaps another.
 - Proved: each suggested paper is in her stock. Strips are upright, and the rest hang as she asked.
   The paper that's shown and printed is her choice if that's suggested, and otherwise the best fit.
-- Proved: given words and a size that she can write, a paper is suggested if it holds the scroll or
-  the headpiece with every letter at its smallest. It's suggested for strips if they fit at any size
-  that she can write. They get the largest such size, up to a capital as tall as the paper.
-- Not proved: that a paper which is called too small couldn't hold the words. What fits is judged by
-  the page's own spacing and wrapping, which are only tested. A scroll that fits only with larger
-  letters is missed, even with a short dedication (bug 1 in REVIEWS.md).
 - Only tested: that a capital is drawn at least as tall as its size; that each letter's outline is
-  inside its box, which is tried for the whole alphabet; working out the fill and the size of the
-  strips' letters, by which the best fits are chosen; and growing a scroll's or a headpiece's letters
-  to fill the paper. A scroll's can stop short of that (bug 2 in REVIEWS.md).
+  inside its box, which is tried for the whole alphabet; and working out the fill and the size of the
+  strips' letters, by which the best fits are chosen.
+
+**A paper is called too small only if the writing fits it at no size that she can write. Hung the same
+way, a paper that's at least as wide and as tall never gets smaller letters.**
+- Proved: given words and a size that she can write, a paper is suggested if it holds the scroll or
+  the headpiece with every letter at its smallest and the usual wrapping. It's suggested for strips
+  if they fit with that wrapping at any size that she can write. They get at least the largest such
+  size, up to a capital as tall as the paper.
+- Only tested: the rest of both rules, which covers other lengths of line, and growing a scroll's or a
+  headpiece's letters. Drawn scrolls and strips are compared with trying every size and every length
+  of line, and are put on ever larger papers. Short dedications are broken in every possible way.
+  What fits is judged by the page's own spacing.
 
 **No letter that's listed, shown or printed is larger than her largest size. With that field empty,
 every layout is as it was before there was one.**
@@ -148,6 +165,10 @@ every layout is as it was before there was one.**
 - Only tested: that the tallest letters of a scroll or a headpiece come down to just that size, and
   the rest in proportion; that the paper hangs as it would with no limit; and that a layout doesn't
   change if it's within the limit, or there's none.
+
+**A click on a paper never chooses a different one.**
+- Only tested, in Chromium: each listed paper is pressed, by mouse and by finger, while a number that
+  she has typed changes the lists.
 
 **The guides cover each piece at full size.**
 - Proved: every millimetre of the paper falls on one of the sheets, and each sheet is given just the
@@ -199,11 +220,11 @@ for a capital. Its ink isn't measured, so an unusual font or a pile of accents c
     stet release --scripts            # writes the site to site/dist
 
 In site/src, the rules have no vars or views. Text passes through `syllables` and `brush`, then
-`lines`, `paragraph`, `arrangement` and `script`, and then `layout` or `strips`, `papers`, `offer`,
-`tiling` and `sheets`. `design` is what's saved, and `proposal` joins it to the pieces that are shown,
-so start there to read the claims. `desk` has the state, `wall` hangs the pieces in one picture,
-`labels` sizes the names on its map, and `app` draws the panels. The letters' strokes are in
-alphabet.txt.
+`lines`, `paragraph`, `dedication`, `arrangement` and `script`, and then `layout` or `strips`,
+`papers`, `offer`, `tiling` and `sheets`. `design` is what's saved, and `proposal` joins it to the
+pieces that are shown, so start there to read the claims. `desk` has the state, `wall` hangs the
+pieces in one picture, `labels` sizes the names on its map, and `app` draws the panels. The letters'
+strokes are in alphabet.txt.
 
 The page uses Stet's look, tabs, dialog, tooltips, icons, data_table, zoomable and undo. It leaves
 out these parts:
