@@ -92,3 +92,43 @@ test "nothing that can't be seen moves an accent, alone or with spaces, from typ
     }
   }
 }
+
+data Spot { x: F64, y: F64 }
+
+// Points along the curves that are drawn for a sign, close enough together to stand for its edge.
+fn edge_of(sign: Sign) -> List<Spot> {
+  :brushed(char) = sign.form else panic("it's in the alphabet")
+  var spots = List<Spot>()
+  for stroke in glyphs[char].path.split('Z') {
+    n = stroke.split_in(ascii_set("MQ ")).filter_map(number => number.to_float())
+    for at in 0..n.size - 5 by 4 {
+      for t in [0.0, 0.25, 0.5, 0.75] {
+        (a, b, c) = ((1.0 - t) * (1.0 - t), 2.0 * t * (1.0 - t), t * t)
+        spots.push(Spot {
+          x: F64(sign.x) + a * n[at] + b * n[at + 2] + c * n[at + 4],
+          y: F64(sign.y) - a * n[at + 1] - b * n[at + 3] - c * n[at + 5],
+        })
+      }
+    }
+  }
+
+  spots
+}
+
+// Strokes that cross have edges that cross, so they have spots within 3 of each other too.
+fn has_paper_between(one: Sign, other: Sign) -> Bool {
+  (a, b) = (one.bounds(), other.bounds())
+  if max(a.left - b.right, b.left - a.right) >= 3 or max(a.bottom - b.top, b.bottom - a.top) >= 3 {
+    return true
+  }
+
+  theirs = edge_of(other)
+  edge_of(one)
+    .all(p => theirs.all(q => (p.x - q.x) * (p.x - q.x) + (p.y - q.y) * (p.y - q.y) >= 9.0))
+}
+
+test "the graves of đình and Vì are over the i, with bare paper between them and the đ or the V" {
+  [consonant, vowel, grave, ..] = signs(each("đình", "Vì")) else panic("it has three signs")
+  expect has_paper_between(consonant, grave)
+  expect vowel.bounds().left < middle(grave) < vowel.bounds().right
+}
