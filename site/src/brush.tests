@@ -132,3 +132,54 @@ test "the graves of đình and Vì are over the i, with bare paper between them 
   expect has_paper_between(consonant, grave)
   expect vowel.bounds().left < middle(grave) < vowel.bounds().right
 }
+
+const tones = "\u{300}\u{301}\u{303}\u{309}\u{323}"
+
+fn vowels_with_tones() -> List<Text> {
+  "aăâeêioôơuưyAĂÂEÊIOÔƠUƯY".char_list()
+    .flat_map(vowel => tones.char_list().map(tone => "{vowel}{tone}"))
+}
+
+// Each letter has its marks where it would have them alone, and its tone touches no other letter.
+fn has_clear_tones(letters: [Text]) -> Bool {
+  all = signs(letters.join(""))
+  var start = 0
+  for letter in letters {
+    alone = signs(letter)
+    (own, others) = (all[start..start + alone.size], all[..start] + all[start + alone.size..])
+    for i, sign in own {
+      if sign != (Sign { ..alone[i], x: alone[i].x + own[0].x - alone[0].x }) { return false }
+      is_toned = tones.char_list().any(tone => sign.form == :brushed(tone))
+      if is_toned and not others.all(other => has_paper_between(sign, other)) { return false }
+    }
+
+    start += alone.size
+  }
+
+  true
+}
+
+fn neighbours() -> List<Text> {
+  plain = glyphs.keys().filter(char => not is_accent(char)).map(char => "{char}")
+  plain + "ăâêôơưĂÂÊÔƠƯ".char_list().map(char => "{char}") + vowels_with_tones()
+}
+
+test "no tone mark touches the letter before or after it, whichever they are" {
+  set_time_limit(5m)
+  var touching = List<Text>()
+  for vowel in vowels_with_tones() {
+    for other in neighbours() {
+      for pair in [[other, vowel], [vowel, other]] {
+        if not has_clear_tones(pair) { touching.push(pair.join("")) }
+      }
+    }
+  }
+
+  expect (touching.size, touching[..min(touching.size, 12)].join(" ")) == (0, "")
+}
+
+test "nor does one touch a letter that's further off" (picks: List<u16>) {
+  set_time_limit(5m)
+  letters = neighbours()
+  expect has_clear_tones(picks[..min(picks.size, 8)].map(it => letters[it % letters.size]))
+}
