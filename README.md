@@ -116,7 +116,8 @@ by reading the page back. Below, a syllable's *cell* is the box that's kept for 
   downward as she asked, and a dedication's columns start from the side that she chose.
 - Only tested: that a headpiece runs the way that she asked, and that a dedication's columns on strips
   start from her side; which characters are digits, Hán, loose accents or rarer punctuation; which of
-  two syllables a bracket or a quote goes with; and placing each accent by its own vowel.
+  two syllables a bracket or a quote goes with; and placing each accent by its own vowel, with
+  each tone mark clear of the other letters, which is tried for every pair in the alphabet.
 
 **A couplet's lines align position by position, and unequal counts are pointed out without changing
 the words.**
@@ -193,6 +194,8 @@ for a capital. Its ink isn't measured, so an unusual font or a pile of accents c
   one punctuation mark between two digits, as in 6.2.2027. A Hangul filler, which looks like a space,
   does. A combining accent joins what's on either side of it, so one that's typed after a space or an
   invisible character goes back onto its letter.
+- Where a tone mark would touch another letter, as in "đình", the letters are set a little further
+  apart, and the mark stays with its own vowel.
 - The letter Eth (Ð), which text from the web often has for Đ, is brushed as Đ.
 - On a scroll, the main word keeps its emphasis, as far as her largest size allows. A paper that
   could only hold everything by shrinking the word further counts as too small.

@@ -5,7 +5,10 @@ import ./stroke { Point, Touch, slant }
 // In hundredths of a capital's height, from the start of the baseline, with `top` above `bottom`.
 pub data Bounds { left: Int, right: Int, top: Int, bottom: Int }
 
-pub data Glyph { advance: Int, bounds: Bounds, path: Text }
+// `bands` are a stack of low boxes around the ink, which follow its slant and its overhangs.
+pub data Glyph { advance: Int, bounds: Bounds, bands: List<Bounds>, path: Text }
+
+const band_height = 8
 
 const source: [u8] = embed "alphabet.txt"
 
@@ -25,6 +28,27 @@ fn bounds_of(points: [Point]) -> Bounds {
   Bounds { left: xs[0], right: xs[xs.size - 1] + 1, top: ys[ys.size - 1] + 1, bottom: ys[0] }
 }
 
+// Each corner is drawn as a curve, which stays inside the box that's given for it here.
+fn curve_boxes(corners: [Point]) -> List<Bounds> {
+  List.filled_by(corners.size, i => {
+    (corner, before, after) = (corners[i], corners[(i - 1).floor_mod(corners.size)], corners[(i + 1) % corners.size])
+    bounds_of([corner.toward(before, 0.5), corner, corner.toward(after, 0.5)])
+  })
+}
+
+fn bands_of(boxes: [Bounds], whole: Bounds) -> List<Bounds> {
+  var bands = List<Bounds>()
+  for bottom in whole.bottom..whole.top by band_height {
+    top = min(bottom + band_height, whole.top)
+    crossing = boxes.filter(box => box.bottom < top and bottom < box.top)
+    left = crossing.map(box => box.left).min() else continue
+    right = crossing.map(box => box.right).max() else continue
+    bands.push(Bounds { left, right, top, bottom })
+  }
+
+  bands
+}
+
 fn read_glyph(line: Str) -> (Char, Glyph) {
   parts = line.split_text(" | ")
   (name, number) = parts[0].cut(' ')
@@ -32,7 +56,9 @@ fn read_glyph(line: Str) -> (Char, Glyph) {
   advance = number?.to_int() else panic("a line of alphabet.txt has no advance")
   outlines = parts[1..].map(part => stroke.outline(part.words().list().map(read_touch)))
   path = outlines.map(corners => stroke.svg_path(corners)).join("")
-  (char, Glyph { advance, bounds: bounds_of(outlines.flat_map(it => it)), path })
+  bounds = bounds_of(outlines.flat_map(it => it))
+  bands = bands_of(outlines.flat_map(corners => curve_boxes(corners)), bounds)
+  (char, Glyph { advance, bounds, bands, path })
 }
 
 fn read_glyphs(text: Str) -> Map<Char, Glyph> {

@@ -9,6 +9,9 @@ const horn = '\u{31b}'
 const dot_below = '\u{323}'
 const space_width = 28
 
+// The least bare paper between a tone mark and another letter.
+const tone_clearance = 4
+
 // The size of type for a character, and the room that's left for it. A font's capitals are about
 // two thirds of its size, so they need larger type to match the brushed ones.
 pub table Face | font_size: Int | width: Int | top: Int | bottom: Int {
@@ -35,9 +38,19 @@ fn Form.bounds(self) -> Bounds {
   }
 }
 
-fn Sign.bounds(self) -> Bounds {
-  own = @form.bounds()
+fn Sign.placed(self, own: Bounds) -> Bounds {
   Bounds { left: own.left + @x, right: own.right + @x, top: own.top + @y, bottom: own.bottom + @y }
+}
+
+fn Sign.bounds(self) -> Bounds { @placed(@form.bounds()) }
+
+fn Sign.bands(self) -> List<Bounds> {
+  :brushed(char) = @form else return [@bounds()]
+  glyphs[char].bands.map(band => @placed(band))
+}
+
+fn Sign.is_tone(self) -> Bool {
+  @form is :brushed('\u{300}' | '\u{301}' | '\u{303}' | '\u{309}' | '\u{323}')
 }
 
 fn is_above(accent: Char) -> Bool { accent != horn and accent != dot_below }
@@ -92,14 +105,49 @@ fn brush_letter(letter: Char, accents: [Char], x: Int) -> (List<Sign>, Int) {
   (signs, end)
 }
 
+fn typeset_letter(grapheme: Str, x: Int) -> (List<Sign>, Int) {
+  face = face_for(grapheme)
+  ([Sign { form: :typeset(grapheme, face), x }], x + face.width)
+}
+
+// How far right `later` has to move to be clear of `earlier`.
+fn intrusion(earlier: Bounds, later: Bounds) -> Int {
+  is_level = max(earlier.bottom - later.top, later.bottom - earlier.top) < tone_clearance
+  if is_level { max(earlier.right + tone_clearance - later.left, 0) } else { 0 }
+}
+
+// How far right a letter has to move, so that no tone mark of its own touches the `written` ones,
+// and none of theirs touches it.
+fn room_for_tones(written: [Sign], letter: [Sign]) -> Int {
+  var room = 0
+  for later in letter {
+    for earlier in reverse written {
+      // No letter reaches this far, so nor do those before it.
+      if earlier.x < later.x - 300 { break }
+      if not earlier.is_tone() and not later.is_tone() { continue }
+      if intrusion(earlier.bounds(), later.bounds()) == 0 { continue }
+      for one in earlier.bands() {
+        for other in later.bands() { room = max(room, intrusion(one, other)) }
+      }
+    }
+  }
+
+  room
+}
+
+fn shifted(all: [Sign], right: Int) -> List<Sign> {
+  claim result.flat_map(parts_drawn) == all.flat_map(parts_drawn)
+
+  moved = all.map(sign => Sign { ..sign, x: sign.x + right })
+  proof flat_map_same(moved, it => parts_drawn(it), all, it => parts_drawn(it))
+  moved
+}
+
 fn flush_left(all: [Sign]) -> List<Sign> {
   claim result.flat_map(parts_drawn) == all.flat_map(parts_drawn)
   claim every sign in result { 0 <= sign.x + sign.form.bounds().left }
 
-  left = all.map(sign => sign.bounds().left).min() else 0
-  moved = all.map(sign => Sign { ..sign, x: sign.x - left })
-  proof flat_map_same(moved, it => parts_drawn(it), all, it => parts_drawn(it))
-  moved
+  shifted(all, -(all.map(sign => sign.bounds().left).min() else 0))
 }
 
 fn is_visible(char: Char) -> Bool {
@@ -164,15 +212,18 @@ pub fn signs(syllable: Str) -> List<Sign> {
     if chars.is_empty() { continue }
     if grapheme == " " {
       x += space_width
-    } else if chars.all(char => glyphs.has(char)) {
-      (letter, end) = brush_letter(chars[0], chars[1..], x)
-      all.append(letter)
-      x = end
-    } else {
-      face = face_for(grapheme)
-      all.push(Sign { form: :typeset(grapheme, face), x })
-      x += face.width
+      continue
     }
+
+    (letter, end) = if chars.all(char => glyphs.has(char)) {
+      brush_letter(chars[0], chars[1..], x)
+    } else {
+      typeset_letter(grapheme, x)
+    }
+
+    room = room_for_tones(all, letter)
+    all.append(shifted(letter, room))
+    x = end + room
   }
 
   flush_left(all)

@@ -183,3 +183,9 @@ test "nor does one touch a letter that's further off" (picks: List<u16>) {
   letters = neighbours()
   expect has_clear_tones(picks[..min(picks.size, 8)].map(it => letters[it % letters.size]))
 }
+
+test "a letter only moves if a tone mark needs the room" {
+  expect signs("đi")[1].x - signs("đi")[0].x == glyphs['đ'].advance
+  expect signs("Tá")[1].x - signs("Tá")[0].x == glyphs['T'].advance
+  expect signs("福ì")[2].bounds().left > signs("福ì")[0].bounds().right
+}

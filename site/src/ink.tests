@@ -21,6 +21,25 @@ test "each letter and accent is drawn where it was measured, on the scroll and i
   }
 }
 
+test "the graves of gia đình Vì are drawn over each i, on screen and in print" {
+  set_time_limit(120s)
+  tab = open_with_word("gia đình Vì")
+  for picture in [".stage", ".sheet"] {
+    tab.set_printing(picture == ".sheet")
+    for syllable in ["đình", "Vì"] {
+      [consonant, vowel, grave, ..] = tab.bounding_boxes(
+        css("{picture} .ink[aria-label='{syllable}'] path")
+      ) else {
+        panic("it's drawn")
+      }
+
+      middle = grave.x + grave.width / 2.0
+      expect vowel.x < middle < vowel.x + vowel.width and grave.y + grave.height < vowel.y
+      expect consonant.x + consonant.width < middle
+    }
+  }
+}
+
 test "a character that the alphabet lacks is set in type, with its accent" {
   tab = open_with_word("福 ça")
   expect tab.texts(css(".stage .ink text")) == ["福", "ç"]

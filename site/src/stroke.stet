@@ -14,7 +14,7 @@ fn Point.plus(self, step: Point, times: F64) -> Point {
   Point { x: @x + step.x * times, y: @y + step.y * times }
 }
 
-fn Point.toward(self, other: Point, part: F64) -> Point { @plus(other.plus(self, -1.0), part) }
+pub fn Point.toward(self, other: Point, part: F64) -> Point { @plus(other.plus(self, -1.0), part) }
 
 fn distance(from: Point, to: Point) -> F64 {
   step = to.plus(from, -1.0)
