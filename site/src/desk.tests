@@ -102,3 +102,22 @@ test "the largest size is undone, redone and saved, and stays for the next visit
   tab.click("My stall")
   expect tab.value("Largest size") == "150"
 }
+
+const unread =
+  "Your saved work couldn't be read. Check your brush sizes, margins and papers in My stall."
+
+test "when the saved work has been cut short, the page says so until she dismisses that" {
+  tab = open_tab("/")
+  expect not tab.is_visible(unread)
+  tab.click("My stall")
+  enter(tab, "Smallest size", "15")
+  enter(tab, "Largest size", "80")
+  whole = tab.stored(:local, "scroll") else ""
+  tab.store(:local, "scroll", whole.first_bytes(whole.size / 2))
+  tab.reload()
+  expect tab.is_visible(unread) and drawn(tab).starts_with("Phúc | Xuân")
+  tab.type("Main word", "Lộc")
+  expect tab.is_visible(unread)
+  tab.click("Dismiss")
+  expect not tab.is_visible(unread)
+}
