@@ -1,3 +1,5 @@
+import ./samples { saved_before_strips }
+
 test "a dedication keeps its lines, however they end, and leaves out the blank ones" {
   design = Design { words: Words { dedication: "\nTặng mẹ\r\n \u{a0}\n\n2027\n" } }
   expect design.script().dedication.map(line => line.map(it => it.text).join(" "))
@@ -28,16 +30,7 @@ test "cutting strips leaves alone how the headpiece hangs" {
 }
 
 test "work that was saved before there were strips opens unchanged, as one scroll" {
-  saved = [
-    `{"words":{"word":"Lộc","first":"an khang","second":"như ý","dedication":"Tặng mẹ"},`,
-    `"style":{"arrangement":"between","word":"across","couplet":"downward",`,
-    `"dedication":"across","is_from_right":false,"emphasis":3},"tint":"gold","smallest":12,`,
-    `"margins":{"top":65,"bottom":40,"sides":30},"opening_seal":{"is_used":true,"size":30},`,
-    `"name_seal":{"is_used":true,"size":25},"studio_seal":{"is_used":false,"size":20},`,
-    `"stock":[{"short":400,"long":600}],"hanging":"upright","paper":{"short":400,"long":600}}`,
-  ]
-
-  expect json.decode<Design>(saved.join("")) == Design {
+  expect json.decode<Design>(saved_before_strips) == Design {
     words: Words { word: "Lộc", first: "an khang", second: "như ý", dedication: "Tặng mẹ" },
     format: :scroll,
     style: Style { arrangement: :between, emphasis: 3 },

@@ -1,5 +1,7 @@
+import json
 import test_tabs { css, open_tab }
 import ./design { Words }
+import ./samples { saved_before_strips }
 import ./reading { choose_paper, drawn, enter, paper_shown, papers_shown, saved_in }
 
 with test_tabs
@@ -120,4 +122,68 @@ test "when the saved work has been cut short, the page says so until she dismiss
   expect tab.is_visible(unread)
   tab.click("Dismiss")
   expect not tab.is_visible(unread)
+}
+
+test "however the saved work is damaged, her stall is either kept or she's warned" (
+  cut: u16,
+  resume: u16,
+  is_reloaded: Bool,
+) {
+  set_time_limit(120s)
+  whole = json.encode(Design { words: Words { word: "An" }, smallest: 15, largest: 80 })
+  damaged = "{whole.first_bytes(cut % whole.size)}{["", "\u{0}", "0}x"][resume % 3]}"
+  tab = open_tab("/")
+  tab.store(:local, "scroll", damaged)
+  if is_reloaded { tab.reload() }
+  tab.click("My stall")
+  is_kept = tab.value("Smallest size") == "15" and tab.value("Largest size") == "80"
+  expect tab.is_visible(unread) == not is_kept
+}
+
+test "the warning outlasts new work, Undo and a reload, and stays dismissed in every tab" {
+  set_time_limit(120s)
+  (tab, other) = (open_tab("/"), open_tab("/"))
+  tab.store(:local, "scroll", each(`{"smallest":0}`, "", "[]"))
+  tab.reload()
+  if each(true, false) {
+    tab.type("Main word", "Lộc")
+    tab.click("Next visitor")
+    tab.click("Undo")
+  }
+
+  tab.reload()
+  expect tab.is_visible(unread) and other.is_visible(unread)
+  tab.click("Dismiss")
+  tab.reload()
+  expect not tab.is_visible(unread) and not other.is_visible(unread)
+}
+
+test "the warning shows, and can be dismissed, though nothing can be saved" {
+  tab = open_tab("/")
+  tab.set_storage_full(true)
+  tab.store(:local, "scroll", "\{")
+  tab.reload()
+  tab.type("Main word", "Lộc")
+  expect tab.is_visible(unread)
+  tab.click(css(".unread button"))
+  expect not tab.is_visible(unread)
+}
+
+test "work that was saved before there were strips brings no warning" {
+  tab = open_tab("/")
+  tab.store(:local, "scroll", saved_before_strips)
+  tab.reload()
+  expect tab.value("Main word") == "Lộc" and not tab.is_visible(unread)
+}
+
+test "whatever is showing, nothing but the printout is printed" {
+  set_time_limit(120s)
+  tab = open_tab("/")
+  tab.store(:local, "scroll", "\{")
+  tab.set_storage_full(true)
+  tab.type("Main word", "Lộc")
+  tab.click("Print")
+  expect tab.is_visible("Your changes couldn't be saved on this device.")
+  tab.set_printing(true)
+  expect tab.is_visible(css(".printout")) and tab.count(css("body > :not(.printout)")) == 0
 }

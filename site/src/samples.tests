@@ -46,3 +46,12 @@ pub fn drawn_case(seed: u64, style: Style) -> (Script, Extent) {
   if rng.below(3) == 0 { script.largest = script.smallest + rng.below(70) }
   (script, Extent { width: 170 + rng.below(300), height: 200 + rng.below(400) })
 }
+
+pub const saved_before_strips: Text = [
+  `{"words":{"word":"Lộc","first":"an khang","second":"như ý","dedication":"Tặng mẹ"},`,
+  `"style":{"arrangement":"between","word":"across","couplet":"downward",`,
+  `"dedication":"across","is_from_right":false,"emphasis":3},"tint":"gold","smallest":12,`,
+  `"margins":{"top":65,"bottom":40,"sides":30},"opening_seal":{"is_used":true,"size":30},`,
+  `"name_seal":{"is_used":true,"size":25},"studio_seal":{"is_used":false,"size":20},`,
+  `"stock":[{"short":400,"long":600}],"hanging":"upright","paper":{"short":400,"long":600}}`,
+].join("")
