@@ -95,10 +95,12 @@ This holds for a scroll and for strips.
 - **An apostrophe, a loose accent or a zero-width space doesn't part two syllables,** so that H'Hen
   and Nguye^~n stay whole. So `an~khang` takes one position in a couplet, as does a line of nothing
   but punctuation or invisible characters.
-- **The work is saved in this browser alone,** and Undo's history ends at a reload. If what was saved
-  is damaged, the page starts afresh without saying so, with the usual margins, brush and papers. A
-  number in My stall that's typed but not yet entered is lost on a reload. A browser that's killed
-  can lose the last minute's work, and if two tabs save at the same instant, one change can be lost.
+- **The work is saved in this browser alone,** and Undo's history ends at a reload. A number in My
+  stall that's typed but not yet entered is lost on a reload. A browser that's killed can lose the
+  last minute's work, and if two tabs save at the same instant, one change can be lost.
+- **If the saved work can't be read,** the page shows the sample, with the usual margins, brush and
+  papers. It says so, and asks her to check My stall. That stays, even after a reload, until she
+  dismisses it. Neither it nor any other notice on the screen is printed.
 
 ## The rules, and how each is checked
 
@@ -177,12 +179,13 @@ every layout is as it was before there was one.**
 - Only tested: that a sheet draws those, with the margins and the seals, and its scale; which pieces
   are printed, and the count of pages; and that the preview stays inside its page, since a browser
   would otherwise shrink the guides. The map's labels are measured on every mix of the usual papers,
-  and the sample's preview is printed to PDF, as one page of A4 and of Letter. The guides' page breaks
-  and printed scale were checked by hand in Chromium's PDFs, and not on a real printer.
+  and the sample's preview is printed to PDF, as one page of A4 and of Letter. Its whole printout
+  is 7 pages while a notice shows. Other page breaks, and the printed scale, were checked by hand in
+  Chromium's PDFs, and not on a real printer.
 
 The proofs are about calls that return, so they don't rule out a panic, which the tests look for with
 generated designs. They take Unicode's tables, and its division of text into letters with their
-accents, from Stet's library. Saving and Undo are only tested. A character that the alphabet lacks,
+accents, from Stet's library. Saving, its warnings and Undo are only tested. A character that the alphabet lacks,
 such as a Hán character, is set in the device's own type in a box of a fixed size, which is larger
 for a capital. Its ink isn't measured, so an unusual font or a pile of accents can stick out of that.
 

@@ -201,6 +201,8 @@
 }
 .measurements h3 { margin: 1.2rem 0 .3rem; font-size: 1rem }
 .stage > .alert { margin: .75rem .75rem 0 }
+.unread { display: flex; align-items: center; justify-content: space-between; gap: .75rem }
+.unread button { flex: none }
 .apology {
   display: grid;
   justify-items: center;
@@ -270,8 +272,9 @@
 .printout { display: none; color: black }
 
 @media print {
-  html, body { margin: 0; background: white }
-  .app { display: none }
+  /* While a notice shows, the look pads the body, which would add a page. */
+  html, body { margin: 0; padding: 0; background: white }
+  body > :not(.printout) { display: none }
   .printout { display: block }
 }
 

@@ -1,4 +1,5 @@
 // The page's state, and what follows from it.
+import json { Json }
 import storage
 import extra/undo
 import ./design { Design }
@@ -53,3 +54,24 @@ fn forget_history() {
   @history.clear()
   @last_field = none
 }
+
+// Work that can't be read stays saved until her next change. The warning may be dismissed before
+// that or after it, so it's saved by itself.
+type UnreadWarning = unneeded | showing | dismissed
+UnreadWarning is Json
+
+live unread_warning = storage.slot("unread-warning", UnreadWarning.unneeded, shows_notice: false)
+
+pub live is_warned_of_unread_work = @unread_warning.value == :showing
+
+task warn_of_unread_work {
+  restart on @saved.is_unreadable, @unread_warning.value
+
+  match (@saved.is_unreadable, @unread_warning.value) {
+    (true, :unneeded) => @unread_warning.set(:showing)
+    (false, :dismissed) => @unread_warning.set(:unneeded)
+    else => {}
+  }
+}
+
+pub fn dismiss_unread_warning() { @unread_warning.set(:dismissed) }

@@ -124,20 +124,18 @@ test "when the saved work has been cut short, the page says so until she dismiss
   expect not tab.is_visible(unread)
 }
 
-test "however the saved work is damaged, her stall is either kept or she's warned" (
-  cut: u16,
-  resume: u16,
-  is_reloaded: Bool,
-) {
+test "wherever the saved work is cut, she's warned, and again if it happens again" {
   set_time_limit(120s)
   whole = json.encode(Design { words: Words { word: "An" }, smallest: 15, largest: 80 })
-  damaged = "{whole.first_bytes(cut % whole.size)}{["", "\u{0}", "0}x"][resume % 3]}"
   tab = open_tab("/")
-  tab.store(:local, "scroll", damaged)
-  if is_reloaded { tab.reload() }
-  tab.click("My stall")
-  is_kept = tab.value("Smallest size") == "15" and tab.value("Largest size") == "80"
-  expect tab.is_visible(unread) == not is_kept
+  for cut in 0..whole.size by 31 {
+    tab.store(:local, "scroll", whole)
+    expect not tab.is_visible(unread)
+    tab.store(:local, "scroll", whole.first_bytes(cut))
+    if cut % 2 == 0 { tab.reload() }
+    expect tab.is_visible(unread)
+    tab.click("Dismiss")
+  }
 }
 
 test "the warning outlasts new work, Undo and a reload, and stays dismissed in every tab" {
@@ -182,8 +180,10 @@ test "whatever is showing, nothing but the printout is printed" {
   tab.store(:local, "scroll", "\{")
   tab.set_storage_full(true)
   tab.type("Main word", "Lộc")
-  tab.click("Print")
-  expect tab.is_visible("Your changes couldn't be saved on this device.")
+  if each(false, true) { tab.click("Print") }
+  notices = [unread, "Your changes couldn't be saved on this device."]
+  expect notices.all(it => tab.is_visible(it))
   tab.set_printing(true)
-  expect tab.is_visible(css(".printout")) and tab.count(css("body > :not(.printout)")) == 0
+  expect not notices.any(it => tab.is_visible(it))
+  expect tab.bounding_box(css("html")).height == tab.bounding_box(css(".printout")).height
 }
