@@ -123,3 +123,15 @@ test "letters within the limit are left alone, and taller ones come down to just
     }
   }
 }
+
+// Columns of 5 and 35 mm, with a gap of 6, stand 10 from the middle. Two of 35 would need 232.
+test "a scroll's columns are uneven if nothing else would fit" {
+  script = Script {
+    dedication: [plain("ý nghiêng nghiêng")],
+    style: Style { dedication: :downward },
+    smallest: 10,
+  }
+
+  expect fit(script, usual, Extent { width: 172, height: 116 })?.areas.dedication.width == 46
+  expect fit(script, usual, Extent { width: 171, height: 116 }) is none
+}

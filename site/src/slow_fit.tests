@@ -130,12 +130,9 @@ test "a scroll gets the largest size that fits, with lines no longer than it nee
   }
 
   // Only uneven lines could save the paper now, and dedication.tests tries every way to break them.
-  if found is some(passages) {
-    expect letter_sizes(passages)[..2]
-      == letter_sizes(scroll_at(script, script.least_word_size()).passages)[..2]
-    return
-  }
-
+  least = letter_sizes(scroll_at(script, script.least_word_size()).passages)[..2]
+  expect found is not some(passages) or letter_sizes(passages)[..2] == least
+  if found is not none { return }
   for size in word_sizes(script, paper) {
     expect not scroll_at(script, size).fits_with_any_lines(paper)
   }

@@ -308,6 +308,18 @@ fn size_ceiling(script: Script, paper: Extent) -> Length {
 fn write_for(script: Script, margins: Margins, paper: Extent, size: Length) -> (Draft, Draft)? {
   proved require size >= script.smallest
   claim if paper.holds(strip_needed(script, margins, size)) { result == write(script, size) }
+  claim if result is some((first, second)) {
+    paper.holds(first.paper_needed(margins))
+      and paper.holds(second.paper_needed(margins))
+      and first.share == first_strip(script)
+      and second.share == second_strip(script)
+      and first.size == size
+      and second.size == size
+      and first.column == second.column
+      and first.passages.first.spells(script.first, size)
+      and second.passages.second.spells(script.second, size)
+      and lines.are_paired(first.passages.first, second.passages.second)
+  }
 
   (first, second) = write(script, size)
   (try first.fitted(margins, paper), try second.fitted(margins, paper))
