@@ -13,6 +13,8 @@ server, and the work is kept in the browser.
 longer lines. So for now they're only shortened while the dedication is at your smallest size, which
 keeps a narrow paper from being refused. Shortening them at any size would give larger letters where
 the dedication is the widest thing, as with no main word, but often just a syllable or two to a line.
+It would also end a rare case, where letters come down past your largest size because the usual lines
+are too long at just that size.
 
 ## Using it
 
@@ -37,7 +39,7 @@ This holds for a scroll and for strips.
 - While the dedication is at her smallest size, its lines may be shortened instead. If every letter
   is as small as it can be, its columns may be uneven too.
 - A size to cut is worked out with every letter at its smallest, and with the usual wrapping.
-- Sizes are tried one by one, so a dedication of a hundred syllables or more can slow her typing.
+- A dedication of some hundreds of syllables can slow her typing.
 
 ## A pair of strips
 
@@ -70,9 +72,10 @@ This holds for a scroll and for strips.
   was saved before. It's saved, can be undone, and stays for the next visitor. While there's a limit,
   the note under the papers gives it.
 - Where the tallest letters on a scroll, a pair of strips or a headpiece would be over it, they come
-  down to just that size. The rest come down in proportion, but never under her smallest size. Seals
-  keep their sizes, and the paper hangs as it would with no limit. A paper that's already within the
-  limit is laid out as before. Fill and best fit are worked out from the new layouts.
+  down to just that size, if it fits by the rules above. The rest come down in proportion, but never
+  under her smallest size. Seals keep their sizes, and the paper hangs as it would with no limit. A
+  paper that's already within the limit doesn't change. Fill and best fit are worked out from the new
+  layouts.
 - Where the limit is under her smallest size times the emphasis, a scroll's main word is written at
   the limit, and the rest at her smallest. Papers and the size to cut are then judged by that layout,
   so one can join or leave the list. It's turned only if it doesn't fit the way it would have hung.
@@ -160,14 +163,14 @@ way, a paper that's at least as wide and as tall never gets smaller letters.**
   of line, and are put on ever larger papers. Short dedications are broken in every possible way.
   What fits is judged by the page's own spacing.
 
-**No letter that's listed, shown or printed is larger than her largest size. With that field empty,
-every layout is as it was before there was one.**
+**No letter that's listed, shown or printed is larger than her largest size. A layout that's within
+it isn't changed by it.**
 - Proved: on every suggested paper, and on every piece that's shown or printed, each syllable's size
   is within her limit. That size is a capital's height above the baseline, and the ink can be taller.
   At 150 mm, the P of "Phúc" is 184 mm from top to tail, and tone marks can add more.
 - Only tested: that the tallest letters of a scroll or a headpiece come down to just that size, and
   the rest in proportion; that the paper hangs as it would with no limit; and that a layout doesn't
-  change if it's within the limit, or there's none.
+  change if it's within the limit.
 
 **A click on a paper never chooses a different one.**
 - Only tested, in Chromium: each listed paper is pressed, by mouse and by finger, while a number that

@@ -31,7 +31,8 @@ fn bounds_of(points: [Point]) -> Bounds {
 // Each corner is drawn as a curve, which stays inside the box that's given for it here.
 fn curve_boxes(corners: [Point]) -> List<Bounds> {
   List.filled_by(corners.size, i => {
-    (corner, before, after) = (corners[i], corners[(i - 1).floor_mod(corners.size)], corners[(i + 1) % corners.size])
+    (corner, before, after) =
+      (corners[i], corners[(i - 1).floor_mod(corners.size)], corners[(i + 1) % corners.size])
     bounds_of([corner.toward(before, 0.5), corner, corner.toward(after, 0.5)])
   })
 }

@@ -2,7 +2,7 @@
 // dedication's lines at every length. It shares the page's spacing, and none of its search.
 import ./arrangement { Spacing, Style, arrange, arrange_signature }
 import ./block { Block }
-import ./geometry { Direction, Extent, Length, join }
+import ./geometry { Extent, Length, join }
 import ./layout { Margins, fit }
 import ./lines { Hand }
 import ./paragraph

@@ -93,7 +93,9 @@ view OutgrownWarning(offer: Offer) {
 pub view Stage() {
   if desk.is_warned_of_unread_work {
     <div class="alert warning unread" role="alert">
-      <span>"Your saved work couldn't be read. Check your brush sizes, margins and papers in My stall."</span>
+      <span>
+        "Your saved work couldn't be read. Check your brush sizes, margins and papers in My stall."
+      </span>
       <button class="small" on.click={desk.dismiss_unread_warning()}>"Dismiss"</button>
     </div>
   }
