@@ -10,7 +10,8 @@ pub view PaperButton(paper: Paper, children: view(), on.choose: Paper, ...button
     on.mousedown={event.prevent_default()}
     on.click={
       pressed = copy paper
-      browser.event_of(event.handle)?.current_target?.as<HTMLElement>()?.focus()
+      browser.event_of(event.handle)?.current_target?.as<HTMLElement>()
+        ?.focus(focus_visible: false, prevent_scroll: true)
       await next_draw()
       await on.choose(pressed)
     }

@@ -124,7 +124,7 @@ test "if another tab moves the list during a press, no other paper is chosen" {
 test "the number is entered before the paper is chosen, so Undo takes back the paper first" {
   tab = open_while_typing("Smallest size", "12")
   press_and_release(tab, "45 × 120 cm")
-  expect tab.is_focused("45 × 120 cm")
+  expect tab.is_focused("45 × 120 cm") and tab.count(css(".row-link:focus-visible")) == 0
   tab.click("Undo")
   expect saved_in(tab) == Design { smallest: 12 }
 }
