@@ -1,27 +1,9 @@
 // These tests read back which papers are listed, and with what letters, when a dedication's lines
 // have to be longer than usual.
 import test_tabs { BrowserTab, css, open_tab, role }
-import ./reading { enter, listed, paper_shown }
+import ./reading { listed, open_with_phrase, paper_shown, set_size, turn }
 
 with test_tabs
-
-fn open_with_phrase(phrase: Str, dedication: Str) -> BrowserTab {
-  tab = open_tab("/")
-  tab.click("Browse New Year words")
-  tab.click(css(".phrases [aria-label^='{phrase}:']"))
-  tab.type("Dedication", dedication)
-  tab.click("Layout")
-  tab
-}
-
-fn turn(tab: BrowserTab, part: Str, direction: Str) {
-  tab.click(css("[role=group][aria-label='{part}'] button", text: direction))
-}
-
-fn set_size(tab: BrowserTab, field: Str, size: Str) {
-  tab.click("My stall")
-  enter(tab, field, size)
-}
 
 // This is 0 if the paper isn't listed.
 fn word_on(tab: BrowserTab, paper: Str) -> Int {

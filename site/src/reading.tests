@@ -40,6 +40,24 @@ pub fn enter(tab: BrowserTab, field: Str, text: Str) {
   tab.press("enter")
 }
 
+pub fn open_with_phrase(phrase: Str, dedication: Str) -> BrowserTab {
+  tab = open_tab("/")
+  tab.click("Browse New Year words")
+  tab.click(css(".phrases [aria-label^='{phrase}:']"))
+  tab.type("Dedication", dedication)
+  tab.click("Layout")
+  tab
+}
+
+pub fn turn(tab: BrowserTab, part: Str, direction: Str) {
+  tab.click(css("[role=group][aria-label='{part}'] button", text: direction))
+}
+
+pub fn set_size(tab: BrowserTab, field: Str, size: Str) {
+  tab.click("My stall")
+  enter(tab, field, size)
+}
+
 // Each paper in a list, with the sizes of its letters.
 pub fn listed(tab: BrowserTab, purpose: Str = "scroll") -> Map<Text, Text> {
   cells = tab.texts(css("[aria-label='For the {purpose}'] tbody td"))
