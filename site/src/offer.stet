@@ -3,8 +3,8 @@ import ./design { Design, Purpose }
 import ./geometry { Extent }
 import ./layout { least_paper }
 import ./papers {
-  Paper, Suggestion, best_fit, is_best_fit, is_large_enough, is_sound, is_sound_pair, suggest,
-  suggest_strips,
+  Paper, Suggestion, are_hung_well, best_fit, is_best_fit, is_large_enough, is_sound, is_sound_pair,
+  suggest, suggest_strips,
 }
 import ./script { Script }
 import ./strips { has_room_for_strips, headpiece, strip_needed }
@@ -40,6 +40,13 @@ pub spec fn Offer.is_complete(self, design: Design, script: Script) -> Bool {
       any found in @suggestions { found.paper == paper }
     }
   }
+}
+
+// The way that a paper hangs never costs her that paper or, with no limit, taller letters.
+pub spec fn Offer.is_hung_well(self, design: Design, script: Script) -> Bool {
+  share = if @purpose == :headpiece { headpiece(script) } else { script }
+  @purpose == :strips
+    or are_hung_well(@suggestions, share, design.margins, design.stock, design.hanging)
 }
 
 pub spec fn Offer.twice_as_long_as_wide(self) -> [Suggestion] {
@@ -84,6 +91,7 @@ fn settle(
 pub fn offer_scroll(design: Design, script: Script) -> Offer {
   claim result.purpose == :scroll and result.suits(design, script)
   claim script.is_blank() or result.is_complete(design, script)
+  claim script.is_blank() or result.is_hung_well(design, script)
   claim result.is_settled(design.paper, [])
 
   suggestions: List<Suggestion> = if script.is_blank() {
@@ -109,6 +117,7 @@ pub fn offer_strips(design: Design, script: Script) -> Offer {
 pub fn offer_headpiece(design: Design, script: Script, strips: Suggestion?) -> Offer {
   claim result.purpose == :headpiece and result.suits(design, script)
   claim result.is_complete(design, script)
+  claim result.is_hung_well(design, script)
   claim result.is_settled(design.headpiece_paper, result.no_smaller_than(strips))
 
   suggestions = suggest(headpiece(script), design.margins, design.stock, design.hanging)

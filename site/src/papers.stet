@@ -94,6 +94,51 @@ fn fit_fuller_way(script: Script, margins: Margins, paper: Paper, hanging: Hangi
   best
 }
 
+spec fn has_letters_as_tall(one: Layout, other: Layout) -> Bool {
+  every cell in other.cells() {
+    any rival in one.cells() { rival.size >= cell.size }
+  }
+}
+
+// Hanging the paper like this wouldn't have saved it or, with no limit, given it taller letters.
+spec fn does_as_well(found: Layout?, hung: Extent, script: Script, margins: Margins) -> Bool {
+  if fit(script, margins, hung) returns some(other) {
+    found is some(layout) and if script.largest is none { has_letters_as_tall(layout, other) }
+  }
+}
+
+// The paper is laid out just as if she had asked for the way that it hangs, and no way that she
+// allows does better. So Either way loses nothing to Upright or Sideways.
+spec fn is_hung_well(
+  found: Layout?,
+  paper: Paper,
+  script: Script,
+  margins: Margins,
+  hanging: Hanging,
+) -> Bool {
+  (if found is some(layout) {
+    fit(script, margins, layout.paper) returns _ and fit(script, margins, layout.paper) == layout
+  })
+    and (hanging == :sideways or does_as_well(found, paper.upright(), script, margins))
+    and (hanging == :upright or does_as_well(found, paper.sideways(), script, margins))
+}
+
+pub spec fn are_hung_well(
+  suggestions: [Suggestion],
+  script: Script,
+  margins: Margins,
+  stock: [Paper],
+  hanging: Hanging,
+) -> Bool {
+  (every found in suggestions {
+    is_hung_well(found.layout, found.paper, script, margins, hanging)
+  })
+    and every paper in stock {
+      (any found in suggestions { found.paper == paper })
+        or is_hung_well(none, paper, script, margins, hanging)
+    }
+}
+
 fn try_paper(script: Script, margins: Margins, paper: Paper, hanging: Hanging) -> Suggestion? {
   claim if script.can_be_written()
       and is_large_enough(paper, hanging, least_paper(script, margins)) {
@@ -104,6 +149,8 @@ fn try_paper(script: Script, margins: Margins, paper: Paper, hanging: Hanging) -
   claim if result is some(found) {
     found.paper == paper and is_sound(found, script, margins, hanging)
   }
+
+  claim is_hung_well(result?.layout, paper, script, margins, hanging)
 
   // Her limit doesn't turn a paper, so long as the writing fits the way that it would have hung.
   var unturned: Layout? = none
@@ -133,6 +180,8 @@ pub fn suggest(
       any found in result { found.paper == paper }
     }
   }
+
+  claim are_hung_well(result, script, margins, stock, hanging)
 
   var suggestions = List<Suggestion>()
   for paper in stock {

@@ -1,5 +1,5 @@
 import ./arrangement { Style }
-import ./samples { plain }
+import ./samples { drawn_case, plain }
 
 const margins = Margins { top: 50, bottom: 40, sides: 30 }
 
@@ -59,4 +59,55 @@ test "a paper isn't turned for a dedication that fits with longer lines the way 
 
   expect hung(script, Paper(250, 330)).map(it => it.0) == [330]
   expect hung(Script { ..script, largest: 20 }, Paper(250, 330)).map(it => it.0) == [330]
+}
+
+fn hang(script: Script, paper: Paper, hanging: Hanging) -> Suggestion? {
+  copy suggest(script, margins, [paper], hanging).first()
+}
+
+// The owner's rule, from what Upright and Sideways list. It's none if neither lists the paper.
+fn way_to_hang(script: Script, paper: Paper) -> Hanging? {
+  (upright, sideways) = (hang(script, paper, :upright), hang(script, paper, :sideways))
+  tall = upright else return sideways.map(_ => Hanging.sideways)
+  wide = sideways else return :upright
+  if script.largest is not none
+      and way_to_hang(Script { ..script, largest: none }, paper) is some(way) {
+    return way
+  }
+
+  lead = (wide.letter_sizes().max() else 0) - (tall.letter_sizes().max() else 0)
+  if lead > 0 or (lead == 0 and wide.fill > tall.fill) { :sideways } else { :upright }
+}
+
+// One drawn paper seldom tells the rule from a wrong one, so each script tries several.
+fn papers_around(drawn: Extent) -> List<Paper> {
+  usual_stock[..6] + [Paper(drawn.width, drawn.height)]
+}
+
+test "Either way goes by the tallest letters, then by fill, and as it would with no limit" (
+  seed: u64,
+  style: Style,
+) {
+  set_time_limit(5m)
+  (script, drawn) = drawn_case(seed, style)
+  for paper in papers_around(drawn) {
+    expected = if way_to_hang(script, paper) is some(way) { hang(script, paper, way) } else { none }
+    expect hang(script, paper, :either) == expected
+  }
+}
+
+test "with no limit, no syllable is smaller on Either way than on Upright or Sideways" (
+  seed: u64,
+  style: Style,
+) {
+  set_time_limit(5m)
+  (given, drawn) = drawn_case(seed, style)
+  script = Script { ..given, largest: none }
+  for paper in papers_around(drawn) {
+    sizes = hang(script, paper, :either)?.letter_sizes() else []
+    for way in [Hanging.upright, Hanging.sideways] {
+      fixed = hang(script, paper, way) else continue
+      for i, size in fixed.letter_sizes() { expect sizes[i] >= size }
+    }
+  }
 }

@@ -43,6 +43,10 @@ pub fn Proposal.new(design: Design) -> Proposal {
   claim result.script.is_blank() or result.main.is_complete(design, result.script)
   claim if result.headpiece is some(offer) { offer.is_complete(design, result.script) }
 
+  // Either way loses no paper to Upright or Sideways, and with no limit, no taller letters.
+  claim result.script.is_blank() or result.main.is_hung_well(design, result.script)
+  claim if result.headpiece is some(offer) { offer.is_hung_well(design, result.script) }
+
   script = design.script()
   if design.format == :scroll or not script.has_couplet() {
     return Proposal { design, main: offer_scroll(design, script), headpiece: none, script }
