@@ -84,11 +84,18 @@ pub spec fn is_large_enough(paper: Paper, hanging: Hanging, least: Extent) -> Bo
     or (hanging != :upright and paper.sideways().holds(least))
 }
 
-// Turns the paper whichever allowed way the script fills better.
-fn fit_fuller_way(script: Script, margins: Margins, paper: Paper, hanging: Hanging) -> Layout? {
+// Visitors choose by the tallest letters, so fill only settles a tie.
+fn merit(layout: Layout, margins: Margins) -> (Int, Int) {
+  (layout.cells().map(cell => cell.size).max() else 0, fill_of(layout, margins))
+}
+
+// Hangs the paper whichever allowed way has more merit, and upright if neither has.
+fn fit_better_way(script: Script, margins: Margins, paper: Paper, hanging: Hanging) -> Layout? {
   var best = if hanging == :sideways { none } else { fit(script, margins, paper.upright()) }
   if hanging != :upright and fit(script, margins, paper.sideways()) is some(turned) {
-    if fill_of(turned, margins) > (best.map(it => fill_of(it, margins)) else -1) { best = turned }
+    if best is not some(upright) or merit(turned, margins) > merit(upright, margins) {
+      best = turned
+    }
   }
 
   best
@@ -155,11 +162,11 @@ fn try_paper(script: Script, margins: Margins, paper: Paper, hanging: Hanging) -
   // Her limit doesn't turn a paper, so long as the writing fits the way that it would have hung.
   var unturned: Layout? = none
   if script.largest is not none
-      and fit_fuller_way(script.without_limit(), margins, paper, hanging) is some(unlimited) {
+      and fit_better_way(script.without_limit(), margins, paper, hanging) is some(unlimited) {
     unturned = fit(script, margins, unlimited.paper)
   }
 
-  layout = unturned else try fit_fuller_way(script, margins, paper, hanging)
+  layout = unturned else try fit_better_way(script, margins, paper, hanging)
   Suggestion { paper, fill: fill_of(layout, margins), layout }
 }
 

@@ -65,6 +65,27 @@ fn hang(script: Script, paper: Paper, hanging: Hanging) -> Suggestion? {
   copy suggest(script, margins, [paper], hanging).first()
 }
 
+fn tallest_and_fill(script: Script, paper: Paper, hanging: Hanging) -> (Int, Int)? {
+  found = try hang(script, paper, hanging)
+  (try found.letter_sizes().max(), found.fill)
+}
+
+// The margins leave 340 by 311 mm upright and 341 by 310 sideways, and the word is 340 by 204.
+test "a paper with the same letters and the same fill both ways is upright" {
+  (script, paper) = (Script { word: plain("Phúc"), smallest: 10 }, Paper(400, 401))
+  expect tallest_and_fill(script, paper, each(Hanging.upright, Hanging.sideways)) == some((170, 65))
+  expect hung(script, paper) == [(400, 65)]
+}
+
+// The margins leave 140 by 210 mm upright and 240 by 110 sideways, which is less to fill.
+test "a paper that would be too small with no limit goes by its layouts with the limit" {
+  script = Script { word: plain("Nghiêng Nghiêng"), first: plain("an"), smallest: 10, largest: 18 }
+  paper = Paper(200, 300)
+  expect hung(Script { ..script, largest: none }, paper) == []
+  expect tallest_and_fill(script, paper, each(Hanging.upright, Hanging.sideways))?.0 == 18
+  expect hung(script, paper).map(it => it.0) == [300]
+}
+
 // The owner's rule, from what Upright and Sideways list. It's none if neither lists the paper.
 fn way_to_hang(script: Script, paper: Paper) -> Hanging? {
   (upright, sideways) = (hang(script, paper, :upright), hang(script, paper, :sideways))
