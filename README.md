@@ -7,15 +7,6 @@ of strips. It suggests the papers that hold them, and prints a preview and full-
 It's written in Stet, whose pages are experimental, and has only been tried in Chromium. There's no
 server, and the work is kept in the browser.
 
-## An open question for the owner
-
-**Should a dedication's lines also get shorter, so that the letters can be larger?** You asked for
-longer lines. So for now they're only shortened while the dedication is at your smallest size, which
-keeps a narrow paper from being refused. Shortening them at any size would give larger letters where
-the dedication is the widest thing, as with no main word, but often just a syllable or two to a line.
-It would also end a rare case, where letters come down past your largest size because the usual lines
-are too long at just that size.
-
 ## Using it
 
 1. In **My stall**, set your smallest and largest brush sizes, margins, seals and papers, once.
@@ -35,11 +26,23 @@ This holds for a scroll and for strips.
   lines free to run as far as her margins. It's too small only if there's no such size.
 - A dedication usually wraps to the length of what it sits beside, or to 12 times its letter size if
   that's longer. If that fits, it's kept. Otherwise the lines are lengthened no more than is needed,
-  on each strip by itself. Either way they're evened out, and each typed line starts a new one.
-- While the dedication is at her smallest size, its lines may be shortened instead. If every letter
-  is as small as it can be, its columns may be uneven too.
+  on each strip by itself. They're always evened out, and each typed line starts a new one.
+- A dedication's lines are shortened only while it's at her smallest size, since she doesn't want a
+  syllable or two to a line. If every letter is as small as it can be, its columns may be uneven too.
 - A size to cut is worked out with every letter at its smallest, and with the usual wrapping.
 - A dedication of some hundreds of syllables can slow her typing.
+
+## Which way a paper hangs
+
+This holds for a scroll and for a headpiece, while "Hang it" is on Either way.
+
+- A paper hangs the way on which its tallest letters are larger.
+- If they're the same size both ways, it hangs the way with the greater fill, in the whole points
+  that are listed. If that's equal too, it's upright.
+- With a largest size, it still hangs as it would with no limit, and is turned only if the writing
+  doesn't fit that way. A paper that would be too small with no limit goes by the two rules above,
+  with its letters at the limit.
+- The best fit goes by the fills that are then listed.
 
 ## A pair of strips
 
@@ -78,8 +81,7 @@ This holds for a scroll and for strips.
   layouts.
 - Where the limit is under her smallest size times the emphasis, a scroll's main word is written at
   the limit, and the rest at her smallest. Papers and the size to cut are then judged by that layout,
-  so one can join or leave the list. It's turned only if it doesn't fit the way it would have hung.
-  Layout says that the word has given up some of its emphasis.
+  so one can join or leave the list. Layout says that the word has given up some of its emphasis.
 - A largest size under her smallest is taken, so that she can change the two in either order. No
   paper is suggested until they agree, and the page says why.
 
@@ -88,6 +90,9 @@ This holds for a scroll and for strips.
 - **A brush size is the height of a capital,** in millimetres, and not the width of the brush's tip.
   Small letters are half that height, and digits three quarters. A Hán character is set in type of
   that size, so its ink is a little smaller.
+- **Letters can come down past her largest size,** in rare cases. That happens where the dedication's
+  lines are too long for the paper at just that size, and can't be shortened because it isn't at her
+  smallest. The paper then gets the next size down that fits, and isn't turned to gain size.
 - **A printed sheet's edge may cross a syllable,** since a main word is often wider than A4. The
   syllable is whole again once the sheets are taped.
 - **Scripts that are written from right to left,** such as Arabic, aren't supported. Their letters
@@ -162,6 +167,15 @@ way, a paper that's at least as wide and as tall never gets smaller letters.**
   headpiece's letters. Drawn scrolls and strips are compared with trying every size and every length
   of line, and are put on ever larger papers. Short dedications are broken in every possible way.
   What fits is judged by the page's own spacing.
+
+**With no largest size, Either way never gives a paper smaller letters than Upright or Sideways does.
+It lists just the papers that one of those lists.**
+- Proved, for a scroll and a headpiece: a paper is listed just when the page can lay the writing out
+  on it in a way that she allows, and it gets that way's own layout. With no largest size, no way that
+  she allows has taller letters than its tallest. The proofs of her margins and both her brush sizes
+  cover every choice of "Hang it".
+- Only tested: that the smaller letters are no smaller either; and that a tie goes by fill, and then
+  to upright. Drawn scrolls are compared with what Upright and Sideways list.
 
 **No letter that's listed, shown or printed is larger than her largest size. A layout that's within
 it isn't changed by it.**
