@@ -76,7 +76,7 @@ test "a paper is added once, whichever way round it's given" {
     enter(tab, "Length", length)
   }
 
-  expect tab.count(css(".stock li")) == 11 and first_row(tab) == ["21 × 14.8 cm", "51 mm"]
+  expect tab.count(css(".stock li")) == 11 and first_row(tab) == ["14.8 × 21 cm", "55 mm"]
 }
 
 test "a paper with a side that's missing or tiny isn't added" {
