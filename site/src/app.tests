@@ -1,7 +1,7 @@
-import json
 import test_tabs { css, open_tab, role }
 import ./design { Design }
-import ./reading { drawn, open_with }
+import ./driving { load, open_with }
+import ./reading { drawn }
 
 with test_tabs
 
@@ -36,7 +36,7 @@ test "a pair of strips fits a phone, and so does what's said when they have no p
     expect not tab.overflows_horizontally(css("html"))
   }
 
-  tab.store(:local, "scroll", json.encode(Design { format: :strips, stock: [] }))
+  load(tab, Design { format: :strips, stock: [] })
   cut = tab.bounding_boxes(css(".apology button"))[1]
   expect cut.y + cut.height < tab.bounding_box(css(".controls")).y
 }

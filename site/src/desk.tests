@@ -1,8 +1,9 @@
 import json
 import test_tabs { css, open_tab }
 import ./design { Words }
+import ./driving { choose_paper, enter }
+import ./reading { drawn, paper_shown, papers_shown, saved_in }
 import ./samples { saved_before_strips }
-import ./reading { choose_paper, drawn, enter, paper_shown, papers_shown, saved_in }
 
 with test_tabs
 

@@ -1,22 +1,17 @@
 // These tests read back which papers are listed, and with what letters, when a dedication's lines
 // have to be longer than usual.
-import test_tabs { BrowserTab, css, open_tab, role }
-import ./reading { listed, open_with_phrase, paper_shown, set_size, turn }
+import test_tabs { css, open_tab }
+import ./driving { open_with_phrase, set_size, turn }
+import ./reading { measured, paper_shown, sizes_listed, tallest_on }
 
 with test_tabs
-
-// This is 0 if the paper isn't listed.
-fn word_on(tab: BrowserTab, paper: Str) -> Int {
-  sizes = listed(tab).get(paper) else return 0
-  sizes.cut_text("–").1?.strip_suffix(" mm")?.to_int() else panic("it's a range")
-}
 
 test "a paper is listed if a downward dedication fits it in one column" {
   tab = open_with_phrase("Đức", "Kính tặng cha mẹ nhân dịp xuân Đinh Mùi")
   turn(tab, "Dedication", "Downward")
-  expect word_on(tab, "25 × 70 cm") >= 59
+  expect tallest_on(tab, "25 × 70 cm") >= 59
   set_size(tab, "Smallest size", "11")
-  expect word_on(tab, "25 × 70 cm") >= 59
+  expect tallest_on(tab, "25 × 70 cm") >= 59
 }
 
 test "a paper is listed if a poem's lines fit it unbroken" {
@@ -30,16 +25,11 @@ test "a paper is listed if a poem's lines fit it unbroken" {
   tab = open_tab("/")
   tab.type("Main word", "Hiếu")
   tab.type("Dedication", poem.join("\n"))
-  expect word_on(tab, "40 × 40 cm") >= 50
+  expect tallest_on(tab, "40 × 40 cm") >= 50
   tab.click("40 × 40 cm")
-  tab.click(role(:tab, "Measurements"))
-  (names, baselines) = (column(tab, 1), column(tab, 3))
-  starts = List.filled_by(28, i => 15 + i).filter(i => baselines[i] != baselines[i - 1])
-  expect starts.map(i => names[i]) == ["Công", "Nghĩa", "Một", "Cho"]
-}
-
-fn column(tab: BrowserTab, number: Int) -> List<Text> {
-  tab.texts(css(".measurements td:nth-child({number})"))
+  rows = measured(tab)
+  starts = List.filled_by(28, i => 15 + i).filter(i => rows[i].baseline != rows[i - 1].baseline)
+  expect starts.map(i => rows[i].name) == ["Công", "Nghĩa", "Một", "Cho"]
 }
 
 const wishes = "Kính tặng ông bà nội nhân dịp mừng thọ tám mươi tuổi chúc ông bà luôn mạnh khỏe"
@@ -50,7 +40,7 @@ test "her largest size doesn't take a paper away from strips with a long dedicat
   tab.click("Pair of strips")
   set_size(tab, "Largest size", "30")
   for paper in ["30 × 40 cm", "30 × 60 cm"] {
-    expect listed(tab, purpose: "strips").get(paper) == "10–30 mm"
+    expect sizes_listed(tab, purpose: "strips").get(paper) == "10–30 mm"
   }
 }
 
@@ -62,28 +52,28 @@ test "a paper is turned sideways for a dedication that fits it in long lines" {
   tab.click("Layout")
   tab.click("Beside")
   turn(tab, "Couplet", "Across")
-  expect word_on(tab, "70 × 25 cm") >= 57
+  expect tallest_on(tab, "70 × 25 cm") >= 57
 }
 
 test "a wider paper's letters are no smaller" {
   tab = open_with_phrase("Nhẫn", "Kính tặng ông bà nội nhân dịp mừng thọ tám")
   tab.click("Beside")
   tab.click("Sideways")
-  expect 59 <= word_on(tab, "40 × 30 cm") <= word_on(tab, "60 × 30 cm")
+  expect 59 <= tallest_on(tab, "40 × 30 cm") <= tallest_on(tab, "60 × 30 cm")
 }
 
 test "a word comes down to just her largest size, though its dedication would wrap again there" {
   tab = open_with_phrase("Phúc", "Kính tặng ông bà Xuân Đinh Mùi")
   tab.click("Beside")
   turn(tab, "Dedication", "Downward")
-  expect word_on(tab, "40 × 40 cm") >= 65
+  expect tallest_on(tab, "40 × 40 cm") >= 65
   set_size(tab, "Largest size", "60")
-  expect word_on(tab, "40 × 40 cm") == 60
+  expect tallest_on(tab, "40 × 40 cm") == 60
 }
 
 test "the sample's lines need no lengthening" {
   tab = open_tab("/")
-  expect listed(tab).keys().map(paper => (paper, word_on(tab, paper))) == [
+  expect sizes_listed(tab).keys().map(paper => (paper, tallest_on(tab, paper))) == [
     ("30 × 40 cm", 59), ("40 × 40 cm", 59), ("25 × 70 cm", 82), ("30 × 60 cm", 103),
     ("40 × 60 cm", 109), ("35 × 100 cm", 125), ("50 × 70 cm", 129), ("45 × 120 cm", 168),
     ("69 × 138 cm", 272),

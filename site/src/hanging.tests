@@ -1,38 +1,25 @@
 // These tests read back which way each paper is hung, when "Hang it" is on Either way.
-import test_tabs { BrowserTab, css, open_tab, role }
-import ./reading { listed, open_with_phrase, paper_shown, set_size, turn }
+import test_tabs { css, open_tab }
+import ./driving { open_with_phrase, set_size, turn }
+import ./reading { captions, fill_on, measured, paper_shown, sizes_listed, tallest_on }
 
 with test_tabs
 
 const to_parents = "Kính tặng cha mẹ nhân dịp xuân Đinh Mùi"
 
-fn fill_on(tab: BrowserTab, paper: Str) -> Text? {
-  cells = tab.texts(css(".papers tbody td"))
-  cells[(try cells.find(paper)) + 2]
-}
-
-// This is 0 if the paper isn't listed.
-fn tallest_on(tab: BrowserTab, paper: Str, purpose: Str = "scroll") -> Int {
-  sizes = listed(tab, purpose: purpose).get(paper) else return 0
-  sizes.split_text("–").list().last()?.strip_suffix(" mm")?.to_int() else panic("it's a size")
-}
-
-fn captions(tab: BrowserTab) -> List<Text> { tab.texts(css(".caption div")) }
-
 test "a paper stays upright for its larger word, though it would be fuller sideways" {
   set_time_limit(120s)
   tab = open_with_phrase("Học", to_parents)
-  expect listed(tab).get("30 × 40 cm") == "10–90 mm" and fill_on(tab, "30 × 40 cm") == "69%"
-  expect not listed(tab).has("40 × 30 cm")
+  expect sizes_listed(tab).get("30 × 40 cm") == "10–90 mm" and fill_on(tab, "30 × 40 cm") == "69%"
+  expect not sizes_listed(tab).has("40 × 30 cm")
 
   tab.click("30 × 40 cm")
   expect paper_shown(tab) == "300 by 400"
   expect captions(tab)[0].starts_with("30 × 40 cm · word 90 mm")
   expect tab.count(css(".stage .ink[aria-label='Học'][transform$='scale(0.9)']")) == 1
 
-  tab.click(role(:tab, "Measurements"))
-  word = tab.texts(css(".measurements td"))
-  expect (word[0], word[1], word[3]) == ("Học", "150", "90")
+  word = measured(tab)[0]
+  expect (word.name, word.centre, word.size) == ("Học", "150", "90")
 
   tab.set_printing(true)
   expect tab.texts(css(".sheet > p:first-child")) == [
@@ -44,7 +31,7 @@ test "a paper stays upright for its larger word, though it would be fuller sidew
 
   tab.set_printing(false)
   tab.click("Sideways")
-  expect listed(tab).get("40 × 30 cm") == "10–58 mm"
+  expect sizes_listed(tab).get("40 × 30 cm") == "10–58 mm"
   expect captions(tab)[0].starts_with("40 × 30 cm · word 58 mm")
 }
 
@@ -52,9 +39,9 @@ test "with a largest size, a paper hangs as it would with none" {
   set_time_limit(120s)
   tab = open_with_phrase("Học", to_parents)
   set_size(tab, "Largest size", "70")
-  expect listed(tab).get("30 × 40 cm") == "10–70 mm"
+  expect sizes_listed(tab).get("30 × 40 cm") == "10–70 mm"
   set_size(tab, "Largest size", "55")
-  for paper in ["30 × 40 cm", "30 × 60 cm"] { expect listed(tab).get(paper) == "10–55 mm" }
+  for paper in ["30 × 40 cm", "30 × 60 cm"] { expect sizes_listed(tab).get(paper) == "10–55 mm" }
 }
 
 test "a long dedication doesn't turn a paper to a smaller word, with a couplet or without" {
@@ -64,7 +51,7 @@ test "a long dedication doesn't turn a paper to a smaller word, with a couplet o
     "Kính tặng thầy Trần Quốc Bình nhân dịp đầu xuân năm mới an khang thịnh vượng",
   )
 
-  expect listed(tab).get("40 × 60 cm") == "10–109 mm"
+  expect sizes_listed(tab).get("40 × 60 cm") == "10–109 mm"
   tab.click("Words")
   tab.type("Main word", "Thọ")
   for field in ["First line", "Second line"] { tab.type(field, "") }
@@ -76,7 +63,7 @@ test "with no main word, a paper hangs the way that gives the larger couplet" {
   tab = open_tab("/")
   tab.type("Main word", "")
   tab.type("Dedication", "Thân tặng gia đình anh Nguyễn Văn Thành")
-  expect listed(tab).get("30 × 40 cm") == "10–17 mm"
+  expect sizes_listed(tab).get("30 × 40 cm") == "10–17 mm"
 }
 
 test "a paper is turned sideways for a larger word, though it would be fuller upright" {
@@ -105,11 +92,11 @@ test "a paper whose word is the same size both ways hangs the fuller way" {
 
 test "the sample's papers are upright, and its headpiece's are sideways" {
   tab = open_tab("/")
-  either_way = listed(tab)
+  either_way = sizes_listed(tab)
   expect either_way.size == 9 and either_way.get("30 × 60 cm") == "10–103 mm"
   expect paper_shown(tab) == "300 by 600"
   tab.click("Upright")
-  expect listed(tab) == either_way
+  expect sizes_listed(tab) == either_way
 
   tab.click("Either way")
   tab.click("Layout")

@@ -1,8 +1,8 @@
 import test_tabs { BrowserTab, css, open_tab, role }
 import unicode
 import ./design { Design }
+import ./driving { open_with_word }
 import ./proposal { Proposal }
-import ./reading { open_with_word }
 
 with test_tabs
 

@@ -1,18 +1,13 @@
 // These tests measure the printed map in a real browser.
-import json
 import test_tabs { BrowserTab, css, open_tab }
 import ./design { Design, Words }
+import ./driving { load_and_print }
 import ./papers { Hanging, Paper, usual_stock }
 
 with test_tabs
 
 // This is short enough for every paper to hold it.
 const brief = Design { words: Words { word: "An", first: "an", second: "an" }, smallest: 3 }
-
-fn print(tab: BrowserTab, design: Design) {
-  tab.store(:local, "scroll", json.encode(design))
-  tab.set_printing(true)
-}
 
 // The size in points at which the labels are printed, once it's clear that they all have one size.
 fn points(tab: BrowserTab) -> F64 {
@@ -44,7 +39,7 @@ test "the sample's map can be read, as one scroll and as strips on the largest p
     (Design {}, 2 + 3),
     (Design { format: :strips, strips_paper: Paper(690, 1380) }, 2 * (4 + 6 + 1) + (3 + 2 + 1)),
   ] {
-    print(tab, design)
+    load_and_print(tab, design)
     expect tab.count(css(".preview .map text")) == labels and points(tab) >= 6.0
     expect_clear(tab)
   }
@@ -55,7 +50,7 @@ test "a scroll's labels are at least 6 pt and clear of each other, on each usual
   tab = open_tab("/")
   for paper in usual_stock {
     for hanging in [Hanging.upright, Hanging.sideways] {
-      print(tab, Design { ..brief, paper, hanging })
+      load_and_print(tab, Design { ..brief, paper, hanging })
       expect points(tab) >= 6.0
       expect_clear(tab)
     }
@@ -74,7 +69,7 @@ test "so are those of strips, with no headpiece or any usual one" {
   }
 
   for design in designs {
-    print(tab, design)
+    load_and_print(tab, design)
     expect points(tab) >= 6.0
     expect_clear(tab)
   }

@@ -1,21 +1,9 @@
 // These tests read back what her largest size does to the lists, the pictures and the printout.
-import test_tabs { BrowserTab, css, open_tab, role }
-import ./reading { choose_paper, enter, listed, papers_shown }
+import test_tabs { BrowserTab, css, open_tab }
+import ./driving { choose_paper, enter, set_size }
+import ./reading { are_level, captions, measured, papers_shown, sizes_listed }
 
 with test_tabs
-
-fn set_largest(tab: BrowserTab, size: Str) {
-  tab.click("My stall")
-  enter(tab, "Largest size", size)
-}
-
-fn captions(tab: BrowserTab) -> List<Text> { tab.texts(css(".caption div")) }
-
-// Column 3 has the baselines, and column 4 the sizes.
-fn measured(tab: BrowserTab, piece: Str, column: Int) -> List<Text> {
-  tab.click(role(:tab, "Measurements"))
-  tab.texts(css(".measurements [data-piece={piece}] td:nth-child({column})"))
-}
 
 // The syllables that are drawn at each of these scales, and at no other, where 1 is 100 mm.
 fn counts_at(tab: BrowserTab, picture: Str, scales: [Str]) -> List<Int> {
@@ -28,12 +16,13 @@ test "a large paper gets letters of her largest size, until she empties the fiel
   set_time_limit(120s)
   tab = open_tab("/")
   tab.click("69 × 138 cm")
-  set_largest(tab, "150")
+  set_size(tab, "Largest size", "150")
   caption = "69 × 138 cm · word 150 mm · couplet 30 mm · dedication 15 mm"
   scales = ["1.5", "0.3", "0.15"]
   expect captions(tab) == [caption] and papers_shown(tab) == ["690 by 1380"]
   expect counts_at(tab, ".stage", scales) == [1, 14, 7]
-  expect measured(tab, "scroll", 4).join(" ") == "150 {"30 ".repeat(14)}{"15 ".repeat(7)}30 25"
+  expect measured(tab).map(it => it.size).join(" ")
+    == "150 {"30 ".repeat(14)}{"15 ".repeat(7)}30 25"
 
   tab.click("Print")
   tab.click("Print 25 pages")
@@ -43,20 +32,19 @@ test "a large paper gets letters of her largest size, until she empties the fiel
   expect counts_at(tab, ".sheet", scales).all(count => count > 0)
 
   tab.set_printing(false)
-  set_largest(tab, "")
+  set_size(tab, "Largest size", "")
   expect captions(tab) == ["69 × 138 cm · word 272 mm · couplet 54 mm · dedication 28 mm"]
 }
 
 test "the list and its note give the limit, and a paper that's within it doesn't change" {
   set_time_limit(120s)
   tab = open_tab("/")
-  tab.click(role(:tab, "Measurements"))
-  before = tab.texts(css(".measurements td"))
-  set_largest(tab, "150")
-  expect ["45 × 120 cm", "69 × 138 cm", "35 × 100 cm"].map(paper => listed(tab)[paper])
+  before = measured(tab)
+  set_size(tab, "Largest size", "150")
+  expect ["45 × 120 cm", "69 × 138 cm", "35 × 100 cm"].map(paper => sizes_listed(tab)[paper])
     == ["15–150 mm", "15–150 mm", "13–125 mm"]
   expect captions(tab)[0].starts_with("30 × 60 cm · word 103 mm")
-  expect tab.texts(css(".measurements td")) == before
+  expect measured(tab) == before
   expect tab.is_visible(
     "Each of these keeps your margins, and needs no letters under 10 mm or over 150 mm."
   )
@@ -66,9 +54,11 @@ test "the best fit follows the new layouts, and each paper hangs as it did" {
   tab = open_tab("/")
   for field in ["First line", "Second line", "Dedication"] { tab.type(field, "") }
   expect captions(tab) == ["40 × 40 cm · word 147 mm"]
-  set_largest(tab, "100")
+  set_size(tab, "Largest size", "100")
   expect captions(tab) == ["20 × 30 cm · word 60 mm"]
-  for paper in ["40 × 40 cm", "60 × 40 cm", "30 × 60 cm"] { expect listed(tab)[paper] == "100 mm" }
+  for paper in ["40 × 40 cm", "60 × 40 cm", "30 × 60 cm"] {
+    expect sizes_listed(tab)[paper] == "100 mm"
+  }
 }
 
 test "with no main word, it's the couplet that comes down to the limit" {
@@ -76,7 +66,7 @@ test "with no main word, it's the couplet that comes down to the limit" {
   tab.type("Main word", "")
   tab.click("69 × 138 cm")
   expect captions(tab) == ["69 × 138 cm · couplet 84 mm · dedication 43 mm"]
-  set_largest(tab, "60")
+  set_size(tab, "Largest size", "60")
   expect captions(tab) == ["69 × 138 cm · couplet 60 mm · dedication 31 mm"]
 }
 
@@ -86,7 +76,7 @@ test "the strips and the headpiece come down to the limit too" {
   tab.click("Layout")
   tab.click("Pair of strips")
   choose_paper(tab, "strips", "69 × 138 cm")
-  set_largest(tab, "80")
+  set_size(tab, "Largest size", "80")
   expect captions(tab) == [
     "First strip, 69 × 138 cm · couplet 80 mm · dedication 20 mm",
     "Second strip, 69 × 138 cm · couplet 80 mm · dedication 20 mm",
@@ -94,8 +84,8 @@ test "the strips and the headpiece come down to the limit too" {
   ]
 
   expect counts_at(tab, ".stage", ["0.8", "0.2"]) == [14 + 1, 7]
-  expect measured(tab, "first_strip", 3)[..7] == measured(tab, "second_strip", 3)[..7]
-  expect listed(tab, purpose: "strips")["35 × 100 cm"] == "15–61 mm"
+  expect are_level(tab, 7)
+  expect sizes_listed(tab, purpose: "strips")["35 × 100 cm"] == "15–61 mm"
 }
 
 test "when the limit takes away some of the word's emphasis, Layout says so" {
@@ -104,7 +94,7 @@ test "when the limit takes away some of the word's emphasis, Layout says so" {
     ("50", "The main word is about 5 times the size of the couplet."),
     ("49", "Your largest size keeps the main word under 5 times the size of the couplet."),
   ] {
-    set_largest(tab, largest)
+    set_size(tab, "Largest size", largest)
     expect captions(tab)[0].ends_with("word {largest} mm · couplet 10 mm · dedication 10 mm")
     tab.click("Layout")
     expect tab.is_visible(note)
@@ -113,7 +103,7 @@ test "when the limit takes away some of the word's emphasis, Layout says so" {
 
 test "the sketches of the arrangements aren't to scale, so the limit doesn't blank them" {
   tab = open_tab("/")
-  set_largest(tab, "5")
+  set_size(tab, "Largest size", "5")
   enter(tab, "Smallest size", "3")
   tab.click("Layout")
   expect tab.count(css(".tiles .scroll")) == 3

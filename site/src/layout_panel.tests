@@ -1,15 +1,12 @@
 // These tests measure what a real browser draws.
-import test_tabs { BoundingBox, BrowserTab, css, open_tab }
+import test_tabs { BoundingBox, css, open_tab }
+import ./driving { turn }
 import ./reading { drawn }
 
 with test_tabs
 
-fn turn(tab: BrowserTab, part: Str, direction: Direction) {
-  tab.click(css("[aria-label='{part}'] button", text: direction.label))
-}
-
 fn middle(box: BoundingBox) -> F64 { box.x + box.width / 2.0 }
-fn is_near(a: F64, b: F64) -> Bool { (a - b).abs() < 1.0 }
+fn is_within_a_pixel(a: F64, b: F64) -> Bool { (a - b).abs() < 1.0 }
 
 test "in every arrangement the couplet's ink lines up, though one line is short" {
   set_time_limit(120s)
@@ -22,14 +19,16 @@ test "in every arrangement the couplet's ink lines up, though one line is short"
   tab.click("Layout")
   for arrangement in Arrangement.all {
     tab.click(arrangement.label)
-    turn(tab, "Couplet", :across)
+    turn(tab, "Couplet", "Across")
     rows = tab.bounding_boxes(css(".stage .ink"))
-    expect is_near(middle(rows[1]), middle(rows[4])) and is_near(middle(rows[2]), middle(rows[5]))
+    expect is_within_a_pixel(middle(rows[1]), middle(rows[4]))
+      and is_within_a_pixel(middle(rows[2]), middle(rows[5]))
     expect rows[1].x < rows[2].x and rows[1].y < rows[4].y
 
-    turn(tab, "Couplet", :downward)
+    turn(tab, "Couplet", "Downward")
     columns = tab.bounding_boxes(css(".stage .ink"))
-    expect is_near(columns[1].y, columns[4].y) and is_near(columns[2].y, columns[5].y)
+    expect is_within_a_pixel(columns[1].y, columns[4].y)
+      and is_within_a_pixel(columns[2].y, columns[5].y)
     expect columns[1].y < columns[2].y and columns[1].x < columns[4].x
     expect drawn(tab) == "Phúc | an | mamma | nam | mamma | an"
   }
@@ -39,14 +38,14 @@ test "each direction turns its own part" {
   tab = open_tab("/")
   for field in ["Main word", "First line", "Second line", "Dedication"] { tab.type(field, "an an") }
   tab.click("Layout")
-  turn(tab, "Main word", :downward)
+  turn(tab, "Main word", "Downward")
   before = tab.bounding_boxes(css(".stage .ink"))
-  expect is_near(before[0].x, before[1].x) and is_near(before[6].y, before[7].y)
+  expect is_within_a_pixel(before[0].x, before[1].x) and is_within_a_pixel(before[6].y, before[7].y)
 
-  turn(tab, "Dedication", :downward)
+  turn(tab, "Dedication", "Downward")
   tab.click("Start from the right, in the old way")
   after = tab.bounding_boxes(css(".stage .ink"))
-  expect is_near(after[6].x, after[7].x) and after[6].x < after[4].x < after[2].x
+  expect is_within_a_pixel(after[6].x, after[7].x) and after[6].x < after[4].x < after[2].x
 }
 
 test "the emphasis is how much larger the main word is drawn" {
@@ -63,7 +62,7 @@ test "the settings that strips don't use are hidden, and keep their values" {
   tab = open_tab("/")
   tab.click("Layout")
   tab.click("Beside")
-  turn(tab, "Couplet", :across)
+  turn(tab, "Couplet", "Across")
   tab.type("Emphasis", "3")
   before = tab.screen()
   tab.click("Pair of strips")

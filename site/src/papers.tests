@@ -1,11 +1,9 @@
 import ./arrangement { Style }
-import ./samples { drawn_case, plain }
-
-const margins = Margins { top: 50, bottom: 40, sides: 30 }
+import ./samples { drawn_case, plain, usual_margins }
 
 fn offered(smallest: Size, hanging: Hanging) -> List<(Int, Int, Int)> {
   script = Script { word: plain("Phúc"), smallest }
-  found = suggest(script, margins, [Paper(200, 300), Paper(400, 400)], hanging)
+  found = suggest(script, usual_margins, [Paper(200, 300), Paper(400, 400)], hanging)
   found.map(it => (it.layout.paper.width, it.layout.paper.height, it.fill))
 }
 
@@ -25,14 +23,14 @@ test "a paper is dropped as soon as the brush is too large for it" {
 }
 
 test "the best fit is the smallest paper that's nearly as full as any" {
-  found = suggest(Script { word: plain("An"), smallest: 10 }, margins, usual_stock, :either)
+  found = suggest(Script { word: plain("An"), smallest: 10 }, usual_margins, usual_stock, :either)
   var three = found[..3].reversed()
   (three[0].fill, three[1].fill, three[2].fill) = (95, 85, 84)
   expect best_fit(three) == Paper(300, 400) and best_fit([]) is none
 }
 
 fn hung(script: Script, paper: Paper) -> List<(Int, Int)> {
-  suggest(script, margins, [paper], :either).map(it => (it.layout.paper.width, it.fill))
+  suggest(script, usual_margins, [paper], :either).map(it => (it.layout.paper.width, it.fill))
 }
 
 // At 40 mm the word is 40 by 102. That would fill 15% of the paper sideways, and fills 13% upright.
@@ -62,7 +60,7 @@ test "a paper isn't turned for a dedication that fits with longer lines the way 
 }
 
 fn hang(script: Script, paper: Paper, hanging: Hanging) -> Suggestion? {
-  copy suggest(script, margins, [paper], hanging).first()
+  copy suggest(script, usual_margins, [paper], hanging).first()
 }
 
 fn tallest_and_fill(script: Script, paper: Paper, hanging: Hanging) -> (Int, Int)? {

@@ -1,7 +1,8 @@
-import test_tabs { BrowserTab, css, open_tab, role }
+import test_tabs { css, open_tab, role }
 import ./design { Design, Words }
+import ./driving { choose_paper, enter, open_with, open_with_word }
 import ./papers { Paper }
-import ./reading { choose_paper, enter, open_with, open_with_word, paper_shown, papers_shown }
+import ./reading { captions, pages_printed, paper_shown, papers_listed, papers_shown }
 
 with test_tabs
 
@@ -56,28 +57,17 @@ test "with no words, the page asks for one" {
 
 const pair = Design { format: :strips }
 
-fn listed(tab: BrowserTab, purpose: Str) -> List<Text> {
-  tab.texts(css("[aria-label='For the {purpose}'] .row-link"))
-}
-
-fn sheets_printed(tab: BrowserTab) -> Int {
-  tab.set_printing(true)
-  count = tab.count(css(".page"))
-  tab.set_printing(false)
-  count
-}
-
 test "the headpiece's best fit keeps up with the strips' letters, and a smaller one can be chosen" {
   tab = open_with(pair)
   tab.type("Dedication", "")
   for seal in ["Opening seal", "Name seal"] { tab.click(role(:checkbox, seal)) }
   tab.click("My stall")
   enter(tab, "Smallest size", "60")
-  expect listed(tab, "strips") == ["35 × 100 cm", "45 × 120 cm", "69 × 138 cm"]
+  expect papers_listed(tab, purpose: "strips") == ["35 × 100 cm", "45 × 120 cm", "69 × 138 cm"]
   choose_paper(tab, "strips", "35 × 100 cm")
-  expect tab.texts(css(".caption div"))[2] == "Headpiece, 30 × 20 cm · word 88 mm"
+  expect captions(tab)[2] == "Headpiece, 30 × 20 cm · word 88 mm"
   choose_paper(tab, "strips", "69 × 138 cm")
-  expect tab.texts(css(".caption div"))[1..]
+  expect captions(tab)[1..]
     == ["Second strip, 69 × 138 cm · couplet 108 mm", "Headpiece, 40 × 30 cm · word 147 mm"]
   choose_paper(tab, "headpiece", "30 × 20 cm")
   expect papers_shown(tab) == ["690 by 1380", "690 by 1380", "300 by 200"]
@@ -110,10 +100,10 @@ test "strips with no paper aren't printed, until the size that's offered is cut"
   ] {
     tab = open_with(Design { ..pair, words, smallest, stock: [Paper(200, 300)] })
     expect tab.texts(css(".apology h2")) == ["The strips have no paper"]
-    expect tab.is_disabled("Print") and sheets_printed(tab) == 0
+    expect tab.is_disabled("Print") and pages_printed(tab) == 0
     tab.click("Cut two strips of {cut}")
-    expect listed(tab, "strips") == [cut] and papers_shown(tab).size == 3
-    expect tab.is_enabled("Print") and sheets_printed(tab) == pages
+    expect papers_listed(tab, purpose: "strips") == [cut] and papers_shown(tab).size == 3
+    expect tab.is_enabled("Print") and pages_printed(tab) == pages
     tab.close()
   }
 }
@@ -123,7 +113,7 @@ test "a headpiece with no paper stops the strips from printing too, and has its 
   tab = open_with(Design { ..pair, stock: [Paper(250, 700)], hanging: :upright })
   tab.type("Main word", "khang ".repeat(8))
   expect tab.texts(css(".apology h2")) == ["The headpiece has no paper"]
-  expect tab.is_disabled("Print") and sheets_printed(tab) == 0
+  expect tab.is_disabled("Print") and pages_printed(tab) == 0
   tab.click("Cut a sheet of 11 × 32 cm")
   expect papers_shown(tab) == ["250 by 700", "250 by 700", "320 by 110"]
   tab.click("My stall")

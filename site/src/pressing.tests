@@ -3,6 +3,7 @@
 import json
 import test_tabs { BrowserTab, css, open_blank_tab, open_tab, wait }
 import ./design { Design, Format }
+import ./driving { load }
 import ./offer { least_for, size_to_cut }
 import ./papers { Paper }
 import ./proposal { Proposal }
@@ -51,7 +52,7 @@ test "a paper that's pressed straight after typing a number is chosen, and the n
       tab.click("My stall")
     }
 
-    tab.store(:local, "scroll", json.encode(Design {}))
+    load(tab, Design {})
     tab.close()
   }
 }
@@ -65,7 +66,7 @@ test "if the number rules out the paper that's pressed, the page says so and sho
 }
 
 fn start_typing(tab: BrowserTab, design: Design, smallest: Str) {
-  tab.store(:local, "scroll", json.encode(design))
+  load(tab, design)
   tab.click("Words")
   tab.click("My stall")
   tab.type("Smallest size", smallest)
@@ -116,7 +117,7 @@ test "if another tab moves the list during a press, no other paper is chosen" {
   tab = open_tab("/")
   tab.resize(1400, 900)
   press(tab, "30 × 60 cm")
-  tab.store(:local, "scroll", json.encode(Design { smallest: 12 }))
+  load(tab, Design { smallest: 12 })
   tab.pointer_up()
   expect (saved_in(tab).paper else Paper(300, 600)) == Paper(300, 600)
 }

@@ -1,9 +1,9 @@
-import json
 import test_tabs { BrowserTab, css, open_tab }
 import ./arrangement { Style }
 import ./design { Design, Format, Words }
+import ./driving { choose_paper, enter, load_and_print, open_with_word }
 import ./papers { Paper }
-import ./reading { choose_paper, drawn, enter, open_with_word }
+import ./reading { drawn }
 
 with test_tabs
 
@@ -147,11 +147,11 @@ fn long_words() -> List<Words> {
   })
 }
 
-fn print_words(tab: BrowserTab, words: Words, format: Format = :scroll) {
+// Her brush is so fine, and one paper so large, that it holds any of those words.
+fn with_room_for(words: Words, format: Format = :scroll) -> Design {
   var design = Design { words, format, style: Style { emphasis: 2 }, smallest: 3 }
   design.add_paper(Paper(800, 1400))
-  tab.store(:local, "scroll", json.encode(design))
-  tab.set_printing(true)
+  design
 }
 
 // A browser shrinks the whole printout, guides and all, to fit its widest page.
@@ -160,7 +160,7 @@ test "whatever the words, the printout is no wider than A4 inside its margins" {
   tab = open_tab("/")
   tab.resize((210 - 2 * 9) * 960 / 254, 900)
   for words in long_words() {
-    print_words(tab, words)
+    load_and_print(tab, with_room_for(words))
     expect tab.count(css(".preview")) == 1 and tab.count(css(".sheet")) > 0
     expect not tab.overflows_horizontally(css("html"))
   }
@@ -169,7 +169,8 @@ test "whatever the words, the printout is no wider than A4 inside its margins" {
 test "a dedication of many lines leaves room for the scroll, and stays off the first sheet" {
   set_time_limit(120s)
   tab = open_tab("/")
-  print_words(tab, Words { word: "Phúc", dedication: "Kính tặng ông bà\n".repeat(45) })
+  words = Words { word: "Phúc", dedication: "Kính tặng ông bà\n".repeat(45) }
+  load_and_print(tab, with_room_for(words))
   caption = tab.bounding_box(css(".preview small"))
   expect caption.y + caption.height <= tab.bounding_boxes(css(".sheet"))[0].y
   expect tab.bounding_box(css(".preview .scroll")).height > 300.0
@@ -179,7 +180,7 @@ test "whatever the words, the preview's page has the scroll, the caption, the wa
   set_time_limit(5m)
   tab = open_tab("/")
   for words in long_words() {
-    print_words(tab, words)
+    load_and_print(tab, with_room_for(words))
     page = tab.bounding_box(css(".preview"))
     expect millimetres(page.height) == "255"
     expect tab.bounding_box(css(".preview .scroll")).height > page.height / 4.0
@@ -257,11 +258,8 @@ test "whatever the words, a pair's preview stays on one page, and nothing is wid
   for part in ["an ", "an,", "_"] {
     long = "Ẩn{part.repeat(60)}"
     dedication = "Kính tặng\n".repeat(20)
-    print_words(
-      tab,
-      Words { word: long, first: long, second: "{long} an", dedication },
-      format: :strips,
-    )
+    words = Words { word: long, first: long, second: "{long} an", dedication }
+    load_and_print(tab, with_room_for(words, format: :strips))
     page = tab.bounding_box(css(".preview"))
     expect tab.count(css(".preview small")) == 3 and not tab.overflows_horizontally(css("html"))
     expect tab.bounding_box(css(".preview .scroll")).height > page.height / 4.0

@@ -1,6 +1,6 @@
-// Helpers with which page tests read a drawing back.
+// Helpers with which page tests read the page back. Those that work it are in driving.tests.
 import json
-import test_tabs { BrowserTab, css, open_tab, role }
+import test_tabs { BrowserTab, css, role }
 import ./design { Design }
 
 pub fn drawn(tab: BrowserTab, picture: Str = ".stage") -> Text {
@@ -16,58 +16,16 @@ pub fn paper_shown(tab: BrowserTab, picture: Str = ".stage") -> Text {
   "{tab.attribute(paper, "width") else "?"} by {tab.attribute(paper, "height") else "?"}"
 }
 
-// Opens the page with nothing on the scroll but this word.
-pub fn open_with_word(word: Str) -> BrowserTab {
-  tab = open_tab("/")
-  tab.type("Main word", word)
-  for field in ["First line", "Second line", "Dedication"] { tab.type(field, "") }
-  for seal in ["Opening seal", "Name seal"] { tab.click(role(:checkbox, seal)) }
-  tab
-}
-
-pub fn open_with(design: Design) -> BrowserTab {
-  tab = open_tab("/")
-  tab.store(:local, "scroll", json.encode(design))
-  tab
-}
-
 pub fn saved_in(tab: BrowserTab) -> Design {
   json.decode<Design>(tab.stored(:local, "scroll") else "")
 }
 
-pub fn enter(tab: BrowserTab, field: Str, text: Str) {
-  tab.type(field, text)
-  tab.press("enter")
-}
-
-pub fn open_with_phrase(phrase: Str, dedication: Str) -> BrowserTab {
-  tab = open_tab("/")
-  tab.click("Browse New Year words")
-  tab.click(css(".phrases [aria-label^='{phrase}:']"))
-  tab.type("Dedication", dedication)
-  tab.click("Layout")
-  tab
-}
-
-pub fn turn(tab: BrowserTab, part: Str, direction: Str) {
-  tab.click(css("[role=group][aria-label='{part}'] button", text: direction))
-}
-
-pub fn set_size(tab: BrowserTab, field: Str, size: Str) {
-  tab.click("My stall")
-  enter(tab, field, size)
-}
-
 // Each paper in a list, with the sizes of its letters.
-pub fn listed(tab: BrowserTab, purpose: Str = "scroll") -> Map<Text, Text> {
+pub fn sizes_listed(tab: BrowserTab, purpose: Str = "scroll") -> Map<Text, Text> {
   cells = tab.texts(css("[aria-label='For the {purpose}'] tbody td"))
   var sizes = Map<Text, Text>()
   for at in 0..cells.size by 3 { sizes[cells[at]] = cells[at + 1] }
   sizes
-}
-
-pub fn choose_paper(tab: BrowserTab, purpose: Str, size: Str) {
-  tab.click(css("[aria-label='For the {purpose}'] .row-link", text: size))
 }
 
 // The papers of the first strip, the second and the headpiece, or of those that are shown.
@@ -75,4 +33,45 @@ pub fn papers_shown(tab: BrowserTab) -> List<Text> {
   List.filled_by(tab.count(css(".stage .paper")), i => {
     paper_shown(tab, picture: ".stage [data-piece]:nth-child({i + 1})")
   })
+}
+
+pub fn papers_listed(tab: BrowserTab, purpose: Str = "scroll") -> List<Text> {
+  tab.texts(css("[aria-label='For the {purpose}'] .row-link"))
+}
+
+// The size of the tallest letters that are listed for a paper. This is 0 if it isn't listed.
+pub fn tallest_on(tab: BrowserTab, paper: Str, purpose: Str = "scroll") -> Int {
+  sizes = sizes_listed(tab, purpose: purpose).get(paper) else return 0
+  sizes.split_text("–").list().last()?.strip_suffix(" mm")?.to_int() else panic("it's a size")
+}
+
+pub fn fill_on(tab: BrowserTab, paper: Str) -> Text? {
+  cells = tab.texts(css(".papers tbody td"))
+  cells[(try cells.find(paper)) + 2]
+}
+
+pub fn captions(tab: BrowserTab) -> List<Text> { tab.texts(css(".caption div")) }
+
+pub data Measured { name: Text, centre: Text, baseline: Text, size: Text }
+
+// Opens Measurements, and reads one piece's table.
+pub fn measured(tab: BrowserTab, piece: Str = "scroll") -> List<Measured> {
+  tab.click(role(:tab, "Measurements"))
+  tab.texts(css(".measurements [data-piece={piece}] td"))
+    .chunks(4)
+    .map(row => Measured { name: row[0], centre: row[1], baseline: row[2], size: row[3] })
+}
+
+pub fn pages_printed(tab: BrowserTab) -> Int {
+  tab.set_printing(true)
+  count = tab.count(css(".page"))
+  tab.set_printing(false)
+  count
+}
+
+// Whether the first positions have the same baseline and size on both strips.
+pub fn are_level(tab: BrowserTab, positions: Int) -> Bool {
+  (first, second) = (measured(tab, piece: "first_strip"), measured(tab, piece: "second_strip"))
+  first[..positions].map(it => (it.baseline, it.size))
+    == second[..positions].map(it => (it.baseline, it.size))
 }

@@ -3,8 +3,12 @@ import ./arrangement { Style }
 import ./block { Syllable }
 import ./brush
 import ./geometry { Extent }
+import ./layout { Margins }
 import ./script { Script, Seals }
 import ./syllables
+
+// These are written out, since the tests' answers were worked out by hand from them.
+pub const usual_margins = Margins { top: 50, bottom: 40, sides: 30 }
 
 // Syllables whose letters are each half a capital wide, so that tests can work sizes out by hand.
 pub fn plain(text: Str) -> List<Syllable> {

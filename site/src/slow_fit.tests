@@ -3,14 +3,12 @@
 import ./arrangement { Spacing, Style, arrange, arrange_signature }
 import ./block { Block }
 import ./geometry { Extent, Length, join }
-import ./layout { Margins, fit }
+import ./layout { fit }
 import ./lines { Hand }
 import ./paragraph
-import ./samples { drawn_case }
+import ./samples { drawn_case, usual_margins }
 import ./script { Passages, Script }
 import ./strips { first_strip, fit_strips, second_strip }
-
-const margins = Margins { top: 50, bottom: 40, sides: 30 }
 
 // A scroll or one strip at one size, with all but its dedication written.
 data Trial { script: Script, is_strip: Bool, passages: Passages, unit: Length, small: Length }
@@ -49,7 +47,7 @@ fn Trial.content(self, dedication: Extent) -> Extent {
 }
 
 fn Trial.fits(self, dedication: Extent, paper: Extent) -> Bool {
-  paper.holds(margins.around(@content(dedication)))
+  paper.holds(usual_margins.around(@content(dedication)))
 }
 
 fn Trial.usual_limit(self) -> Int {
@@ -119,7 +117,7 @@ test "a scroll gets the largest size that fits, with lines no longer than it nee
 ) {
   set_time_limit(5m)
   (script, paper) = drawn_case(seed, style)
-  found = fit(script, margins, paper)?.passages
+  found = fit(script, usual_margins, paper)?.passages
   for size in reverse word_sizes(script, paper) {
     trial = scroll_at(script, size)
     dedication = trial.fitted(paper) else continue
@@ -145,7 +143,7 @@ test "strips get the largest size that fits, each with columns no longer than it
   set_time_limit(5m)
   (script, paper) = drawn_case(seed, style)
   if not script.has_couplet() { return }
-  found = fit_strips(script, margins, paper)
+  found = fit_strips(script, usual_margins, paper)
   shares = [first_strip(script), second_strip(script)]
   sizes = List.filled_by((script.largest else paper.height) + 1, it => it)[script.smallest..]
   for size in reverse sizes {
@@ -168,10 +166,10 @@ test "strips get the largest size that fits, each with columns no longer than it
 }
 
 // The rest are about what she'd notice, and don't go by the rule. Each size is 0 if it's too small.
-fn tallest_on(paper: Extent, script: Script) -> (Int, Int) {
-  scroll = fit(script, margins, paper)?.cells()[0].size else 0
+fn tallest_letters(paper: Extent, script: Script) -> (Int, Int) {
+  scroll = fit(script, usual_margins, paper)?.cells()[0].size else 0
   if not script.has_couplet() { return (scroll, 0) }
-  (scroll, fit_strips(script, margins, paper)?.first.cells()[0].size else 0)
+  (scroll, fit_strips(script, usual_margins, paper)?.first.cells()[0].size else 0)
 }
 
 test "a paper that's at least as wide and as tall never gets smaller letters" (
@@ -180,10 +178,10 @@ test "a paper that's at least as wide and as tall never gets smaller letters" (
 ) {
   set_time_limit(5m)
   var (script, paper) = drawn_case(seed, style)
-  var before = tallest_on(paper, script)
+  var before = tallest_letters(paper, script)
   for step in 0..20 {
     if step % 2 == 0 { paper.width += 1 + step } else { paper.height += 1 + step }
-    after = tallest_on(paper, script)
+    after = tallest_letters(paper, script)
     expect after.0 >= before.0 and after.1 >= before.1
     before = after
   }
@@ -195,7 +193,7 @@ test "no paper is gained by a larger smallest size or by more words, or lost to 
 ) {
   set_time_limit(5m)
   (script, paper) = drawn_case(seed, style)
-  (scroll, strips) = tallest_on(paper, script)
+  (scroll, strips) = tallest_letters(paper, script)
   var longer = copy script
   longer.dedication[0].extend(script.dedication[0])
   for harder in [
@@ -204,13 +202,13 @@ test "no paper is gained by a larger smallest size or by more words, or lost to 
     Script { ..script, largest: none },
     longer,
   ] {
-    (harder_scroll, harder_strips) = tallest_on(paper, harder)
+    (harder_scroll, harder_strips) = tallest_letters(paper, harder)
     expect (scroll > 0 or harder_scroll == 0) and (strips > 0 or harder_strips == 0)
   }
 }
 
 test "a strip isn't refused if columns of 7 and 5 fit it, where 6 and 6 are too wide" {
   (script, paper) = drawn_case(13168438064297661304, Style {})
-  cells = fit_strips(script, margins, paper)?.second.passages.dedication.cells else []
+  cells = fit_strips(script, usual_margins, paper)?.second.passages.dedication.cells else []
   expect cells.size == 12 and cells.count(it => it.area.x == cells[0].area.x) != 6
 }

@@ -1,6 +1,6 @@
 import test_tabs { BoundingBox, css, open_tab, role }
 import ./arrangement { Arrangement }
-import ./reading { enter, open_with_word }
+import ./driving { enter, open_with_word }
 
 with test_tabs
 

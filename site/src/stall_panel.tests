@@ -1,5 +1,6 @@
 import test_tabs { BrowserTab, css, open_tab, role }
-import ./reading { enter, open_with_word, paper_shown }
+import ./driving { enter, open_with_word }
+import ./reading { paper_shown }
 
 with test_tabs
 

@@ -1,6 +1,5 @@
-import ./samples { plain }
+import ./samples { plain, usual_margins }
 
-const usual = Margins { top: 50, bottom: 40, sides: 30 }
 const strip = Extent { width: 250, height: 700 }
 
 const seals = Seals {
@@ -22,7 +21,7 @@ fn couplet(dedication: [Str], is_from_right: Bool = false) -> Script {
 }
 
 fn fitted(script: Script, paper: Extent = strip) -> Strips {
-  fit_strips(script, usual, paper) else panic("it fits")
+  fit_strips(script, usual_margins, paper) else panic("it fits")
 }
 
 fn places(layout: Layout) -> List<Text> {
@@ -70,22 +69,37 @@ test "the shorter line's empty positions are outlined, unless it has no syllable
 
 test "a long dedication, which is too wide beside small letters, fits beside large ones" {
   script = Script { ..couplet(["khang ".repeat(26)]), first: plain("an ".repeat(7)) }
-  expect not strip.holds(strip_needed(script, usual, script.smallest))
+  expect not strip.holds(strip_needed(script, usual_margins, script.smallest))
   cells = fitted(script).second.passages.dedication.cells
   expect cells.size == 26 and cells.all(it => it.area.x == cells[0].area.x)
+}
+
+// Compares the search with trying every size that she can write.
+fn expect_largest_that_fits(script: Script, paper: Extent) {
+  var expected: Length? = none
+  for size in script.smallest..=(script.largest else paper.height) {
+    if write_for(script, usual_margins, paper, size) is not none { expected = size }
+  }
+
+  expect fit_strips(script, usual_margins, paper).map(it => it.first.cells()[0].size) == expected
 }
 
 test "no size that fits is passed over" (positions: u8, letters: u8, words: u8, width: u8) {
   set_time_limit(120s)
   line = plain("{"a".repeat(1 + letters % 7)} ".repeat(1 + positions % 12))
   script = Script { ..couplet(["mẹ", "khang ".repeat(words % 40)]), first: line, second: line }
-  paper = Extent { width: 150 + Int(width), height: 400 }
-  var largest: Length? = none
-  for size in 10..=400 {
-    if write_for(script, usual, paper, size) is not none { largest = size }
+  expect_largest_that_fits(script, Extent { width: 150 + Int(width), height: 400 })
+}
+
+test "no size that fits within her limit is passed over" (words: u8, width: u8, limit: u8) {
+  set_time_limit(120s)
+  script = Script {
+    ..couplet(["khang ".repeat(words % 40)]),
+    first: plain("an ".repeat(7)),
+    largest: Int(limit % 60),
   }
 
-  expect fit_strips(script, usual, paper).map(it => it.first.cells()[0].size) == largest
+  expect_largest_that_fits(script, Extent { width: 150 + Int(width), height: 700 })
 }
 
 // "khang" is 125 wide at 50 mm. Two cells of 60, with a gap of 7, leave 241 mm above them.
@@ -95,29 +109,11 @@ test "both lines come down to her largest size, and stay in the middle of their 
   expect places(strips.first) == ["an 50 at 62,291", "khang 50 at 62,358"]
   expect places(strips.second) == ["như 50 at 62,291", "ý 50 at 62,358"]
   expect fitted(Script { ..bare, largest: 76 }) == fitted(bare)
-  expect fit_strips(Script { ..bare, largest: 9 }, usual, strip) is none
+  expect fit_strips(Script { ..bare, largest: 9 }, usual_margins, strip) is none
 }
 
 test "beside letters that her limit keeps small, a dedication's column runs on past the line" {
   script = Script { ..couplet(["khang ".repeat(26)]), first: plain("an ".repeat(7)) }
   cells = fitted(Script { ..script, largest: 10 }).second.passages.dedication.cells
   expect cells.all(it => it.size == 10) and Set.of(cells.map(it => it.area.x)).size == 2
-}
-
-test "no size that fits within her limit is passed over" (words: u8, width: u8, limit: u8) {
-  set_time_limit(120s)
-  largest = Int(limit % 60)
-  script = Script {
-    ..couplet(["khang ".repeat(words % 40)]),
-    first: plain("an ".repeat(7)),
-    largest,
-  }
-
-  paper = Extent { width: 150 + Int(width), height: 700 }
-  var expected: Length? = none
-  for size in 10..=largest {
-    if write_for(script, usual, paper, size) is not none { expected = size }
-  }
-
-  expect fit_strips(script, usual, paper).map(it => it.first.cells()[0].size) == expected
 }

@@ -1,8 +1,9 @@
 // These tests read back how a pair of strips is shown.
-import test_tabs { BoundingBox, BrowserTab, css, role }
+import test_tabs { BoundingBox, BrowserTab, css }
 import ./design { Design }
+import ./driving { open_with }
 import ./papers { Paper }
-import ./reading { drawn, open_with }
+import ./reading { Measured, are_level, captions, drawn, measured }
 
 with test_tabs
 
@@ -27,19 +28,7 @@ fn named(tab: BrowserTab, piece: Str, name: Str) -> BoundingBox {
 
 fn is_left_of(a: BoundingBox, b: BoundingBox) -> Bool { a.x + a.width < b.x }
 fn is_over(a: BoundingBox, b: BoundingBox) -> Bool { a.y + a.height < b.y }
-fn is_near(a: F64, b: F64) -> Bool { (a - b).abs() < 0.1 }
-
-// Each row has a mark's name, centre, baseline and size.
-fn measured(tab: BrowserTab, piece: Str) -> List<List<Text>> {
-  tab.click(role(:tab, "Measurements"))
-  cells = tab.texts(css("{piece} td"))
-  List.filled_by(cells.size / 4, row => cells[4 * row..4 * row + 4])
-}
-
-fn are_level(tab: BrowserTab, positions: Int) -> Bool {
-  (one, other) = (measured(tab, first), measured(tab, second))
-  one[..positions].map(it => (it[2], it[3])) == other[..positions].map(it => (it[2], it[3]))
-}
+fn is_within_rounding(a: F64, b: F64) -> Bool { (a - b).abs() < 0.1 }
 
 test "each strip has its line, with its share of the dedication and seals on the outer side" {
   set_time_limit(120s)
@@ -68,7 +57,7 @@ test "the pieces hang to one scale, with the headpiece above and between the str
     tab.set_printing(picture.starts_with(".preview"))
     [left, right, top] = tab.bounding_boxes(css("{picture} .paper")) else panic("it has three")
     expect is_left_of(left, top) and is_left_of(top, right) and is_over(top, left)
-    expect is_near(left.y, right.y) and is_near(left.height, right.height)
+    expect is_within_rounding(left.y, right.y) and is_within_rounding(left.height, right.height)
     expect (top.height / left.height - 400.0 / 700.0).abs() < 0.01
   }
 }
@@ -78,12 +67,13 @@ test "the pieces hang to one scale, with the headpiece above and between the str
 test "Guides and Measurements name each piece, and measure from its own edges" {
   set_time_limit(120s)
   tab = open_with(sample)
-  verse = measured(tab, first)[..7] + measured(tab, second)[..7]
-  expect verse.all(it => it[1] is "124.5" | "125" and it[3] == "39") and are_level(tab, 7)
-  expect measured(tab, head) == [["Phúc", "150", "251", "103"]]
+  verse = measured(tab, piece: "first_strip")[..7] + measured(tab, piece: "second_strip")[..7]
+  expect verse.all(it => it.centre is "124.5" | "125" and it.size == "39") and are_level(tab, 7)
+  expect measured(tab, piece: "headpiece")
+    == [Measured { name: "Phúc", centre: "150", baseline: "251", size: "103" }]
   expect tab.texts(css(".measurements h3"))
     == ["First strip, 25 × 70 cm", "Second strip, 25 × 70 cm", "Headpiece, 30 × 40 cm"]
-  expect tab.texts(css(".caption div"))[1..] == [
+  expect captions(tab)[1..] == [
     "Second strip, 25 × 70 cm · couplet 39 mm · dedication 10 mm",
     "Headpiece, 30 × 40 cm · word 103 mm",
   ]
