@@ -1,20 +1,10 @@
 #!/usr/bin/env node
 // Page tests can't see page breaks, so this prints the preview alone to PDF, and counts its pages.
-import assert from "node:assert/strict";
-import { send, until, withSite } from "./support/browser.mjs";
-
-function click(label) {
-  const button = `[...document.querySelectorAll("button")].find(it => it.innerText.trim() === "${label}")`;
-  return until(`(it => (it?.click(), !!it))(${button})`);
-}
+import { click, expectPages, until, withSite } from "./support/browser.mjs";
 
 async function expectOnePage(pieces) {
   await until(`document.querySelectorAll(".preview .map .paper").length === ${pieces}`);
-  for (const [name, width, height] of [["A4", 210, 297], ["Letter", 215.9, 279.4]]) {
-    const { data } = await send("Page.printToPDF", { paperWidth: width / 25.4, paperHeight: height / 25.4 });
-    const pages = Buffer.from(data, "base64").toString("latin1").match(/\/Type \/Page\b/g);
-    assert.equal(pages.length, 1, `${pieces} pieces on ${name}`);
-  }
+  await expectPages(1, `The preview of ${pieces} pieces`);
 }
 
 await withSite(async () => {

@@ -48,6 +48,20 @@ export async function until(expression) {
   assert.fail(`never true: ${expression}`);
 }
 
+export function click(label) {
+  const button = `[...document.querySelectorAll("button")].find(it => it.innerText.trim() === "${label}")`;
+  return until(`(it => (it?.click(), !!it))(${button})`);
+}
+
+// Prints to PDF on both sizes of printer's paper. `what` names the printout if the count is wrong.
+export async function expectPages(count, what) {
+  for (const [name, width, height] of [["A4", 210, 297], ["Letter", 215.9, 279.4]]) {
+    const { data } = await send("Page.printToPDF", { paperWidth: width / 25.4, paperHeight: height / 25.4 });
+    const pages = Buffer.from(data, "base64").toString("latin1").match(/\/Type \/Page\b/g);
+    assert.equal(pages.length, count, `${what} took ${pages.length} pages of ${name}`);
+  }
+}
+
 // Runs `steps` with the site open, and then stops the browser and the server.
 export async function withSite(steps) {
   try {
