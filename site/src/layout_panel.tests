@@ -87,3 +87,14 @@ test "without a couplet, strips are what one scroll would be, and the page says 
   tab.type("Second line", "an")
   expect tab.count(css(".stage .alert")) == 0 and tab.count(css(".stage .paper")) == 3
 }
+
+// test/paper_colour.mjs reads the colours that are drawn.
+test "the paper's colour is on every piece, and stays for the next visitor" {
+  tab = open_tab("/")
+  for label in ["Layout", "Pair of strips", "Indigo"] { tab.click(label) }
+  expect tab.count(css(".stage .tint-indigo .paper")) == 3
+  tab.click("Next visitor")
+  tab.reload()
+  tab.click("Layout")
+  expect tab.texts(css("[aria-pressed=true]:has(.swatch)")) == ["Indigo"]
+}

@@ -2,7 +2,7 @@ import test_tabs { css, open_tab, role }
 import ./design { Design, Words }
 import ./driving { choose_paper, enter, open_with, open_with_word }
 import ./papers { Paper }
-import ./reading { captions, pages_printed, paper_shown, papers_listed, papers_shown }
+import ./reading { captions, fill_on, pages_printed, paper_shown, papers_listed, papers_shown }
 
 with test_tabs
 
@@ -14,6 +14,20 @@ test "each paper is listed with its letter size and its fill" {
     == ["30 × 20 cm", "99 mm", "65%", "40 × 30 cm", "188 mm", "87%"]
   tab.click("Upright")
   expect tab.texts(css(".papers tbody td"))[..3] == ["20 × 30 cm", "88 mm", "47%"]
+}
+
+test "the list can be sorted by fill either way, and a row then chooses its own paper" {
+  tab = open_tab("/")
+  tab.click("Fill")
+  papers = papers_listed(tab)
+  expect papers.first() == "40 × 40 cm" and fill_on(tab, "40 × 40 cm") == "39%"
+  expect papers.last() == "69 × 138 cm" and fill_on(tab, "69 × 138 cm") == "97%"
+  expect paper_shown(tab) == "300 by 600"
+
+  tab.click("Fill")
+  expect papers_listed(tab)[..2] == ["69 × 138 cm", "30 × 60 cm"]
+  tab.click(css(".papers tbody tr:first-child .row-link"))
+  expect captions(tab) == ["69 × 138 cm · word 272 mm · couplet 54 mm · dedication 28 mm"]
 }
 
 test "a chosen paper is kept, until the best fit is asked for again" {

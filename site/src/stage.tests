@@ -82,3 +82,50 @@ test "the caption and the paper's row give the size of each part" {
     == ["40 × 40 cm · word 100 mm · couplet 20 mm · dedication 12 mm"]
   expect tab.texts(css(".papers tr:has([aria-current]) td"))[..2] == ["40 × 40 cm", "12–100 mm"]
 }
+
+fn needs(size: Str) -> Text {
+  "With your margins and your smallest brush, it needs {size}."
+}
+
+test "a sheet of up to 3 m is offered to cut, and no longer one" {
+  set_time_limit(120s)
+  tab = open_tab("/")
+  tab.type("First line", "khang")
+  tab.paste("First line", " khang".repeat(152))
+  expect tab.is_visible(needs("17.6 × 299.4 cm"))
+  expect tab.texts(css(".apology button")) == ["Cut a sheet of 18 × 300 cm"]
+
+  tab.paste("First line", " khang")
+  expect tab.is_visible(needs("17.6 × 301.2 cm")) and tab.count(css(".apology button")) == 0
+}
+
+test "a sheet that's cut may hang either way, and stays in her stock, in order of size" {
+  set_time_limit(120s)
+  tab = open_tab("/")
+  tab.click("Sideways")
+  tab.type("First line", "khang")
+  tab.paste("First line", " khang".repeat(79))
+  tab.click("Cut a sheet of 18 × 168 cm")
+  expect tab.texts(css("[aria-label='Hang it'] [aria-pressed=true]")) == ["Either way"]
+  expect tab.texts(css(".papers tbody td")) == ["18 × 168 cm", "10–50 mm", "96%"]
+
+  tab.click("Next visitor")
+  tab.reload()
+  tab.click("My stall")
+  stock = tab.texts(css(".stock li"))
+  expect stock.size == 11 and stock[5..8] == ["40 × 60 cm", "18 × 168 cm", "35 × 100 cm"]
+}
+
+test "with no paper left, the page says so, and the sheet that's cut is her only one" {
+  set_time_limit(120s)
+  tab = open_tab("/")
+  tab.click("My stall")
+  for paper in tab.texts(css(".stock li")) { tab.click("Remove {paper}") }
+  expect tab.is_visible("There's no paper left. Add a size below.")
+  expect tab.is_visible("No paper to suggest yet.") and tab.is_disabled("Print")
+  expect tab.is_visible(needs("17.6 × 36.6 cm"))
+
+  tab.click("Cut a sheet of 18 × 37 cm")
+  expect tab.texts(css(".stock li")) == ["18 × 37 cm"]
+  expect tab.texts(css(".papers tbody td")) == ["18 × 37 cm", "10–51 mm", "97%"]
+}
