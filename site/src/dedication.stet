@@ -36,6 +36,8 @@ pub fn Dedication.write(self, limit: Int) -> Block {
   paragraph.write(@typed, @size, @direction, limit, @is_from_right)
 }
 
+pub fn Dedication.write_as_usual(self) -> Block { @write(@usual_limit) }
+
 fn Dedication.hand(self) -> Hand { Hand(@typed.flat_map(it => it), @size, @direction) }
 
 // How much room a syllable takes along its line, and across it.

@@ -24,7 +24,7 @@ pub fn printed_room(pieces: [Piece]) -> Extent {
 const legible_tenths = 22
 
 // Larger labels could touch, since a narrow last column's is only 90 mm from its neighbour's.
-const largest_size = 115
+const max_label_size = 115
 
 // A strip's title is up to this many times as wide as its size.
 const title_length = 8
@@ -44,7 +44,7 @@ fn printed_at(size: Int, pieces: [Piece]) -> Labels {
 // Larger labels need wider borders, which shrink the map, so each size is tried in turn.
 pub fn Labels.in_print(pieces: [Piece]) -> Labels {
   room = printed_room(pieces)
-  for size in 1..largest_size {
+  for size in 1..max_label_size {
     labels = printed_at(size, pieces)
     map = wall.hang(pieces, labels.border, false).extent
     if 10 * size * room.width >= legible_tenths * map.width
@@ -53,5 +53,5 @@ pub fn Labels.in_print(pieces: [Piece]) -> Labels {
     }
   }
 
-  printed_at(largest_size, pieces)
+  printed_at(max_label_size, pieces)
 }

@@ -7,7 +7,9 @@ import ./papers {
   suggest, suggest_strips,
 }
 import ./script { Script }
-import ./strips { has_room_for_strips, headpiece, strip_needed }
+import ./shares { headpiece }
+import ./strip_draft { strip_needed }
+import ./strip_fit { has_room_for_strips }
 
 pub data Offer { key purpose: Purpose, suggestions: List<Suggestion>, shown: Suggestion? }
 

@@ -2,7 +2,8 @@
 import ./geometry { Extent }
 import ./layout { Layout, Margins, fit, least_paper }
 import ./script { Script }
-import ./strips { are_strips_of, fit_strips, has_room_for_strips }
+import ./strip_fit { fit_strips, has_room_for_strips }
+import ./strip_place { are_strips_of }
 
 pub type Side = Int where 50 <= it <= 3000
 

@@ -5,7 +5,8 @@ import ./geometry { Area, Extent }
 import ./layout { Layout, keeps_margins, no_syllable_is_spoiled }
 import ./offer { Offer, offer_headpiece, offer_scroll, offer_strips }
 import ./script { Script }
-import ./strips { are_matched }
+import ./shares
+import ./strip_place { are_matched }
 
 // Only this file can make one, so the page can't pair a design with some other layout.
 pub type Proposal {
@@ -80,9 +81,9 @@ pub data Piece { key role: Role, layout: Layout }
 pub spec fn Role.share_of(self, script: Script) -> Script {
   match self {
     :scroll => script
-    :first_strip => strips.first_strip(script)
-    :second_strip => strips.second_strip(script)
-    :headpiece => strips.headpiece(script)
+    :first_strip => shares.first_strip(script)
+    :second_strip => shares.second_strip(script)
+    :headpiece => shares.headpiece(script)
   }
 }
 
@@ -154,7 +155,7 @@ pub proof fn nothing_is_lost_or_doubled(proposal: Proposal) {
       == piece.role.share_of(script).dedication.flat_map(it => it)
   }
 
-  prove strips.first_strip(script).dedication + strips.second_strip(script).dedication
+  prove shares.first_strip(script).dedication + shares.second_strip(script).dedication
     == script.dedication
   if pieces.size == 1 {
     prove pieces == [pieces[0]]

@@ -8,7 +8,8 @@ import ./lines { Hand }
 import ./paragraph
 import ./samples { drawn_case, usual_margins }
 import ./script { Passages, Script }
-import ./strips { first_strip, fit_strips, second_strip }
+import ./shares { first_strip, second_strip }
+import ./strip_fit { fit_strips }
 
 // A scroll or one strip at one size, with all but its dedication written.
 data Trial { script: Script, is_strip: Bool, passages: Passages, unit: Length, small: Length }

@@ -1,4 +1,8 @@
+import ./arrangement { Style }
+import ./geometry { Area }
+import ./layout { Layout }
 import ./samples { plain, usual_margins }
+import ./script { Seals }
 
 const strip = Extent { width: 250, height: 700 }
 
@@ -78,7 +82,7 @@ test "a long dedication, which is too wide beside small letters, fits beside lar
 fn expect_largest_that_fits(script: Script, paper: Extent) {
   var expected: Length? = none
   for size in script.smallest..=(script.largest else paper.height) {
-    if write_for(script, usual_margins, paper, size) is not none { expected = size }
+    if draft_strips_to_fit(script, usual_margins, paper, size) is not none { expected = size }
   }
 
   expect fit_strips(script, usual_margins, paper).map(it => it.first.cells()[0].size) == expected
