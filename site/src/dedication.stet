@@ -4,6 +4,9 @@ import ./geometry { Direction, Extent, Length }
 import ./lines { Hand, syllable_gap }
 import ./paragraph { length_of, line_gap, wrap_evenly }
 
+// However small the rest is, a dedication's lines may be this many times its letter size.
+pub const dedication_measure = 12
+
 // What may be done to lines that don't fit as they usually wrap. Each case allows those before it.
 pub type Leeway = longer | shorter | uneven
 

@@ -1,5 +1,5 @@
-// Fits a script to a paper, as large as her margins and her brushes allow.
-import ./arrangement { Parts, Plan, Spacing, Style, are_apart_in, are_level, arrange, listed }
+// A layout says where everything goes on one paper, whether that's a scroll or a strip.
+import ./arrangement { Parts, Style, are_apart_in, are_level, listed }
 import ./block { Block, Cell }
 import ./geometry { Area, Direction, Extent, Length }
 import ./script { Passages, Script, is_within_limit }
@@ -78,160 +78,9 @@ pub spec fn Layout.reads_in_order(self, style: Style) -> Bool {
   }
 }
 
-fn plan(script: Script, sizes: Parts<Extent>, word_size: Length, air: Extent) -> Plan {
-  arrange(sizes, script.style, Spacing { unit: script.verse_size(word_size), air })
-}
-
-fn paper_needed(
-  script: Script,
-  margins: Margins,
-  sizes: Parts<Extent>,
-  word_size: Length,
-) -> Extent {
-  margins.around(plan(script, sizes, word_size, Extent {}).extent)
-}
-
-// The paper that the script needs with her smallest brush, and the dedication's usual lines.
-pub fn least_paper(script: Script, margins: Margins) -> Extent {
-  size = script.least_word_size()
-  paper_needed(script, margins, script.write(size).sizes(script.seals), size)
-}
-
-// Centres what's written between the margins, if it fits.
-fn place(
-  script: Script,
-  margins: Margins,
-  paper: Extent,
-  written: Passages,
-  word_size: Length,
-  air: Extent,
-) -> Layout? {
-  proved require written.are_ready(script) and written.keep_to(script.largest)
-  claim (result is not none)
-    == paper.holds(margins.around(plan(script, written.sizes(script.seals), word_size, air).extent))
-  claim if result is some(layout) { layout.paper == paper and layout.holds(script, margins) }
-  claim if result is some(layout) { layout.aligns_couplet(script.style.couplet) }
-  claim if result is some(layout) { layout.reads_in_order(script.style) }
-
-  planned = plan(script, written.sizes(script.seals), word_size, air)
-  needed = margins.around(planned.extent)
-  if not paper.holds(needed) { return none }
-
-  left = margins.sides + (paper.width - needed.width) / 2
-  top = margins.top + (paper.height - needed.height) / 2
-  areas = planned.areas_from(left, top)
-  passages = Passages {
-    word: written.word.moved(areas.word.x, areas.word.y),
-    first: written.first.moved(areas.first.x, areas.first.y),
-    second: written.second.moved(areas.second.x, areas.second.y),
-    dedication: written.dedication.moved(areas.dedication.x, areas.dedication.y),
-  }
-
-  vacancies =
-    vacancies_in(passages.first, passages.second) + vacancies_in(passages.second, passages.first)
-  Layout { paper, content: planned.extent.at(left, top), passages, areas, vacancies }
-}
-
-// Writes the script at this size so that it fits the paper, if it can be done.
-fn write_for(script: Script, margins: Margins, paper: Extent, size: Length) -> Passages? {
-  proved require size >= script.smallest and script.allows(size)
-  claim if result is some(written) {
-    written.are_ready(script)
-      and written.keep_to(script.largest)
-      and paper.holds(paper_needed(script, margins, written.sizes(script.seals), size))
-  }
-
-  // If the usual lines fit, they're kept.
-  claim if paper.holds(
-    paper_needed(script, margins, script.write(size).sizes(script.seals), size)
-  ) {
-    result == script.write(size)
-  }
-
-  usual = script.write(size)
-  sizes = usual.sizes(script.seals)
-  if paper.holds(paper_needed(script, margins, sizes, size)) { return usual }
-  body = Passages { ..usual, dedication: Block.empty() }
-  dedication = try script.dedication_beside(body, size)
-    .rewrap(paper, dedication => paper_needed(script, margins, Parts { ..sizes, dedication }, size))
-
-  Passages { ..body, dedication }
-}
-
-// No size over this fits, however the dedication's lines are broken. With that freedom, larger
-// letters never need less paper, so it can be found by halving.
-fn size_ceiling(script: Script, margins: Margins, paper: Extent) -> Length {
-  proved require script.can_be_written()
-  claim result >= script.least_word_size() and script.allows(result)
-
-  least = script.least_word_size()
-  vast = max(paper.width, paper.height) * script.style.emphasis * 2
-  most = max(least, min(vast, script.word_size_limit() else vast))
-  least + (most - least).partition_point(step => {
-    size = least + step + 1
-    body = script.write_body(size)
-    sizes = body.sizes(script.seals)
-    script.dedication_beside(body, size).might_fit(
-      paper,
-      dedication => paper_needed(script, margins, Parts { ..sizes, dedication }, size),
-    )
-  })
-}
-
-// The dedication wraps differently at each size, so one can fit though a smaller one doesn't.
-fn write_largest(script: Script, margins: Margins, paper: Extent) -> (Length, Passages)? {
-  proved require script.can_be_written()
-  claim if paper.holds(least_paper(script, margins)) { result is not none }
-  claim if result is some((size, written)) {
-    size >= script.smallest
-      and script.allows(size)
-      and write_for(script, margins, paper, size) == written
-  }
-
-  claim every size in script.least_word_size()..=size_ceiling(script, margins, paper) {
-    if script.is_new_size(size) and write_for(script, margins, paper, size) is not none {
-      (result?.0 else -1) >= size
-    }
-  }
-
-  for size in reverse script.least_word_size()..=size_ceiling(script, margins, paper) {
-    if not script.is_new_size(size) { continue }
-    if write_for(script, margins, paper, size) is some(written) { return (size, written) }
-  }
-
-  none
-}
-
 // One side of the paper usually has room left over. Some of it goes into the gaps, but never so
 // much that the parts stop belonging together.
 pub fn air_for(spare: Int, unit: Length) -> Length { min(max(spare, 0) / 4, unit * 3 / 2) }
-
-pub fn fit(script: Script, margins: Margins, paper: Extent) -> Layout? {
-  claim if script.can_be_written() and paper.holds(least_paper(script, margins)) {
-    result is not none
-  }
-
-  claim if not script.can_be_written() { result is none }
-  claim if result is some(layout) { layout.paper == paper and layout.holds(script, margins) }
-  claim if result is some(layout) { layout.aligns_couplet(script.style.couplet) }
-  claim if result is some(layout) { layout.reads_in_order(script.style) }
-
-  if not script.can_be_written() { return none }
-  (size, written) = try write_largest(script, margins, paper)
-  needed = paper_needed(script, margins, written.sizes(script.seals), size)
-  air = Extent {
-    width: air_for(paper.width - needed.width, script.verse_size(size)),
-    height: air_for(paper.height - needed.height, script.verse_size(size)),
-  }
-
-  proof arrangement.air_adds_little(
-    written.sizes(script.seals),
-    script.style,
-    script.verse_size(size),
-    air,
-  )
-  place(script, margins, paper, written, size, air)
-}
 
 // What would spoil a sheet of good paper never happens to any one syllable.
 pub proof fn no_syllable_is_spoiled(layout: Layout, script: Script, margins: Margins) {

@@ -4,9 +4,11 @@ import ./choice { Choice }
 import ./design { Format, Tint }
 import ./desk
 import ./geometry { Direction }
-import ./layout { Margins, fit, least_paper }
-import ./scroll { Sheet }
+import ./layout { Margins }
 import ./script { Script }
+import ./scroll { Sheet }
+import ./scroll_draft { is_emphasis_cut, least_paper }
+import ./scroll_fit { fit_scroll }
 
 // A small picture of the visitor's own words in one arrangement.
 view Sketch(arrangement: Arrangement) {
@@ -17,7 +19,7 @@ view Sketch(arrangement: Arrangement) {
     largest: none,
   }
 
-  live sketch = fit(@script, Margins {}, least_paper(@script, Margins {}))
+  live sketch = fit_scroll(@script, Margins {}, least_paper(@script, Margins {}))
 
   if @sketch is some(layout) {
     <svg
@@ -105,7 +107,7 @@ pub view LayoutPanel() {
         on.input={desk.change(it => it.style.emphasis = value, field: :emphasis)}
       />
       <small>
-        if desk.script.is_emphasis_cut() {
+        if is_emphasis_cut(desk.script) {
           "Your largest size keeps the main word under {@style.emphasis} times the size of the couplet."
         } else {
           "The main word is about {@style.emphasis} times the size of the couplet."

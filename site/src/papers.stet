@@ -1,7 +1,9 @@
 // Suggests which of the stall's papers to write on.
 import ./geometry { Extent }
-import ./layout { Layout, Margins, fit, least_paper }
+import ./layout { Layout, Margins }
 import ./script { Script }
+import ./scroll_draft { least_paper }
+import ./scroll_fit { fit_scroll }
 import ./strip_fit { fit_strips, has_room_for_strips }
 import ./strip_place { are_strips_of }
 
@@ -92,8 +94,8 @@ fn merit(layout: Layout, margins: Margins) -> (Int, Int) {
 
 // Hangs the paper whichever allowed way has more merit, and upright if neither has.
 fn fit_better_way(script: Script, margins: Margins, paper: Paper, hanging: Hanging) -> Layout? {
-  var best = if hanging == :sideways { none } else { fit(script, margins, paper.upright()) }
-  if hanging != :upright and fit(script, margins, paper.sideways()) is some(turned) {
+  var best = if hanging == :sideways { none } else { fit_scroll(script, margins, paper.upright()) }
+  if hanging != :upright and fit_scroll(script, margins, paper.sideways()) is some(turned) {
     if best is not some(upright) or merit(turned, margins) > merit(upright, margins) {
       best = turned
     }
@@ -110,7 +112,7 @@ spec fn has_letters_as_tall(one: Layout, other: Layout) -> Bool {
 
 // Hanging the paper like this wouldn't have saved it or, with no limit, given it taller letters.
 spec fn does_as_well(found: Layout?, hung: Extent, script: Script, margins: Margins) -> Bool {
-  if fit(script, margins, hung) returns some(other) {
+  if fit_scroll(script, margins, hung) returns some(other) {
     found is some(layout) and if script.largest is none { has_letters_as_tall(layout, other) }
   }
 }
@@ -125,7 +127,8 @@ spec fn is_hung_well(
   hanging: Hanging,
 ) -> Bool {
   (if found is some(layout) {
-    fit(script, margins, layout.paper) returns _ and fit(script, margins, layout.paper) == layout
+    fit_scroll(script, margins, layout.paper) returns _
+      and fit_scroll(script, margins, layout.paper) == layout
   })
     and (hanging == :sideways or does_as_well(found, paper.upright(), script, margins))
     and (hanging == :upright or does_as_well(found, paper.sideways(), script, margins))
@@ -164,7 +167,7 @@ fn try_paper(script: Script, margins: Margins, paper: Paper, hanging: Hanging) -
   var unturned: Layout? = none
   if script.largest is not none
       and fit_better_way(script.without_limit(), margins, paper, hanging) is some(unlimited) {
-    unturned = fit(script, margins, unlimited.paper)
+    unturned = fit_scroll(script, margins, unlimited.paper)
   }
 
   layout = unturned else try fit_better_way(script, margins, paper, hanging)

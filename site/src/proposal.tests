@@ -1,7 +1,7 @@
 import ./design { Purpose, Seal, Words }
-import ./layout { least_paper }
 import ./offer { least_for, size_to_cut }
 import ./papers { Paper }
+import ./scroll_draft { least_paper }
 import ./sheets { sheets_for }
 
 fn shown_for(design: Design) -> Paper? { Proposal(design).main.shown?.paper }

@@ -3,11 +3,12 @@
 import ./arrangement { Spacing, Style, arrange, arrange_signature }
 import ./block { Block }
 import ./geometry { Extent, Length, join }
-import ./layout { fit }
 import ./lines { Hand }
 import ./paragraph
 import ./samples { drawn_case, usual_margins }
 import ./script { Passages, Script }
+import ./scroll_draft { least_word_size, word_size_limit }
+import ./scroll_fit { fit_scroll }
 import ./shares { first_strip, second_strip }
 import ./strip_fit { fit_strips }
 
@@ -97,8 +98,8 @@ fn Trial.fits_with_any_lines(self, paper: Extent) -> Bool {
 
 // With no main word, this is the size that one would have.
 fn word_sizes(script: Script, paper: Extent) -> List<Length> {
-  var sizes = List<Length>(), size: Length = script.least_word_size()
-  while size <= (script.word_size_limit() else size)
+  var sizes = List<Length>(), size: Length = least_word_size(script)
+  while size <= (word_size_limit(script) else size)
       and scroll_at(script, size).small < paper.width / 2 {
     sizes.push(size)
     size += if script.word.is_empty() { script.style.emphasis } else { 1 }
@@ -118,7 +119,7 @@ test "a scroll gets the largest size that fits, with lines no longer than it nee
 ) {
   set_time_limit(5m)
   (script, paper) = drawn_case(seed, style)
-  found = fit(script, usual_margins, paper)?.passages
+  found = fit_scroll(script, usual_margins, paper)?.passages
   for size in reverse word_sizes(script, paper) {
     trial = scroll_at(script, size)
     dedication = trial.fitted(paper) else continue
@@ -129,7 +130,7 @@ test "a scroll gets the largest size that fits, with lines no longer than it nee
   }
 
   // Only uneven lines could save the paper now, and dedication.tests tries every way to break them.
-  least = letter_sizes(scroll_at(script, script.least_word_size()).passages)[..2]
+  least = letter_sizes(scroll_at(script, least_word_size(script)).passages)[..2]
   expect found is not some(passages) or letter_sizes(passages)[..2] == least
   if found is not none { return }
   for size in word_sizes(script, paper) {
@@ -168,7 +169,7 @@ test "strips get the largest size that fits, each with columns no longer than it
 
 // The rest are about what she'd notice, and don't go by the rule. Each size is 0 if it's too small.
 fn tallest_letters(paper: Extent, script: Script) -> (Int, Int) {
-  scroll = fit(script, usual_margins, paper)?.cells()[0].size else 0
+  scroll = fit_scroll(script, usual_margins, paper)?.cells()[0].size else 0
   if not script.has_couplet() { return (scroll, 0) }
   (scroll, fit_strips(script, usual_margins, paper)?.first.cells()[0].size else 0)
 }

@@ -1,11 +1,11 @@
 // Writes out a pair of strips at one size, and works out the paper that they need.
 import ./arrangement { Parts, Spacing, are_apart_in, arrange_signature, within }
 import ./block { Block, Cell, fits_in }
-import ./dedication { Dedication, leeway }
+import ./dedication { Dedication, dedication_measure, leeway }
 import ./geometry { Area, Extent, Length, join }
 import ./layout { Margins }
 import ./lines
-import ./script { Passages, Script, dedication_measure, is_within_limit }
+import ./script { Passages, Script, is_within_limit }
 import ./shares { first_strip, second_strip }
 
 // A dedication's letters are this many hundredths of the couplet's, if the brush allows. That's

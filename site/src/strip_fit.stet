@@ -1,4 +1,13 @@
 // Finds the largest size at which a couplet fits a pair of strips.
+//
+// The steps are those of scroll_fit.stet: find a ceiling, draft each size from there down until one
+// fits, and place that draft. These differences are meant:
+// - The size is the couplet's, and the word has no part in it. A scroll's is its main word's.
+// - A size has to fit both strips, and each rewraps its own share of the dedication.
+// - The ceiling is worked out from the lines alone. A scroll's depends on how its parts are
+//   arranged, so it's found by halving.
+// - A line is in the middle of its strip, so that the two hang level, and spare paper only moves
+//   what's beside it. A scroll is centred as a whole, and spare paper widens its gaps.
 import ./geometry { Extent, Length }
 import ./layout { Margins, vacancies_in }
 import ./lines

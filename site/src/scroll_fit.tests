@@ -1,10 +1,12 @@
 import ./arrangement { Style }
+import ./geometry { Area }
 import ./samples { plain, usual_margins }
 import ./script { Seals }
 
 test "a lone word grows until it meets the side margins, and is centred between the others" {
   script = Script { word: plain("Phúc"), smallest: 10 }
-  layout = fit(script, usual_margins, Extent { width: 300, height: 400 }) else panic("it fits")
+  layout =
+    fit_scroll(script, usual_margins, Extent { width: 300, height: 400 }) else panic("it fits")
   expect layout.cells().map(cell => cell.size) == [120]
   expect layout.areas.word == Area { x: 30, y: 133, width: 240, height: 144 }
 }
@@ -12,9 +14,9 @@ test "a lone word grows until it meets the side margins, and is centred between 
 test "a paper that's one millimetre short either way is refused" {
   script = Script { word: plain("Phúc"), smallest: 10 }
   expect least_paper(script, usual_margins) == Extent { width: 80, height: 102 }
-  expect fit(script, usual_margins, Extent { width: 80, height: 102 }) is not none
-  expect fit(script, usual_margins, Extent { width: 79, height: 999 }) is none
-  expect fit(script, usual_margins, Extent { width: 999, height: 101 }) is none
+  expect fit_scroll(script, usual_margins, Extent { width: 80, height: 102 }) is not none
+  expect fit_scroll(script, usual_margins, Extent { width: 79, height: 999 }) is none
+  expect fit_scroll(script, usual_margins, Extent { width: 999, height: 101 }) is none
 }
 
 fn whole_script(style: Style) -> Script {
@@ -40,14 +42,14 @@ test "on the least paper, the small letters stop at her brush and the word keeps
   style: Style,
 ) {
   script = whole_script(style)
-  passages =
-    (fit(script, usual_margins, least_paper(script, usual_margins)) else panic("it fits")).passages
+  passages = (fit_scroll(script, usual_margins, least_paper(script, usual_margins))
+    else panic("it fits")).passages
   expect passages.first.cells[0].size == 9 and passages.dedication.cells[0].size == 9
   expect passages.word.cells[0].size / 9 == style.emphasis
 }
 
 test "on a large paper, the writing nearly reaches the margins one way" (style: Style) {
-  layout = fit(whole_script(style), usual_margins, Extent { width: 1060, height: 1090 })
+  layout = fit_scroll(whole_script(style), usual_margins, Extent { width: 1060, height: 1090 })
     else panic("it fits")
   expect 950 <= max(layout.content.width, layout.content.height) <= 1000
 }
@@ -55,23 +57,23 @@ test "on a large paper, the writing nearly reaches the margins one way" (style: 
 test "a vacancy is just where the missing syllable would go" (style: Style) {
   full = Script { first: plain("an khang"), second: plain("an khang"), style, smallest: 10 }
   paper = Extent { width: 400, height: 400 }
-  cells = fit(full, usual_margins, paper)?.cells() else []
-  expect fit(Script { ..full, first: plain("an") }, usual_margins, paper)?.vacancies
+  cells = fit_scroll(full, usual_margins, paper)?.cells() else []
+  expect fit_scroll(Script { ..full, first: plain("an") }, usual_margins, paper)?.vacancies
     == some([cells[1].area])
-  expect fit(Script { ..full, second: plain("an") }, usual_margins, paper)?.vacancies
+  expect fit_scroll(Script { ..full, second: plain("an") }, usual_margins, paper)?.vacancies
     == some([cells[3].area])
 }
 
 const large = Extent { width: 1060, height: 1090 }
 
 fn sizes_on(paper: Extent, script: Script) -> List<Int> {
-  passages = fit(script, usual_margins, paper)?.passages else return []
+  passages = fit_scroll(script, usual_margins, paper)?.passages else return []
   [passages.word, passages.first, passages.dedication].filter_map(it => it.cells.first()?.size)
 }
 
 test "a word that's brought down to her largest size is still centred between the margins" {
   script = Script { word: plain("Phúc"), smallest: 10, largest: 100 }
-  expect fit(script, usual_margins, Extent { width: 300, height: 400 })?.areas.word
+  expect fit_scroll(script, usual_margins, Extent { width: 300, height: 400 })?.areas.word
     == Area { x: 50, y: 145, width: 200, height: 120 }
 }
 
@@ -86,7 +88,7 @@ test "under a tight limit the word gives up its emphasis, and no letter is too s
   script = whole_script(Style {})
   expect sizes_on(large, Script { ..script, largest: 44 }) == [44, 9, 9]
   expect sizes_on(large, Script { ..script, largest: 9 }) == [9, 9, 9]
-  expect fit(Script { ..script, largest: 8 }, usual_margins, large) is none
+  expect fit_scroll(Script { ..script, largest: 8 }, usual_margins, large) is none
 }
 
 // At 38 mm the dedication takes two columns, 108 wide in all, and the scroll 330 of the 340 between
@@ -103,7 +105,7 @@ test "where a dedication would cross the margins at the limit, its lines are len
   expect [none, 16, 15].map(largest => sizes_on(paper, Script { ..script, largest })[0])
     == [38, 16, 15]
   expect not paper.holds(
-    paper_needed(script, usual_margins, script.write(75).sizes(script.seals), 75)
+    scroll_needed(script, usual_margins, draft_scroll(script, 75).sizes(script.seals), 75)
   )
 }
 
@@ -120,7 +122,7 @@ test "letters within the limit are left alone, and taller ones come down to just
     limited = Script { ..script, largest }
     expect sizes_on(large, limited).max() == min(tallest, largest)
     if tallest <= largest {
-      expect fit(limited, usual_margins, large) == fit(script, usual_margins, large)
+      expect fit_scroll(limited, usual_margins, large) == fit_scroll(script, usual_margins, large)
     }
   }
 }
@@ -133,7 +135,10 @@ test "a scroll's columns are uneven if nothing else would fit" {
     smallest: 10,
   }
 
-  expect fit(script, usual_margins, Extent { width: 172, height: 116 })?.areas.dedication.width
-    == 46
-  expect fit(script, usual_margins, Extent { width: 171, height: 116 }) is none
+  expect fit_scroll(script, usual_margins, Extent {
+    width: 172,
+    height: 116,
+  })?.areas.dedication.width == 46
+
+  expect fit_scroll(script, usual_margins, Extent { width: 171, height: 116 }) is none
 }
