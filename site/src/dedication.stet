@@ -3,6 +3,7 @@ import ./block { Block, Syllable, scaled }
 import ./geometry { Direction, Extent, Length }
 import ./lines { Hand, syllable_gap }
 import ./paragraph { length_of, line_gap, wrap_evenly }
+import ./room { Room }
 
 // However small the rest is, a dedication's lines may be this many times its letter size.
 pub const dedication_measure = 12
@@ -96,66 +97,47 @@ fn break_as_packed(line: [Syllable], packings: [Packing]) -> List<List<Syllable>
 }
 
 // Whether the paper is deep enough for the tightest lines within `limit`.
-fn Dedication.has_depth(
-  self,
-  footprints: [List<Footprint>],
-  limit: Int,
-  paper: Extent,
-  needed: fn(Extent) -> Extent,
-) -> Bool {
+fn Dedication.has_depth(self, footprints: [List<Footprint>], limit: Int, room: any Room) -> Bool {
   var depth = -scaled(line_gap(@direction), @size)
   for line in footprints {
-    packings = @pack(line, limit, paper) else return false
+    packings = @pack(line, limit, room.paper()) else return false
     depth += packings[line.size].depth
   }
 
-  paper.holds(needed(Extent.running(@direction, 1, max(depth, 0))))
+  room.holds(Extent.running(@direction, 1, max(depth, 0)))
 }
 
-// A column is as wide as its widest syllable, so uneven columns can be narrower than even ones.
-fn Dedication.write_tightest(self, limit: Int, paper: Extent) -> Block? {
-  claim if result is some(block) { @is_written_in(block) }
+// This is false only if no way of breaking the lines would fit.
+pub fn Dedication.might_fit(self, room: any Room) -> Bool {
+  room.holds(Extent {}) and @has_depth(@footprints(), room.longest_line(@direction), room)
+}
 
+// The limits on a line's length that are worth trying. Longer lines would cross the margins, and
+// shorter ones would be too many for the paper, however they were broken.
+data Limits { shortest: Int, longest: Int }
+
+fn Dedication.limits_in(self, room: any Room) -> Limits? {
+  longest = room.longest_line(@direction)
+
+  // Finding the shortest is slow, so it's skipped if the lines may only grow, and can't.
+  if @leeway == :longer and longest <= @usual_limit { return none }
+
+  // No limit will do if the seals alone cross the margins, or the longest lines are still too many.
+  if longest < 0 or not @might_fit(room) { return none }
   footprints = @footprints()
-  var broken = List<List<Syllable>>()
-  for i, line in @typed {
-    invariant broken.flat_map(it => it) == @typed[..i].flat_map(it => it)
-
-    broken.append(break_as_packed(line, try @pack(footprints[i], limit, paper)))
-  }
-
-  paragraph.write(broken, @size, @direction, limit, @is_from_right)
+  Limits { shortest: longest.partition_point(it => not @has_depth(footprints, it, room)), longest }
 }
 
-// A line of this length, with the seals that follow it, just reaches the margins.
-fn Dedication.longest_limit(self, paper: Extent, needed: fn(Extent) -> Extent) -> Int {
-  overflow = needed(paper).along(@direction) - paper.along(@direction)
-  paper.along(@direction) - overflow
+pub spec fn Dedication.is_fitted_in(self, block: Block, room: any Room) -> Bool {
+  extent = block.area.extent()
+  @is_written_in(block)
+    and room.needed(extent) returns _
+    and room.paper().holds(room.needed(extent))
 }
 
-// This is false only if no way of breaking the lines would fit. `needed` gives the paper that's
-// needed for everything, given the dedication's extent.
-pub fn Dedication.might_fit(self, paper: Extent, needed: fn(Extent) -> Extent) -> Bool {
-  paper.holds(needed(Extent {}))
-    and @has_depth(@footprints(), @longest_limit(paper, needed), paper, needed)
-}
-
-// Lengthens the lines no more than it takes to fit the paper, or failing that uses its leeway.
-pub fn Dedication.rewrap(self, paper: Extent, needed: fn(Extent) -> Extent) -> Block? {
-  claim if result is some(block) {
-    @is_written_in(block) and paper.holds(needed(block.area.extent()))
-  }
-
-  longest = @longest_limit(paper, needed)
-  if longest <= @usual_limit and @leeway == :longer { return none }
-  if longest < 0 or not @might_fit(paper, needed) { return none }
-  footprints = @footprints()
-  shortest = longest.partition_point(limit => not @has_depth(footprints, limit, paper, needed))
-  var limits = List<Int>()
-  for limit in max(shortest, @usual_limit + 1)..=longest { limits.push(limit) }
-  if @leeway != :longer {
-    for limit in reverse shortest..@usual_limit { limits.push(limit) }
-  }
+// Writes even lines, within the first of these limits at which they fit.
+fn Dedication.write_first_to_fit(self, limits: [Int], room: any Room) -> Block? {
+  claim if result is some(block) { @is_fitted_in(block, room) }
 
   hand = @hand()
   var tried = List<Int>()
@@ -165,10 +147,52 @@ pub fn Dedication.rewrap(self, paper: Extent, needed: fn(Extent) -> Extent) -> B
     if counts == tried { continue }
     tried = counts
     block = @write(limit)
-    if paper.holds(needed(block.area.extent())) { return block }
+    if room.holds(block.area.extent()) { return block }
   }
 
-  if @leeway != :uneven { return none }
-  tightest = try @write_tightest(shortest, paper)
-  if paper.holds(needed(tightest.area.extent())) { tightest } else { none }
+  none
+}
+
+// The lines are lengthened no more than it takes.
+fn Dedication.write_longer(self, limits: Limits, room: any Room) -> Block? {
+  var rising = List<Int>()
+  for limit in max(limits.shortest, @usual_limit + 1)..=limits.longest { rising.push(limit) }
+  @write_first_to_fit(rising, room)
+}
+
+// The lines are shortened no more than it takes.
+fn Dedication.write_shorter(self, limits: Limits, room: any Room) -> Block? {
+  var falling = List<Int>()
+  for limit in reverse limits.shortest..@usual_limit { falling.push(limit) }
+  @write_first_to_fit(falling, room)
+}
+
+// A column is as wide as its widest syllable, so uneven columns can be narrower than even ones.
+fn Dedication.write_uneven(self, limits: Limits, room: any Room) -> Block? {
+  claim if result is some(block) { @is_fitted_in(block, room) }
+
+  footprints = @footprints()
+  var broken = List<List<Syllable>>()
+  for i, line in @typed {
+    invariant broken.flat_map(it => it) == @typed[..i].flat_map(it => it)
+
+    broken.append(break_as_packed(line, try @pack(footprints[i], limits.shortest, room.paper())))
+  }
+
+  block = paragraph.write(broken, @size, @direction, limits.shortest, @is_from_right)
+  if room.holds(block.area.extent()) { block } else { none }
+}
+
+// For when the usual lines don't fit. Each other way to break them is tried, as far as its leeway
+// goes.
+pub fn Dedication.rewrap(self, room: any Room) -> Block? {
+  claim if result is some(block) { @is_fitted_in(block, room) }
+
+  limits = try @limits_in(room)
+  match @leeway {
+    :longer => @write_longer(limits, room)
+    :shorter => @write_longer(limits, room) else @write_shorter(limits, room)
+    :uneven =>
+      @write_longer(limits, room) else @write_shorter(limits, room) else @write_uneven(limits, room)
+  }
 }

@@ -3,6 +3,14 @@ import ./samples { plain }
 type Letters = Int where 1 <= it <= 7
 type Line = List<Letters> where 1 <= it.size <= 5
 
+// This paper has no margins, and nothing on it but the dedication.
+data Bare { paper: Extent }
+
+Bare is Room {
+  fn paper(self) -> Extent { @paper }
+  fn needed(self, dedication: Extent) -> Extent { dedication }
+}
+
 // Each bit of `breaks` says whether a new line starts after one of the syllables.
 fn broken_at(typed: [List<Syllable>], breaks: Int) -> List<List<Syllable>> {
   var broken = List<List<Syllable>>(), bit = 0
@@ -40,8 +48,8 @@ test "as a last resort, a dedication is written just if some way of breaking its
     paper.holds(paragraph.write(broken_at(typed, breaks), 10, direction, 999, false).area.extent())
   })
 
-  expect dedication.might_fit(paper, it => it) == can_fit
-  expect (dedication.rewrap(paper, it => it) is not none) == can_fit
+  expect dedication.might_fit(Bare { paper }) == can_fit
+  expect (dedication.rewrap(Bare { paper }) is not none) == can_fit
 }
 
 test "wide syllables share a column, if that's the only way to fit" {
@@ -56,6 +64,6 @@ test "wide syllables share a column, if that's the only way to fit" {
   }
 
   paper = Extent { width: 46, height: 26 }
-  expect dedication.rewrap(paper, it => it)?.cells.map(it => it.area.x) == some([0, 11, 11])
-  expect Dedication { ..dedication, leeway: :shorter }.rewrap(paper, it => it) is none
+  expect dedication.rewrap(Bare { paper })?.cells.map(it => it.area.x) == some([0, 11, 11])
+  expect Dedication { ..dedication, leeway: :shorter }.rewrap(Bare { paper }) is none
 }

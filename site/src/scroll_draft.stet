@@ -6,6 +6,7 @@ import ./dedication { Dedication, dedication_measure, leeway }
 import ./geometry { Extent, Length }
 import ./layout { Margins }
 import ./lines { Hand }
+import ./room { Room }
 import ./script { Passages, Script, is_within_limit }
 
 // A dedication's letters are this many hundredths of the couplet's, if the brush allows.
@@ -113,4 +114,31 @@ pub fn scroll_needed(
 pub fn least_paper(script: Script, margins: Margins) -> Extent {
   size = least_word_size(script)
   scroll_needed(script, margins, draft_scroll(script, size).sizes(script.seals), size)
+}
+
+// What a scroll's body and seals leave for its dedication.
+pub type ScrollRoom {
+  script: read Script,
+  margins: Margins,
+  paper: Extent,
+  sizes: Parts<Extent>,
+  word_size: Length,
+}
+
+pub fn ScrollRoom.new(
+  script: Script,
+  margins: Margins,
+  paper: Extent,
+  body: Passages,
+  word_size: Length,
+) -> ScrollRoom {
+  ScrollRoom { script, margins, paper, sizes: body.sizes(script.seals), word_size }
+}
+
+pub ScrollRoom is Room {
+  fn paper(self) -> Extent { @paper }
+
+  fn needed(self, dedication: Extent) -> Extent {
+    scroll_needed(@script, @margins, Parts { ..@sizes, dedication }, @word_size)
+  }
 }

@@ -1,12 +1,13 @@
 // Finds the largest size at which a scroll fits a paper. strip_fit.stet does the same for strips,
 // and says how the two differ.
-import ./arrangement { Parts }
+import ./arrangement
 import ./geometry { Extent, Length }
 import ./layout { Layout, Margins, air_for }
+import ./room { Room }
 import ./script { Passages, Script }
 import ./scroll_draft {
-  draft_scroll, is_allowed, is_new_size, least_paper, least_word_size, scroll_dedication,
-  scroll_needed, verse_size, word_size_limit, write_body,
+  ScrollRoom, draft_scroll, is_allowed, is_new_size, least_paper, least_word_size,
+  scroll_dedication, scroll_needed, verse_size, word_size_limit, write_body,
 }
 import ./scroll_place { place_scroll }
 
@@ -27,15 +28,11 @@ fn draft_scroll_to_fit(script: Script, margins: Margins, paper: Extent, size: Le
   }
 
   body = write_body(script, size)
-  sizes = body.sizes(script.seals)
   dedication = scroll_dedication(script, body, size)
-  usual = Passages { ..body, dedication: dedication.write_as_usual() }
-  if paper.holds(scroll_needed(script, margins, usual.sizes(script.seals), size)) { return usual }
-  rewrapped = try dedication.rewrap(
-    paper,
-    extent => scroll_needed(script, margins, Parts { ..sizes, dedication: extent }, size),
-  )
-  Passages { ..body, dedication: rewrapped }
+  room = ScrollRoom(script, margins, paper, body, size)
+  usual = dedication.write_as_usual()
+  written = if room.holds(usual.area.extent()) { usual } else { try dedication.rewrap(room) }
+  Passages { ..body, dedication: written }
 }
 
 // No size over this fits, however the dedication's lines are broken. With that freedom, larger
@@ -52,11 +49,8 @@ fn scroll_ceiling(script: Script, margins: Margins, paper: Extent) -> Length {
   least + (most - least).partition_point(step => {
     size = least + step + 1
     body = write_body(script, size)
-    sizes = body.sizes(script.seals)
-    scroll_dedication(script, body, size).might_fit(
-      paper,
-      dedication => scroll_needed(script, margins, Parts { ..sizes, dedication }, size),
-    )
+    room = ScrollRoom(script, margins, paper, body, size)
+    scroll_dedication(script, body, size).might_fit(room)
   })
 }
 

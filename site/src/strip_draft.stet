@@ -5,6 +5,7 @@ import ./dedication { Dedication, dedication_measure, leeway }
 import ./geometry { Area, Extent, Length, join }
 import ./layout { Margins }
 import ./lines
+import ./room { Room }
 import ./script { Passages, Script, is_within_limit }
 import ./shares { first_strip, second_strip }
 
@@ -164,6 +165,14 @@ pub fn strip_needed(script: Script, margins: Margins, size: Length) -> Extent {
   Extent { width: max(one.width, other.width), height: max(one.height, other.height) }
 }
 
+// What a strip's line and seals leave for its dedication.
+data StripRoom { draft: read StripDraft, margins: Margins, paper: Extent }
+
+StripRoom is Room {
+  fn paper(self) -> Extent { @paper }
+  fn needed(self, dedication: Extent) -> Extent { @draft.paper_needed_with(dedication, @margins) }
+}
+
 // Rewraps the dedication if that's what it takes to fit the paper.
 pub fn StripDraft.fitted(take self, margins: Margins, paper: Extent) -> StripDraft? {
   claim if paper.holds(@paper_needed(margins)) { result == self }
@@ -177,7 +186,7 @@ pub fn StripDraft.fitted(take self, margins: Margins, paper: Extent) -> StripDra
   }
 
   if paper.holds(@paper_needed(margins)) { return self }
-  dedication = try strip_dedication(@share, @column, @size)
-    .rewrap(paper, extent => @paper_needed_with(extent, margins))
+  room = StripRoom { draft: self, margins, paper }
+  dedication = try strip_dedication(@share, @column, @size).rewrap(room)
   StripDraft { ..self, passages: Passages { ..@passages, dedication } }
 }
