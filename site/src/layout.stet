@@ -26,6 +26,13 @@ pub fn Layout.cells(self) -> List<Cell> {
   @passages.word.cells + @passages.first.cells + @passages.second.cells + @passages.dedication.cells
 }
 
+// The percentage of the space between the margins that the composition spans.
+pub fn Layout.fill(self, margins: Margins) -> Int {
+  border = margins.around(Extent {})
+  room = (@paper.width - border.width) * (@paper.height - border.height)
+  if room == 0 { 0 } else { @content.width * @content.height * 100 / room }
+}
+
 // The positions that `line` leaves empty, if it's the shorter line of a couplet.
 pub fn vacancies_in(line: Block, other: Block) -> List<Area> {
   if line.cells.is_empty() or line.cells.size >= other.cells.size { return [] }

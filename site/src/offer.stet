@@ -1,15 +1,16 @@
 // The papers that hold a scroll, a pair of strips or a headpiece, and the one to show and print.
 import ./design { Design, Purpose }
 import ./geometry { Extent }
-import ./papers {
-  Paper, Suggestion, are_hung_well, best_fit, is_best_fit, is_large_enough, is_sound, is_sound_pair,
-  suggest, suggest_strips,
-}
+import ./papers { Paper, is_large_enough }
 import ./script { Script }
 import ./scroll_draft { least_paper }
 import ./shares { headpiece }
 import ./strip_draft { strip_needed }
 import ./strip_fit { has_room_for_strips }
+import ./suggestion {
+  Suggestion, are_hung_well, best_fit, is_best_fit, is_sound, is_sound_pair, suggest,
+  suggest_strips,
+}
 
 pub data Offer { key purpose: Purpose, suggestions: List<Suggestion>, shown: Suggestion? }
 

@@ -6,7 +6,8 @@ import ./desk
 import ./geometry { Extent }
 import ./offer { Offer }
 import ./paper_button { PaperButton }
-import ./papers { Hanging, Suggestion }
+import ./papers { Hanging }
+import ./suggestion { Suggestion }
 import ./wording { paper_size }
 
 // A row is known by its paper, so a button that's being pressed never turns into another paper's.
