@@ -6,6 +6,7 @@ import ./geometry { Extent }
 import ./layout { Margins }
 import ./papers { Hanging, Paper, usual_stock }
 import ./script { Script, Seals }
+import ./shares { Purpose }
 
 pub type BrushSize = Int where 3 <= it <= 200, "Use a height from 3 to 200 mm."
 pub type LargestSize = Int where 3 <= it <= 1000, "Use a height from 3 to 1000 mm."
@@ -18,13 +19,11 @@ pub table Tint | label: Str {
   indigo       | "Indigo"
 }
 
+// What she asks for. shares.stet says what papers and pieces that leads to.
 pub table Format | label: Str {
   scroll         | "One scroll"
   strips         | "Pair of strips"
 }
-
-// What a paper is chosen for.
-pub type Purpose = scroll | strips | headpiece
 
 pub data Words { word: Text = "", first: Text = "", second: Text = "", dedication: Text = "" }
 

@@ -4,7 +4,8 @@ import storage
 import extra/undo
 import ./design { Design }
 import ./offer { Offer }
-import ./proposal { Piece, Proposal }
+import ./proposal { Proposal }
+import ./shares { Piece }
 
 // A run of changes in one of these is undone as a single step.
 pub type Field = word | first_line | second_line | dedication | emphasis

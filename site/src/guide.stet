@@ -5,7 +5,7 @@ import ./geometry { Extent }
 import ./ink { Ink, Outlines, SealSpaces }
 import ./labels { Labels }
 import ./layout { Layout, Margins }
-import ./proposal { Piece }
+import ./shares { Piece }
 import ./tiling
 import ./wall
 

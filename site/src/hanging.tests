@@ -7,7 +7,7 @@ import ./samples { drawn_case, plain, usual_margins }
 import ./suggestion { Suggestion, suggest }
 
 fn hung(script: Script, paper: Paper) -> List<(Int, Int)> {
-  suggest(script, usual_margins, [paper], :either).map(it => (it.layout.paper.width, it.fill))
+  suggest(script, usual_margins, [paper], :either).map(it => (it.hung().width, it.fill))
 }
 
 // At 40 mm the word is 40 by 102. That would fill 15% of the paper sideways, and fills 13% upright.

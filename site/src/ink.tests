@@ -49,7 +49,7 @@ test "a character that the alphabet lacks is set in type, with its accent" {
 test "each seal is drawn, and listed, in the space that the layout keeps for it" {
   var design = Design {}
   design.studio_seal.is_used = true
-  areas = Proposal(design).main.shown?.layout.areas else panic("it fits")
+  areas = Proposal(design).pieces()[0].layout.areas
   tab = open_tab("/")
   tab.click(role(:checkbox, "Studio seal"))
   for (name, area) in [("Opening", areas.opening), ("Name", areas.name), ("Studio", areas.studio)] {

@@ -1,6 +1,6 @@
 // Sizes the labels on the map of sheets, which are its column letters, row numbers and titles.
 import ./geometry { Extent }
-import ./proposal { Piece }
+import ./shares { Piece }
 import ./wall
 
 // These are millimetres of the paper. Each paper has the `border` to itself, and its title's

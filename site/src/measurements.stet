@@ -3,7 +3,7 @@ import fields
 import extra/data_table { Query, column }
 import ./geometry { Area }
 import ./layout { Layout }
-import ./proposal { Piece }
+import ./shares { Piece }
 import ./wording { piece_and_paper }
 
 data Row { id: Text, name: Text, centre: F64, baseline: Int, size: Int }

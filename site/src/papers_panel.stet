@@ -43,8 +43,8 @@ view PaperLink(offer: Offer, position: Int) {
     aria-current={if offer.shown?.paper == paper { "true" } else { none }}
     on.choose={desk.change(it => it.choose_paper(offer.purpose, value))}
   >
-    <Silhouette paper={suggestion.layout.paper}/>
-    {paper_size(suggestion.layout.paper)}
+    <Silhouette paper={suggestion.hung()}/>
+    {paper_size(suggestion.hung())}
   </PaperButton>
 }
 

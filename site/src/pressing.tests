@@ -90,7 +90,7 @@ test "whichever paper is pressed, and however the lists then move, just that one
       for found in offer.suggestions {
         start_typing(tab, design, typed)
         list = "[aria-label='For the {offer.purpose.name}'] .row-link"
-        row = css(list, text: paper_size(found.layout.paper))
+        row = css(list, text: paper_size(found.hung()))
         if pointer == :finger { tab.tap(row) } else { press_and_release(tab, row) }
         var expected = Design { ..design, smallest: after }
         expected.choose_paper(offer.purpose, found.paper)

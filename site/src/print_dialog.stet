@@ -1,7 +1,7 @@
 import widgets/dialog
 import ./choice { Choice }
 import ./printout { Contents, UnequalWarning }
-import ./proposal { Piece }
+import ./shares { Piece }
 import ./tiling
 import ./wording { paper_size }
 

@@ -5,8 +5,8 @@ import ./desk
 import ./geometry { Area }
 import ./guide { Guide, SheetMap }
 import ./labels { Labels, printed_room }
-import ./proposal { Piece, Role }
 import ./scroll { Scroll }
+import ./shares { Piece, Role }
 import ./sheets { GuideSheet, sheets_for }
 import ./tiling { overlap, window }
 import ./wording { caption, piece_and_paper, unequal_counts }

@@ -1,12 +1,12 @@
 // What the page offers for a design: the papers that hold it, and the pieces to show and print.
 import ./block { Block, Syllable }
-import ./design { Design, Purpose }
+import ./design { Design }
 import ./geometry { Area, Extent }
-import ./layout { Layout, keeps_margins, no_syllable_is_spoiled }
-import ./offer { Offer, offer_headpiece, offer_scroll, offer_strips }
+import ./layout { keeps_margins, no_syllable_is_spoiled }
+import ./offer { Offer }
 import ./script { Script }
-import ./shares
-import ./strip_place { are_matched }
+import ./shares { Piece, Purpose }
+import ./strip_place { Strips, are_matched }
 
 // Only this file can make one, so the page can't pair a design with some other layout.
 pub type Proposal {
@@ -49,15 +49,12 @@ pub fn Proposal.new(design: Design) -> Proposal {
   claim if result.headpiece is some(offer) { offer.is_hung_well(design, result.script) }
 
   script = design.script()
-  if design.format == :scroll or not script.has_couplet() {
-    return Proposal { design, main: offer_scroll(design, script), headpiece: none, script }
-  }
-
-  main = offer_strips(design, script)
-  headpiece = if script.word.is_empty() {
-    none
+  is_pair = design.format == :strips and script.has_couplet()
+  main = Offer(if is_pair { :strips } else { :scroll }, design, script)
+  headpiece = if is_pair and not script.word.is_empty() {
+    Offer(:headpiece, design, script, strips: main.shown)
   } else {
-    offer_headpiece(design, script, main.shown)
+    none
   }
 
   Proposal { design, script, main, headpiece }
@@ -65,26 +62,6 @@ pub fn Proposal.new(design: Design) -> Proposal {
 
 pub fn Proposal.offers(self) -> List<Offer> {
   if @headpiece is some(headpiece) { [@main, headpiece] } else { [@main] }
-}
-
-pub table Role | label: Str {
-  scroll       | "Scroll"
-  first_strip  | "First strip"
-  second_strip | "Second strip"
-  headpiece    | "Headpiece"
-}
-
-// One sheet of good paper, and what goes on it.
-pub data Piece { key role: Role, layout: Layout }
-
-// What goes on a piece.
-pub spec fn Role.share_of(self, script: Script) -> Script {
-  match self {
-    :scroll => script
-    :first_strip => shares.first_strip(script)
-    :second_strip => shares.second_strip(script)
-    :headpiece => shares.headpiece(script)
-  }
 }
 
 // There are none unless every one of them has a paper.
@@ -96,32 +73,26 @@ pub fn Proposal.pieces(self) -> List<Piece> {
   }
 
   claim if not result.is_empty() and not wants_strips(@design, @script) {
-    result.size == 1 and result[0].role == :scroll and result[0].layout == @main.shown?.layout
+    result.size == 1
+      and result[0].role == :scroll
+      and @main.shown?.layouts == :single(result[0].layout)
   }
 
   claim if not result.is_empty() and wants_strips(@design, @script) {
     result.size == (if @script.word.is_empty() { 2 } else { 3 })
       and result[0].role == :first_strip
-      and result[0].layout == @main.shown?.layout
       and result[1].role == :second_strip
-      and result[1].layout == @main.shown?.mate
+      and @main.shown?.layouts
+        == :pair(Strips { first: result[0].layout, second: result[1].layout })
       and are_matched(result[0].layout, result[1].layout)
       and (result.size == 2
-        or (result[2].role == :headpiece and result[2].layout == @headpiece?.shown?.layout))
+        or (result[2].role == :headpiece
+          and @headpiece?.shown?.layouts == :single(result[2].layout)))
   }
 
-  shown = @main.shown else return []
-  mate = shown.mate else return [Piece { role: :scroll, layout: shown.layout }]
-  var pieces: List<Piece> = [
-    Piece { role: :first_strip, layout: shown.layout },
-    Piece { role: :second_strip, layout: mate },
-  ]
-  if @headpiece is some(headpiece) {
-    word = headpiece.shown else return []
-    pieces.push(Piece { role: :headpiece, layout: word.layout })
-  }
-
-  pieces
+  if @main.shown is none { return [] }
+  headpiece = @headpiece else return @main.pieces()
+  if headpiece.shown is none { [] } else { @main.pieces() + headpiece.pieces() }
 }
 
 spec fn syllables_in(block: Block) -> [Syllable] { block.cells.map(cell => cell.syllable) }

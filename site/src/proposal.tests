@@ -1,8 +1,11 @@
-import ./design { Purpose, Seal, Words }
+import ./block { Cell }
+import ./design { Seal, Words }
 import ./offer { least_for, size_to_cut }
 import ./papers { Paper }
 import ./scroll_draft { least_paper }
+import ./shares { Purpose }
 import ./sheets { sheets_for }
+import ./suggestion { Suggestion }
 
 fn shown_for(design: Design) -> Paper? { Proposal(design).main.shown?.paper }
 
@@ -37,10 +40,10 @@ test "whatever the design, the sheet that she's offered to cut can be shown and 
     return
   }
 
-  shown = Proposal(design).main.shown else panic("the cut sheet holds it")
-  expect shown.paper == paper
+  proposal = Proposal(design)
+  expect proposal.main.shown?.paper == paper
 
-  names = sheets_for(shown.layout).map(sheet => sheet.tile.name())
+  names = sheets_for(proposal.pieces()[0].layout).map(sheet => sheet.tile.name())
   expect Set.of(names).size == names.size
 }
 
@@ -103,6 +106,11 @@ test "settings that strips don't use make no difference to them" (given: Design)
   expect Proposal(Design { ..design, hanging: given.hanging }).main == Proposal(plain).main
 }
 
+fn cells_of(suggestion: Suggestion) -> List<Cell> {
+  :single(layout) = suggestion.layouts else panic("it isn't for strips")
+  layout.cells()
+}
+
 test "a headpiece gets just the layouts that its word would alone, without seals" (given: Design) {
   set_time_limit(120s)
   words = Words { ..pair.words, word: "{given.words.word} An" }
@@ -115,8 +123,8 @@ test "a headpiece gets just the layouts that its word would alone, without seals
     name_seal: unused,
   }
 
-  expect Proposal(design).headpiece?.suggestions.map(it => (it.paper, it.fill, it.layout.cells()))
-    == Proposal(alone).main.suggestions.map(it => (it.paper, it.fill, it.layout.cells()))
+  expect Proposal(design).headpiece?.suggestions.map(it => (it.paper, it.fill, cells_of(it)))
+    == Proposal(alone).main.suggestions.map(it => (it.paper, it.fill, cells_of(it)))
 }
 
 test "whatever the design, the sheets that she's offered to cut give three pieces" (given: Design) {
@@ -160,7 +168,7 @@ test "against no limit, each paper keeps its layout or has its tallest letters a
       if before.letter_sizes().all(size => size <= largest) {
         expect after == before
       } else {
-        expect after.letter_sizes().max() == largest and after.layout.paper == before.layout.paper
+        expect after.letter_sizes().max() == largest and after.hung() == before.hung()
       }
     }
   }

@@ -3,7 +3,7 @@ import ./design { Design }
 import ./geometry { Extent }
 import ./ink { Ink, Outlines, SealSpaces }
 import ./layout { Layout }
-import ./proposal { Piece }
+import ./shares { Piece }
 import ./wall
 
 // The mount is only for show, so it's measured in a `unit` that grows with the paper.

@@ -1,8 +1,9 @@
 // Decides which syllables each printed sheet draws.
 import ./block { Cell }
-import ./geometry { Area, Length }
+import ./geometry { Area }
 import ./layout { Layout }
-import ./proposal { Piece, Proposal, no_piece_is_spoiled }
+import ./proposal { Proposal, no_piece_is_spoiled }
+import ./shares { Piece }
 import ./tiling { Tile, every_millimetre_is_printed, tiles }
 
 pub data GuideSheet { tile: Tile, cells: List<Cell> }

@@ -1,15 +1,14 @@
 // The middle of the page, which shows the scroll, or says why there isn't one.
 import extra/zoomable { Zoomable }
 import widgets/tabs
-import ./design { Purpose }
 import ./desk
 import ./guide { SheetMap }
 import ./labels { Labels }
 import ./measurements { Measurements }
 import ./offer { Offer, least_for, size_to_cut }
 import ./paper_button { PaperButton }
-import ./proposal { Piece }
 import ./scroll { Scroll }
+import ./shares { Piece, Purpose }
 import ./wording { caption, paper_size }
 
 table Picture  | label: Str {
@@ -86,7 +85,7 @@ view OutgrownWarning(offer: Offer) {
   }
 
   <p class="alert warning" role="status">
-    "{misfit} the {paper_size(chosen.upright())} that you chose, so {subject} shown on {paper_size(shown.layout.paper)}."
+    "{misfit} the {paper_size(chosen.upright())} that you chose, so {subject} shown on {paper_size(shown.hung())}."
   </p>
 }
 

@@ -1,17 +1,45 @@
 // Suggests which of the stall's papers to write on, and picks the best fit.
+import ./geometry { Extent, Length }
 import ./hanging { fit_hung, is_hung_well, is_sound_scroll }
 import ./layout { Layout, Margins }
 import ./papers { Hanging, Paper, is_large_enough }
 import ./script { Script }
 import ./scroll_draft { least_paper }
 import ./strip_fit { fit_strips, has_room_for_strips }
-import ./strip_place { are_strips_of }
+import ./strip_place { Strips, are_strips_of }
 
-// For a pair of strips, `layout` is the first and `mate` is the second.
-pub data Suggestion { paper: Paper, layout: Layout, mate: Layout? = none, fill: Int }
+// A scroll or a headpiece takes one sheet of its paper, and strips take two.
+pub type Layouts = single(Layout) | pair(Strips)
+
+pub data Suggestion { paper: Paper, layouts: Layouts, fill: Int }
+
+// The paper's width and height as it hangs.
+pub fn Suggestion.hung(self) -> Extent {
+  match @layouts {
+    :single(layout) => layout.paper
+    :pair(strips) => strips.first.paper
+  }
+}
+
+spec fn Suggestion.keeps_to(self, largest: Length?) -> Bool {
+  match @layouts {
+    :single(layout) => layout.passages.keep_to(largest)
+    :pair(strips) =>
+      strips.first.passages.keep_to(largest) and strips.second.passages.keep_to(largest)
+  }
+}
 
 pub fn Suggestion.letter_sizes(self) -> List<Int> {
-  (@layout.cells() + (@mate?.cells() else [])).map(cell => cell.size)
+  claim every largest: Length {
+    if @keeps_to(largest) {
+      every size in result { size <= largest }
+    }
+  }
+
+  match @layouts {
+    :single(layout) => layout.cells().map(cell => cell.size)
+    :pair(strips) => (strips.first.cells() + strips.second.cells()).map(cell => cell.size)
+  }
 }
 
 pub spec fn is_sound(
@@ -20,8 +48,8 @@ pub spec fn is_sound(
   margins: Margins,
   hanging: Hanging,
 ) -> Bool {
-  suggestion.mate is none
-    and is_sound_scroll(suggestion.layout, suggestion.paper, script, margins, hanging)
+  suggestion.layouts is :single(layout)
+    and is_sound_scroll(layout, suggestion.paper, script, margins, hanging)
 }
 
 pub spec fn are_hung_well(
@@ -32,7 +60,7 @@ pub spec fn are_hung_well(
   hanging: Hanging,
 ) -> Bool {
   (every found in suggestions {
-    is_hung_well(found.layout, found.paper, script, margins, hanging)
+    found.layouts is :single(layout) and is_hung_well(layout, found.paper, script, margins, hanging)
   })
     and every paper in stock {
       (any found in suggestions { found.paper == paper })
@@ -51,10 +79,14 @@ fn try_paper(script: Script, margins: Margins, paper: Paper, hanging: Hanging) -
     found.paper == paper and is_sound(found, script, margins, hanging)
   }
 
-  claim is_hung_well(result?.layout, paper, script, margins, hanging)
+  claim match result {
+    some(found) =>
+      found.layouts is :single(layout) and is_hung_well(layout, paper, script, margins, hanging)
+    none => is_hung_well(none, paper, script, margins, hanging)
+  }
 
   layout = try fit_hung(script, margins, paper, hanging)
-  Suggestion { paper, fill: layout.fill(margins), layout }
+  Suggestion { paper, fill: layout.fill(margins), layouts: :single(layout) }
 }
 
 pub fn suggest(
@@ -86,9 +118,9 @@ pub fn suggest(
 }
 
 pub spec fn is_sound_pair(suggestion: Suggestion, script: Script, margins: Margins) -> Bool {
-  mate = suggestion.mate else return false
-  suggestion.layout.paper == suggestion.paper.upright()
-    and are_strips_of(suggestion.layout, mate, script, margins)
+  suggestion.layouts is :pair(strips)
+    and strips.first.paper == suggestion.paper.upright()
+    and are_strips_of(strips.first, strips.second, script, margins)
 }
 
 fn try_strips(script: Script, margins: Margins, paper: Paper) -> Suggestion? {
@@ -99,7 +131,7 @@ fn try_strips(script: Script, margins: Margins, paper: Paper) -> Suggestion? {
 
   pair = try fit_strips(script, margins, paper.upright())
   fill = max(pair.first.fill(margins), pair.second.fill(margins))
-  Suggestion { paper, layout: pair.first, mate: pair.second, fill }
+  Suggestion { paper, layouts: :pair(pair), fill }
 }
 
 pub fn suggest_strips(script: Script, margins: Margins, stock: [Paper]) -> List<Suggestion> {

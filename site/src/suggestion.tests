@@ -4,7 +4,7 @@ import ./samples { plain, usual_margins }
 fn offered(smallest: Size, hanging: Hanging) -> List<(Int, Int, Int)> {
   script = Script { word: plain("Phúc"), smallest }
   found = suggest(script, usual_margins, [Paper(200, 300), Paper(400, 400)], hanging)
-  found.map(it => (it.layout.paper.width, it.layout.paper.height, it.fill))
+  found.map(it => (it.hung().width, it.hung().height, it.fill))
 }
 
 expect offered(10, :either) == [(300, 200, 75), (400, 400, 65)]

@@ -1,6 +1,6 @@
 // Hangs the pieces in one picture, to one scale.
 import ./geometry { Area, Extent }
-import ./proposal { Piece }
+import ./shares { Piece }
 
 // `papers` has the place of each piece, in the order that they were given.
 pub data Wall { extent: Extent, papers: List<Area> }

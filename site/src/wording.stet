@@ -1,6 +1,6 @@
 // Phrases that several parts of the page share.
 import ./geometry { Extent }
-import ./proposal { Piece }
+import ./shares { Piece }
 
 fn centimetres(millimetres: Int) -> Text {
   if millimetres % 10 == 0 { "{millimetres / 10}" } else { "{millimetres / 10}.{millimetres % 10}" }
