@@ -1,5 +1,6 @@
 // Compares the two lines of a couplet. Nothing here changes a word.
 import unicode
+import ./accents { grave, is_tone_mark }
 
 pub data Pair { first: Text?, second: Text? }
 
@@ -29,7 +30,7 @@ pub type Tone = level | oblique
 pub fn tone_of(syllable: Str) -> Tone? {
   chars = unicode.nfd(syllable).lower_ascii().char_list()
   if not chars.any(char => char is 'a' | 'e' | 'i' | 'o' | 'u' | 'y') { return none }
-  is_oblique = chars.any(char => char is '\u{301}' | '\u{303}' | '\u{309}' | '\u{323}')
+  is_oblique = chars.any(char => is_tone_mark(char) and char != grave)
   if is_oblique { :oblique } else { :level }
 }
 

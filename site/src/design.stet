@@ -1,9 +1,9 @@
 // Everything that the calligrapher has typed or chosen. The rest of the page is derived from it.
 import json { Json }
 import ./arrangement { Style }
-import ./brush { are_lines_of, is_line_of, measure_line, measure_lines }
 import ./geometry { Extent }
 import ./layout { Margins }
+import ./measuring { are_lines_of, is_line_of, measure_line, measure_lines }
 import ./papers { Hanging, Paper, usual_stock }
 import ./script { Script, Seals }
 import ./shares { Purpose }

@@ -2,6 +2,7 @@ import test_tabs { BrowserTab, css, open_tab, role }
 import unicode
 import ./design { Design }
 import ./driving { open_with_word }
+import ./measuring { measure_line }
 import ./proposal { Proposal }
 
 with test_tabs
@@ -67,7 +68,7 @@ test "each seal is drawn, and listed, in the space that the layout keeps for it"
 }
 
 test "a Đức that's pasted with the look-alike letter Eth is brushed just like any other" {
-  (pasted, typed) = (brush.measure_line("\u{d0}ức")[0], brush.measure_line("Đức")[0])
+  (pasted, typed) = (measure_line("\u{d0}ức")[0], measure_line("Đức")[0])
   expect (pasted.width, pasted.rise, pasted.drop) == (typed.width, typed.rise, typed.drop)
 }
 
@@ -89,7 +90,7 @@ test "each Latin, Greek and Cyrillic capital is drawn as tall as its cell's size
       continue
     }
 
-    expect brush.measure_line("{capital}")[0].rise >= 100
+    expect measure_line("{capital}")[0].rise >= 100
     if brush.signs("{capital}")[0].form is :brushed(letter) {
       expect glyphs[letter].bounds.top >= 100 and glyphs[letter].bounds.bottom <= 2
     } else {

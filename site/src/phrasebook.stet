@@ -1,15 +1,15 @@
 // A book of words for a visitor who hasn't decided.
 import icons { Icon }
 import widgets/dialog
-import ./brush
 import ./desk
 import ./ink { Ink }
 import ./lines { Hand }
+import ./measuring { measure_line }
 import ./phrases { Phrase }
 
 // The picture's frame is fixed around the baseline, so that all the words are at one scale.
 view Specimen(word: Str) {
-  syllables = brush.measure_line(word)
+  syllables = measure_line(word)
   hand = Hand(syllables, 100, :across)
   written = lines.single(syllables, hand)
 

@@ -1,9 +1,9 @@
 import random
 import ./arrangement { Style }
 import ./block { Syllable }
-import ./brush
 import ./geometry { Extent }
 import ./layout { Margins }
+import ./measuring { measure_line }
 import ./script { Script, Seals }
 import ./syllables
 
@@ -19,7 +19,7 @@ pub fn plain(text: Str) -> List<Syllable> {
 const vocabulary = "ý an thọ Tết kính tặng ông bà mừng Xuân Đinh Mùi nghiêng Nguyễn mẹ thương vui"
 
 fn drawn_line(edit rng: random.Rng, count: Int) -> List<Syllable> {
-  words = brush.measure_line(vocabulary)
+  words = measure_line(vocabulary)
   var line = List<Syllable>()
   for _ in 0..count { line.push(words[rng.below(words.size)]) }
   line
