@@ -5,12 +5,18 @@ import ./geometry { Extent }
 import ./layout { Margins }
 import ./measuring { are_lines_of, is_line_of, measure_line, measure_lines }
 import ./papers { Hanging, Paper, usual_stock }
+import ./range { Range }
 import ./script { Script, Seals }
 import ./shares { Purpose }
 
-pub type BrushSize = Int where 3 <= it <= 200, "Use a height from 3 to 200 mm."
-pub type LargestSize = Int where 3 <= it <= 1000, "Use a height from 3 to 1000 mm."
-pub type SealSize = Int where 5 <= it <= 150, "Use a size from 5 to 150 mm."
+pub const brush_range = Range { least: 3, most: 200 }
+pub type BrushSize = Int where brush_range.least <= it <= brush_range.most
+
+pub const largest_range = Range { least: 3, most: 1000 }
+pub type LargestSize = Int where largest_range.least <= it <= largest_range.most
+
+pub const seal_range = Range { least: 5, most: 150 }
+pub type SealSize = Int where seal_range.least <= it <= seal_range.most
 
 pub table Tint | label: Str {
   red          | "Red"

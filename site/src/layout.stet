@@ -2,9 +2,11 @@
 import ./arrangement { Parts, Style, are_apart_in, are_level, listed }
 import ./block { Block, Cell }
 import ./geometry { Area, Direction, Extent, Length }
+import ./range { Range }
 import ./script { Passages, Script, is_within_limit }
 
-pub type Margin = Int where 0 <= it <= 500, "Use a margin from 0 to 500 mm."
+pub const margin_range = Range { least: 0, most: 500 }
+pub type Margin = Int where margin_range.least <= it <= margin_range.most
 
 pub data Margins { top: Margin = 50, bottom: Margin = 40, sides: Margin = 30 }
 

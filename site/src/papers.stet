@@ -1,7 +1,9 @@
 // The sizes of paper that she has, or can cut.
 import ./geometry { Extent }
+import ./range { Range }
 
-pub type Side = Int where 50 <= it <= 3000
+pub const side_range = Range { least: 50, most: 3000 }
+pub type Side = Int where side_range.least <= it <= side_range.most
 
 // A size of paper, which can be turned either way.
 pub data Paper { short: Side, long: Side } where short <= long
@@ -19,8 +21,8 @@ pub fn Paper.cut_for(least: Extent) -> Paper? {
   claim if result is some(paper) { is_large_enough(paper, :either, least) }
   claim (result is none) == (max(least.width, least.height) > 3000)
 
-  width = try Side.of(max(least.width, 50).ceil_div(10) * 10)
-  height = try Side.of(max(least.height, 50).ceil_div(10) * 10)
+  width = try Side.of(max(least.width, side_range.least).ceil_div(10) * 10)
+  height = try Side.of(max(least.height, side_range.least).ceil_div(10) * 10)
   Paper(width, height)
 }
 

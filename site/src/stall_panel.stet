@@ -1,70 +1,17 @@
 // What stays the same from one visitor to the next: her brush, margins, seals and papers.
 import icons { Icon }
-import unicode
-import ./design { BrushSize, LargestSize, SealSize }
+import ./design { BrushSize, LargestSize, SealSize, brush_range, largest_range, seal_range }
 import ./desk
-import ./layout { Margin }
-import ./papers { Paper, Side }
-import ./wording { paper_size }
-
-view Measure(title: Str, unit: Str = "mm", children: view()) {
-  <label>{title} <span class="input">children() <span class="muted">{unit}</span></span></label>
-}
-
-// A keyboard for Hán characters, among others, has digits of its own.
-fn whole_number(typed: Str) -> Int? {
-  chars = unicode.trim(typed).char_list()
-  chars.map(char => unicode.digit_value(char).map(it => "{it}") else "{char}").join("").to_int()
-}
-
-// This reads the text itself, since a field of the number's type would only say "This isn't valid."
-// A field that `is_limit` may be left empty.
-view NumberField<T: Owned + Copy>(
-  title: Str,
-  number: Int?,
-  range: Str,
-  accept: fn(Int) -> T?,
-  is_limit: Bool = false,
-  on.set: T,
-  on.clear,
-) {
-  var is_refused = false
-
-  fn enter(typed: Str) {
-    if is_limit and unicode.trim(typed).is_empty() {
-      @is_refused = false
-      on.clear()
-      return
-    }
-
-    @is_refused = true
-    accepted = accept(whole_number(typed) else return) else return
-    @is_refused = false
-    on.set(accepted)
-  }
-
-  <Measure title={title}>
-    <input
-      inputmode="numeric"
-      aria-label={title}
-      placeholder={if is_limit { "No limit" } else { none }}
-      value={number.map(it => "{it}") else ""}
-      on.change={enter(value)}
-    />
-  </Measure>
-  if @is_refused {
-    <p class="danger" role="alert">
-      "{title}: use a whole number from {range} mm. "
-      if number is some(kept) { "It's still {kept} mm." } else { "There's still no limit." }
-    </p>
-  }
-}
+import ./layout { Margin, margin_range }
+import ./number_fields { LimitField, Measure, NumberField }
+import ./papers { Paper, Side, side_range }
+import ./wording { centimetres, paper_size }
 
 view MarginField(title: Str, margin: Margin, on.set: Margin) {
   <NumberField
     title={title}
     number={margin}
-    range="0 to 500"
+    range={margin_range}
     accept={Margin.of}
     on.set={on.set(value)}
   />
@@ -74,7 +21,7 @@ view SealField(title: Str, size: SealSize, on.set: SealSize) {
   <NumberField
     title={title}
     number={size}
-    range="5 to 150"
+    range={seal_range}
     accept={SealSize.of}
     on.set={on.set(value)}
   />
@@ -106,7 +53,8 @@ view NewPaper() {
     <button>"Add paper"</button>
   </form>
   if @is_refused {
-    <p class="danger" role="alert">"Give both sides, each from 5 to 300 cm."</p>
+    (least, most) = (centimetres(side_range.least), centimetres(side_range.most))
+    <p class="danger" role="alert">"Give both sides, each from {least} to {most} cm."</p>
   }
 }
 
@@ -140,21 +88,19 @@ pub view StallPanel() {
       <NumberField
         title="Smallest size"
         number={@design.smallest}
-        range="3 to 200"
+        range={brush_range}
         accept={BrushSize.of}
         on.set={desk.change(it => it.smallest = value)}
       />
       <small class="muted">
         "The height of the smallest capital that your finest brush writes cleanly."
       </small>
-      <NumberField
+      <LimitField
         title="Largest size"
-        number={@design.largest}
-        range="3 to 1000"
+        limit={@design.largest}
+        range={largest_range}
         accept={LargestSize.of}
-        is_limit={true}
         on.set={desk.change(it => it.largest = value)}
-        on.clear={desk.change(it => it.largest = none)}
       />
       <small class="muted">
         "The height of the tallest capital that you can write. Leave it empty for no limit."

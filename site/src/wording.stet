@@ -2,7 +2,7 @@
 import ./geometry { Extent }
 import ./shares { Piece }
 
-fn centimetres(millimetres: Int) -> Text {
+pub fn centimetres(millimetres: Int) -> Text {
   if millimetres % 10 == 0 { "{millimetres / 10}" } else { "{millimetres / 10}.{millimetres % 10}" }
 }
 

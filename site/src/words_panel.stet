@@ -2,6 +2,10 @@ import ./desk
 import ./pairing { Pairing }
 import ./phrasebook { Phrasebook }
 
+view SealCheckbox(title: Str, is_used: Bool, on.set: Bool) {
+  <label><input type="checkbox" checked={is_used} on.change={on.set(checked)}/>{title}</label>
+}
+
 pub view WordsPanel() {
   live words = desk.current.words
 
@@ -53,30 +57,21 @@ pub view WordsPanel() {
   <fieldset>
     <legend>"Seal spaces " <i lang="vi">"ấn chương"</i></legend>
     <div class="row">
-      <label>
-        <input
-          type="checkbox"
-          checked={desk.current.opening_seal.is_used}
-          on.change={desk.change(it => it.opening_seal.is_used = checked)}
-        />
-        "Opening seal"
-      </label>
-      <label>
-        <input
-          type="checkbox"
-          checked={desk.current.name_seal.is_used}
-          on.change={desk.change(it => it.name_seal.is_used = checked)}
-        />
-        "Name seal"
-      </label>
-      <label>
-        <input
-          type="checkbox"
-          checked={desk.current.studio_seal.is_used}
-          on.change={desk.change(it => it.studio_seal.is_used = checked)}
-        />
-        "Studio seal"
-      </label>
+      <SealCheckbox
+        title="Opening seal"
+        is_used={desk.current.opening_seal.is_used}
+        on.set={desk.change(it => it.opening_seal.is_used = value)}
+      />
+      <SealCheckbox
+        title="Name seal"
+        is_used={desk.current.name_seal.is_used}
+        on.set={desk.change(it => it.name_seal.is_used = value)}
+      />
+      <SealCheckbox
+        title="Studio seal"
+        is_used={desk.current.studio_seal.is_used}
+        on.set={desk.change(it => it.studio_seal.is_used = value)}
+      />
     </div>
   </fieldset>
 }
