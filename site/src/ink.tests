@@ -4,6 +4,7 @@ import ./design { Design }
 import ./driving { open_with_word }
 import ./measuring { measure_line }
 import ./proposal { Proposal }
+import ./reading { measured }
 
 with test_tabs
 
@@ -59,11 +60,10 @@ test "each seal is drawn, and listed, in the space that the layout keeps for it"
     expect tab.attribute(outline, "x") == "{area.x}.5"
       and tab.attribute(outline, "y") == "{area.y}.5"
 
-    tab.click(role(:tab, "Measurements"))
-    listed = tab.texts(css(".measurements td"))
-    row = listed.find("{name} seal") else panic("it's listed")
-    expect listed[row + 1].to_float() == F64(2 * area.x + area.width) / 2.0
-    expect listed[row + 2] == "{area.y + area.height}"
+    rows = measured(tab)
+    row = rows.first_where(it => it.name == "{name} seal") else panic("it's listed")
+    expect row.centre.to_float() == F64(2 * area.x + area.width) / 2.0
+    expect row.baseline == "{area.y + area.height}"
   }
 }
 

@@ -1,7 +1,6 @@
-// These tests measure what a real browser draws.
 import test_tabs { BoundingBox, css, open_tab }
-import ./driving { turn }
-import ./reading { drawn }
+import ./driving { enter, set_size, turn }
+import ./reading { captions, drawn }
 
 with test_tabs
 
@@ -97,4 +96,25 @@ test "the paper's colour is on every piece, and stays for the next visitor" {
   tab.reload()
   tab.click("Layout")
   expect tab.texts(css("[aria-pressed=true]:has(.swatch)")) == ["Indigo"]
+}
+
+test "when the limit takes away some of the word's emphasis, Layout says so" {
+  tab = open_tab("/")
+  for (largest, note) in [
+    ("50", "The main word is about 5 times the size of the couplet."),
+    ("49", "Your largest size keeps the main word under 5 times the size of the couplet."),
+  ] {
+    set_size(tab, "Largest size", largest)
+    expect captions(tab)[0].ends_with("word {largest} mm · couplet 10 mm · dedication 10 mm")
+    tab.click("Layout")
+    expect tab.is_visible(note)
+  }
+}
+
+test "the sketches of the arrangements aren't to scale, so the limit doesn't blank them" {
+  tab = open_tab("/")
+  set_size(tab, "Largest size", "5")
+  enter(tab, "Smallest size", "3")
+  tab.click("Layout")
+  expect tab.count(css(".tiles .scroll")) == 3
 }

@@ -1,8 +1,9 @@
 import test_tabs { css, open_tab, role }
-import ./design { Design, Words }
-import ./driving { choose_paper, enter, open_with, open_with_word }
-import ./papers { Paper }
-import ./reading { captions, fill_on, pages_printed, paper_shown, papers_listed, papers_shown }
+import ./driving { choose_paper, enter, open_with, open_with_word, set_size }
+import ./reading {
+  captions, fill_on, measured, paper_shown, papers_listed, papers_shown, sizes_listed,
+}
+import ./samples { as_strips }
 
 with test_tabs
 
@@ -43,36 +44,8 @@ test "a chosen paper is kept, until the best fit is asked for again" {
   expect paper_shown(tab) == "300 by 600"
 }
 
-test "when the words outgrow the chosen paper, the page says so and shows one that fits" {
-  tab = open_tab("/")
-  tab.click("30 × 40 cm")
-  tab.type("First line", "khang ".repeat(14))
-  expect tab.texts(css(".stage .alert"))
-    == ["This doesn't fit the 30 × 40 cm that you chose, so it's shown on 25 × 70 cm."]
-  expect paper_shown(tab) == "250 by 700"
-  tab.type("First line", "khang")
-  expect paper_shown(tab) == "300 by 400" and tab.count(css(".stage .alert")) == 0
-}
-
-test "when nothing fits, nothing is suggested, and a sheet can be cut" {
-  set_time_limit(120s)
-  tab = open_tab("/")
-  tab.type("First line", "khang ".repeat(80))
-  expect tab.is_visible("None of your papers holds all of this")
-    and tab.count(css(".row-link")) == 0
-  tab.click(css(".apology button"))
-  expect tab.count(css(".row-link")) == 1 and tab.count(css(".stage .ink")) == 95
-}
-
-test "with no words, the page asks for one" {
-  tab = open_with_word(" ")
-  expect tab.is_visible("Which word would the visitor like?") and tab.count(css(".row-link")) == 0
-}
-
-const pair = Design { format: :strips }
-
 test "the headpiece's best fit keeps up with the strips' letters, and a smaller one can be chosen" {
-  tab = open_with(pair)
+  tab = open_with(as_strips)
   tab.type("Dedication", "")
   for seal in ["Opening seal", "Name seal"] { tab.click(role(:checkbox, seal)) }
   tab.click("My stall")
@@ -89,48 +62,27 @@ test "the headpiece's best fit keeps up with the strips' letters, and a smaller 
   expect papers_shown(tab) == ["690 by 1380", "690 by 1380", "200 by 300"]
 }
 
-test "each piece goes back to its own best fit, and says when it outgrows its chosen paper" {
-  tab = open_with(Design {
-    ..pair,
-    strips_paper: Paper(200, 300),
-    headpiece_paper: Paper(400, 400),
-  })
-
-  tab.click("Sideways")
-  tab.type("First line", "khang ".repeat(14))
-  expect tab.texts(css(".stage .alert"))
-    == ["The strips don't fit the 20 × 30 cm that you chose, so they're shown on 25 × 70 cm."]
-  tab.click(css("[aria-label='For the strips'] [role=switch]"))
-  expect tab.count(css(".stage .alert")) == 0
-  expect papers_shown(tab) == ["250 by 700", "250 by 700", "400 by 400"]
+test "the list and its note give the limit, and a paper that's within it doesn't change" {
+  set_time_limit(120s)
+  tab = open_tab("/")
+  before = measured(tab)
+  set_size(tab, "Largest size", "150")
+  expect ["45 × 120 cm", "69 × 138 cm", "35 × 100 cm"].map(paper => sizes_listed(tab)[paper])
+    == ["15–150 mm", "15–150 mm", "13–125 mm"]
+  expect captions(tab)[0].starts_with("30 × 60 cm · word 103 mm")
+  expect measured(tab) == before
+  expect tab.is_visible(
+    "Each of these keeps your margins, and needs no letters under 10 mm or over 150 mm."
+  )
 }
 
-test "strips with no paper aren't printed, until the size that's offered is cut" {
-  set_time_limit(120s)
-  wide = Words { ..pair.words, first: "Nghiêng", second: "Thương" }
-  for (words, smallest, cut, pages) in [
-    (pair.words, 40, "41 × 57 cm", 1 + 9 + 9 + 2),
-    (wide, 50, "56 × 56 cm", 1 + 12 + 12 + 2),
-  ] {
-    tab = open_with(Design { ..pair, words, smallest, stock: [Paper(200, 300)] })
-    expect tab.texts(css(".apology h2")) == ["The strips have no paper"]
-    expect tab.is_disabled("Print") and pages_printed(tab) == 0
-    tab.click("Cut two strips of {cut}")
-    expect papers_listed(tab, purpose: "strips") == [cut] and papers_shown(tab).size == 3
-    expect tab.is_enabled("Print") and pages_printed(tab) == pages
-    tab.close()
+test "the best fit follows the new layouts, and each paper hangs as it did" {
+  tab = open_tab("/")
+  for field in ["First line", "Second line", "Dedication"] { tab.type(field, "") }
+  expect captions(tab) == ["40 × 40 cm · word 147 mm"]
+  set_size(tab, "Largest size", "100")
+  expect captions(tab) == ["20 × 30 cm · word 60 mm"]
+  for paper in ["40 × 40 cm", "60 × 40 cm", "30 × 60 cm"] {
+    expect sizes_listed(tab)[paper] == "100 mm"
   }
-}
-
-test "a headpiece with no paper stops the strips from printing too, and has its own size to cut" {
-  set_time_limit(120s)
-  tab = open_with(Design { ..pair, stock: [Paper(250, 700)], hanging: :upright })
-  tab.type("Main word", "khang ".repeat(8))
-  expect tab.texts(css(".apology h2")) == ["The headpiece has no paper"]
-  expect tab.is_disabled("Print") and pages_printed(tab) == 0
-  tab.click("Cut a sheet of 11 × 32 cm")
-  expect papers_shown(tab) == ["250 by 700", "250 by 700", "320 by 110"]
-  tab.click("My stall")
-  enter(tab, "Smallest size", "200")
-  expect tab.texts(css(".apology h2")) == ["The strips have no paper", "The headpiece has no paper"]
 }

@@ -2,24 +2,11 @@ import ./block { Cell }
 import ./design { Seal, Words }
 import ./offer { least_for, size_to_cut }
 import ./papers { Paper }
+import ./samples { as_strips, unused_seal }
 import ./scroll_draft { least_paper }
 import ./shares { Purpose }
 import ./sheets { sheets_for }
 import ./suggestion { Suggestion }
-
-fn shown_for(design: Design) -> Paper? { Proposal(design).main.shown?.paper }
-
-test "her chosen paper is shown, unless it's too small or out of stock" {
-  expect shown_for(Design { paper: Paper(350, 1000) }) == Paper(350, 1000)
-  expect shown_for(Design { paper: Paper(200, 300) }) == Paper(300, 600)
-  expect shown_for(Design { paper: Paper(999, 999) }) == Paper(300, 600)
-}
-
-test "nothing is shown without words, without paper, or with too large a brush" {
-  expect shown_for(Design { words: Words { word: " ", dedication: "\n \n" } }) is none
-  expect shown_for(Design { stock: [] }) is none
-  expect shown_for(Design { smallest: 200, paper: Paper(690, 1380) }) is none
-}
 
 // The page then offers no sheet to cut, since none would help.
 fn has_no_size(design: Design) -> Bool {
@@ -47,46 +34,14 @@ test "whatever the design, the sheet that she's offered to cut can be shown and 
   expect Set.of(names).size == names.size
 }
 
-const pair = Design { format: :strips }
-const unused = Seal { is_used: false, size: 20 }
-
-fn papers_of(design: Design) -> List<Text> {
-  Proposal(design).pieces().map(it => "{it.layout.paper.width} by {it.layout.paper.height}")
-}
-
-test "the strips' best fit is at least twice as long as wide, if any such paper is listed" {
-  short = Words { first: "an khang", second: "thịnh vượng" }
-  design = Design {
-    ..pair,
-    words: short,
-    stock: [Paper(300, 400), Paper(300, 599), Paper(300, 600)],
-  }
-
-  expect Proposal(design).main.suggestions.size == 3 and shown_for(design) == Paper(300, 600)
-  expect shown_for(Design { ..design, stock: design.stock[..2] }) == Paper(300, 400)
-  expect shown_for(Design { ..design, strips_paper: Paper(300, 599) }) == Paper(300, 599)
-}
-
-test "the headpiece's best fit has a word as large as the strips' letters, if any paper does" {
-  var design = Design { ..pair, opening_seal: unused, name_seal: unused }
-  design.words = Words { word: "Phúc", first: "an", second: "an" }
-  design.stock = [Paper(200, 300), Paper(300, 400)]
-  design.strips_paper = Paper(200, 300)
-
-  // On 20 cm "an" is 119 mm, and on 30 cm it's 205. "Phúc" is 88 mm on one, and 147 on the other.
-  expect papers_of(design) == ["200 by 300", "200 by 300", "400 by 300"]
-  design.strips_paper = Paper(300, 400)
-  expect papers_of(design) == ["300 by 400", "300 by 400", "300 by 200"]
-}
-
 // "an" is 97 by 49 mm, in a space of 190 by 610. The seal adds 29 + 17 one way, and 123 the other.
 test "the strips' fill is that of the fuller one" {
   for (opening, name) in [
-    (Seal { is_used: true, size: 34 }, unused),
-    (unused, Seal { is_used: true, size: 17 }),
+    (Seal { is_used: true, size: 34 }, unused_seal),
+    (unused_seal, Seal { is_used: true, size: 17 }),
   ] {
     design = Design {
-      ..pair,
+      ..as_strips,
       opening_seal: opening,
       name_seal: name,
       strips_paper: Paper(250, 700),
@@ -99,8 +54,8 @@ test "the strips' fill is that of the fuller one" {
 
 test "settings that strips don't use make no difference to them" (given: Design) {
   set_time_limit(120s)
-  design = Design { ..pair, paper: given.paper, style: given.style }
-  var plain = copy pair
+  design = Design { ..as_strips, paper: given.paper, style: given.style }
+  var plain = copy as_strips
   (plain.style.word, plain.style.is_from_right) = (given.style.word, given.style.is_from_right)
   expect Proposal(design).pieces() == Proposal(plain).pieces()
   expect Proposal(Design { ..design, hanging: given.hanging }).main == Proposal(plain).main
@@ -113,14 +68,14 @@ fn cells_of(suggestion: Suggestion) -> List<Cell> {
 
 test "a headpiece gets just the layouts that its word would alone, without seals" (given: Design) {
   set_time_limit(120s)
-  words = Words { ..pair.words, word: "{given.words.word} An" }
-  design = Design { ..pair, words, style: given.style, hanging: given.hanging }
+  words = Words { ..as_strips.words, word: "{given.words.word} An" }
+  design = Design { ..as_strips, words, style: given.style, hanging: given.hanging }
   alone = Design {
     ..design,
     format: :scroll,
     words: Words { word: words.word },
-    opening_seal: unused,
-    name_seal: unused,
+    opening_seal: unused_seal,
+    name_seal: unused_seal,
   }
 
   expect Proposal(design).headpiece?.suggestions.map(it => (it.paper, it.fill, cells_of(it)))

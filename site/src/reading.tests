@@ -1,6 +1,6 @@
 // Helpers with which page tests read the page back. Those that work it are in driving.tests.
 import json
-import test_tabs { BrowserTab, css, role }
+import test_tabs { BoundingBox, BrowserTab, css, role }
 import ./design { Design }
 
 pub fn drawn(tab: BrowserTab, picture: Str = ".stage") -> Text {
@@ -75,3 +75,24 @@ pub fn are_level(tab: BrowserTab, positions: Int) -> Bool {
   first[..positions].map(it => (it.baseline, it.size))
     == second[..positions].map(it => (it.baseline, it.size))
 }
+
+// The syllables that are drawn at each of these scales, and at no other, where 1 is 100 mm.
+pub fn counts_at(tab: BrowserTab, picture: Str, scales: [Str]) -> List<Int> {
+  counts = scales.map(scale => tab.count(css("{picture} .ink[transform$='scale({scale})']")))
+  expect counts.sum() == tab.count(css("{picture} .ink"))
+  counts
+}
+
+pub fn piece_shown(piece: Str) -> Text { ".stage [data-piece={piece}]" }
+
+pub fn box_in(tab: BrowserTab, piece: Str, part: Str) -> BoundingBox {
+  tab.bounding_box(css("{piece_shown(piece)} {part}"))
+}
+
+// The box around a syllable or a seal.
+pub fn box_of(tab: BrowserTab, piece: Str, name: Str) -> BoundingBox {
+  box_in(tab, piece, "[aria-label='{name}']")
+}
+
+pub fn is_left_of(a: BoundingBox, b: BoundingBox) -> Bool { a.x + a.width < b.x }
+pub fn is_over(a: BoundingBox, b: BoundingBox) -> Bool { a.y + a.height < b.y }

@@ -1,9 +1,11 @@
 import random
 import ./arrangement { Style }
 import ./block { Syllable }
+import ./design { Design, Seal }
 import ./geometry { Extent }
 import ./layout { Margins }
 import ./measuring { measure_line }
+import ./papers { Paper }
 import ./script { Script, Seals }
 import ./syllables
 
@@ -59,3 +61,16 @@ pub const saved_before_strips: Text = [
   `"name_seal":{"is_used":true,"size":25},"studio_seal":{"is_used":false,"size":20},`,
   `"stock":[{"short":400,"long":600}],"hanging":"upright","paper":{"short":400,"long":600}}`,
 ].join("")
+
+pub const wishes = "Kính tặng ông bà nội nhân dịp mừng thọ tám mươi tuổi chúc ông bà luôn mạnh khỏe"
+
+// The sample's words as strips and a headpiece, each on a paper that's been chosen.
+pub const hung_pair = Design {
+  format: :strips,
+  strips_paper: Paper(250, 700),
+  headpiece_paper: Paper(300, 400),
+  hanging: :upright,
+}
+
+pub const as_strips = Design { format: :strips }
+pub const unused_seal = Seal { is_used: false, size: 20 }

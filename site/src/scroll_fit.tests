@@ -1,6 +1,11 @@
+import test_tabs { css, open_tab }
 import ./arrangement { Style }
+import ./driving { open_with_phrase, set_size, turn }
 import ./geometry { Area }
-import ./samples { plain, usual_margins }
+import ./reading {
+  captions, counts_at, measured, paper_shown, papers_shown, sizes_listed, tallest_on,
+}
+import ./samples { plain, usual_margins, wishes }
 import ./script { Seals }
 
 test "a lone word grows until it meets the side margins, and is centred between the others" {
@@ -141,4 +146,104 @@ test "a scroll's columns are uneven if nothing else would fit" {
   })?.areas.dedication.width == 46
 
   expect fit_scroll(script, usual_margins, Extent { width: 171, height: 116 }) is none
+}
+
+// The rest read the page back.
+
+test "a paper is listed if a downward dedication fits it in one column" with test_tabs {
+  tab = open_with_phrase("Đức", "Kính tặng cha mẹ nhân dịp xuân Đinh Mùi")
+  turn(tab, "Dedication", "Downward")
+  expect tallest_on(tab, "25 × 70 cm") >= 59
+  set_size(tab, "Smallest size", "11")
+  expect tallest_on(tab, "25 × 70 cm") >= 59
+}
+
+test "a paper is listed if a poem's lines fit it unbroken" with test_tabs {
+  poem = [
+    "Công cha như núi Thái Sơn",
+    "Nghĩa mẹ như nước trong nguồn chảy ra",
+    "Một lòng thờ mẹ kính cha",
+    "Cho tròn chữ hiếu mới là đạo con",
+  ]
+
+  tab = open_tab("/")
+  tab.type("Main word", "Hiếu")
+  tab.type("Dedication", poem.join("\n"))
+  expect tallest_on(tab, "40 × 40 cm") >= 50
+  tab.click("40 × 40 cm")
+  rows = measured(tab)
+  starts = List.filled_by(28, i => 15 + i).filter(i => rows[i].baseline != rows[i - 1].baseline)
+  expect starts.map(i => rows[i].name) == ["Công", "Nghĩa", "Một", "Cho"]
+}
+
+test "a paper is turned sideways for a dedication that fits it in long lines" with test_tabs {
+  set_time_limit(120s)
+  tab = open_tab("/")
+  tab.type("Main word", "Thọ")
+  tab.type("Dedication", "{wishes} vui vầy cùng con")
+  tab.click("Layout")
+  tab.click("Beside")
+  turn(tab, "Couplet", "Across")
+  expect tallest_on(tab, "70 × 25 cm") >= 57
+}
+
+test "a wider paper's letters are no smaller" with test_tabs {
+  tab = open_with_phrase("Nhẫn", "Kính tặng ông bà nội nhân dịp mừng thọ tám")
+  tab.click("Beside")
+  tab.click("Sideways")
+  expect 59 <= tallest_on(tab, "40 × 30 cm") <= tallest_on(tab, "60 × 30 cm")
+}
+
+test "a word comes down to just her largest size, though its dedication would wrap again there"
+    with test_tabs {
+  tab = open_with_phrase("Phúc", "Kính tặng ông bà Xuân Đinh Mùi")
+  tab.click("Beside")
+  turn(tab, "Dedication", "Downward")
+  expect tallest_on(tab, "40 × 40 cm") >= 65
+  set_size(tab, "Largest size", "60")
+  expect tallest_on(tab, "40 × 40 cm") == 60
+}
+
+test "the sample's lines need no lengthening" with test_tabs {
+  tab = open_tab("/")
+  expect sizes_listed(tab).keys().map(paper => (paper, tallest_on(tab, paper))) == [
+    ("30 × 40 cm", 59), ("40 × 40 cm", 59), ("25 × 70 cm", 82), ("30 × 60 cm", 103),
+    ("40 × 60 cm", 109), ("35 × 100 cm", 125), ("50 × 70 cm", 129), ("45 × 120 cm", 168),
+    ("69 × 138 cm", 272),
+  ]
+  expect paper_shown(tab) == "300 by 600"
+  expect tab.texts(css(".too-small")) == ["Too small: 20 × 30 cm."]
+}
+
+test "a large paper gets letters of her largest size, until she empties the field" with test_tabs {
+  set_time_limit(120s)
+  tab = open_tab("/")
+  tab.click("69 × 138 cm")
+  set_size(tab, "Largest size", "150")
+  caption = "69 × 138 cm · word 150 mm · couplet 30 mm · dedication 15 mm"
+  scales = ["1.5", "0.3", "0.15"]
+  expect captions(tab) == [caption] and papers_shown(tab) == ["690 by 1380"]
+  expect counts_at(tab, ".stage", scales) == [1, 14, 7]
+  expect measured(tab).map(it => it.size).join(" ")
+    == "150 {"30 ".repeat(14)}{"15 ".repeat(7)}30 25"
+
+  tab.click("Print")
+  tab.click("Print 25 pages")
+  tab.set_printing(true)
+  expect tab.count(css(".page")) == 25 and tab.texts(css(".preview small")) == [caption]
+  expect counts_at(tab, ".preview", scales) == [2, 28, 14]
+  expect counts_at(tab, ".sheet", scales).all(count => count > 0)
+
+  tab.set_printing(false)
+  set_size(tab, "Largest size", "")
+  expect captions(tab) == ["69 × 138 cm · word 272 mm · couplet 54 mm · dedication 28 mm"]
+}
+
+test "with no main word, it's the couplet that comes down to the limit" with test_tabs {
+  tab = open_tab("/")
+  tab.type("Main word", "")
+  tab.click("69 × 138 cm")
+  expect captions(tab) == ["69 × 138 cm · couplet 84 mm · dedication 43 mm"]
+  set_size(tab, "Largest size", "60")
+  expect captions(tab) == ["69 × 138 cm · couplet 60 mm · dedication 31 mm"]
 }

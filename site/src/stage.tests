@@ -1,74 +1,11 @@
-import test_tabs { BoundingBox, css, open_tab, role }
-import ./arrangement { Arrangement }
-import ./driving { enter, open_with_word }
+import test_tabs { css, open_tab, role }
+import ./design { Design, Words }
+import ./driving { enter, open_with, open_with_word }
+import ./papers { Paper }
+import ./reading { pages_printed, paper_shown, papers_listed, papers_shown }
+import ./samples { as_strips }
 
 with test_tabs
-
-test "the measurements say where the word and each seal go" {
-  tab = open_with_word("An")
-  tab.click("40 × 40 cm")
-  tab.click("Studio seal")
-  tab.click("My stall")
-  enter(tab, "Sides", "120")
-  enter(tab, "Studio, round", "31")
-  tab.click(role(:tab, "Measurements"))
-
-  // The word is 111 mm high, and the gap is 20 + 30. With the seal, that leaves 59 above and below.
-  expect tab.texts(css(".measurements td"))
-    == ["An", "199.5", "217", "100", "Studio seal", "263.5", "301", "31"]
-  tab.click("Guides")
-  expect tab.attribute(css(".stage .baseline"), "d") == "M120 217h159"
-  expect tab.attribute(css(".stage .margin"), "d") == "M120 50H280V360H120Z"
-  expect tab.attribute(css(".stage .centre"), "d") == "M200 0v400"
-  expect tab.texts(css(".stage .tile text")) == ["A", "1", "B", "C", "2"]
-  expect tab.count(css(".stage .tile rect")) == 6
-}
-
-test "a long composition has a measurement for every syllable" {
-  set_time_limit(5m)
-  tab = open_tab("/")
-  tab.type("Dedication", "an ".repeat(120))
-  tab.click(role(:tab, "Measurements"))
-  expect tab.count(css(".measurements tbody tr")) == 1 + 14 + 120 + 2
-}
-
-// A tenth of a pixel allows for the browser's rounding.
-fn is_within(inner: BoundingBox, outer: BoundingBox) -> Bool {
-  inner.x > outer.x - 0.1
-    and inner.y > outer.y - 0.1
-    and inner.x + inner.width < outer.x + outer.width + 0.1
-    and inner.y + inner.height < outer.y + outer.height + 0.1
-}
-
-test "in a real browser, all the ink is in its cells and inside the margins" {
-  set_time_limit(120s)
-  tab = open_tab("/")
-  tab.type("Main word", "Ẩn Dật")
-  tab.type("Dedication", "Nguyễn Thị Mỵ nghiêng mình kính tặng")
-  tab.click("Guides")
-  tab.click("Layout")
-  for arrangement in Arrangement.all {
-    tab.click(arrangement.label)
-    margin = tab.bounding_box(css(".stage .margin"))
-    cells = tab.bounding_boxes(css(".stage .cells rect"))
-    inks = tab.bounding_boxes(css(".stage .ink"))
-    expect inks.size == 23
-    for i, ink in inks { expect is_within(ink, cells[i]) and is_within(ink, margin) }
-    expect tab.bounding_boxes(css(".stage .seal")).count(seal => is_within(seal, margin)) == 2
-  }
-}
-
-test "no sheet's name is on the paper, where it could hide a syllable, or is cut off" {
-  set_time_limit(120s)
-  tab = open_tab("/")
-  tab.click("Guides")
-  for (size, count) in [("30 × 60 cm", 2 + 3), ("69 × 138 cm", 4 + 6)] {
-    tab.click(size)
-    (map, paper) = (tab.bounding_box(css(".stage .map")), tab.bounding_box(css(".stage .paper")))
-    names = tab.bounding_boxes(css(".stage .tile text"))
-    expect names.size == count and names.all(it => is_within(it, map) and not it.overlaps(paper))
-  }
-}
 
 test "the caption and the paper's row give the size of each part" {
   tab = open_with_word("An")
@@ -128,4 +65,76 @@ test "with no paper left, the page says so, and the sheet that's cut is her only
   tab.click("Cut a sheet of 18 × 37 cm")
   expect tab.texts(css(".stock li")) == ["18 × 37 cm"]
   expect tab.texts(css(".papers tbody td")) == ["18 × 37 cm", "10–51 mm", "97%"]
+}
+
+test "when nothing fits, nothing is suggested, and a sheet can be cut" {
+  set_time_limit(120s)
+  tab = open_tab("/")
+  tab.type("First line", "khang ".repeat(80))
+  expect tab.is_visible("None of your papers holds all of this")
+    and tab.count(css(".row-link")) == 0
+  tab.click(css(".apology button"))
+  expect tab.count(css(".row-link")) == 1 and tab.count(css(".stage .ink")) == 95
+}
+
+test "strips with no paper aren't printed, until the size that's offered is cut" {
+  set_time_limit(120s)
+  wide = Words { ..as_strips.words, first: "Nghiêng", second: "Thương" }
+  for (words, smallest, cut, pages) in [
+    (as_strips.words, 40, "41 × 57 cm", 1 + 9 + 9 + 2),
+    (wide, 50, "56 × 56 cm", 1 + 12 + 12 + 2),
+  ] {
+    tab = open_with(Design { ..as_strips, words, smallest, stock: [Paper(200, 300)] })
+    expect tab.texts(css(".apology h2")) == ["The strips have no paper"]
+    expect tab.is_disabled("Print") and pages_printed(tab) == 0
+    tab.click("Cut two strips of {cut}")
+    expect papers_listed(tab, purpose: "strips") == [cut] and papers_shown(tab).size == 3
+    expect tab.is_enabled("Print") and pages_printed(tab) == pages
+    tab.close()
+  }
+}
+
+test "a headpiece with no paper stops the strips from printing too, and has its own size to cut" {
+  set_time_limit(120s)
+  tab = open_with(Design { ..as_strips, stock: [Paper(250, 700)], hanging: :upright })
+  tab.type("Main word", "khang ".repeat(8))
+  expect tab.texts(css(".apology h2")) == ["The headpiece has no paper"]
+  expect tab.is_disabled("Print") and pages_printed(tab) == 0
+  tab.click("Cut a sheet of 11 × 32 cm")
+  expect papers_shown(tab) == ["250 by 700", "250 by 700", "320 by 110"]
+  tab.click("My stall")
+  enter(tab, "Smallest size", "200")
+  expect tab.texts(css(".apology h2")) == ["The strips have no paper", "The headpiece has no paper"]
+}
+
+test "with no words, the page asks for one" {
+  tab = open_with_word(" ")
+  expect tab.is_visible("Which word would the visitor like?") and tab.count(css(".row-link")) == 0
+}
+
+test "when the words outgrow the chosen paper, the page says so and shows one that fits" {
+  tab = open_tab("/")
+  tab.click("30 × 40 cm")
+  tab.type("First line", "khang ".repeat(14))
+  expect tab.texts(css(".stage .alert"))
+    == ["This doesn't fit the 30 × 40 cm that you chose, so it's shown on 25 × 70 cm."]
+  expect paper_shown(tab) == "250 by 700"
+  tab.type("First line", "khang")
+  expect paper_shown(tab) == "300 by 400" and tab.count(css(".stage .alert")) == 0
+}
+
+test "each piece goes back to its own best fit, and says when it outgrows its chosen paper" {
+  tab = open_with(Design {
+    ..as_strips,
+    strips_paper: Paper(200, 300),
+    headpiece_paper: Paper(400, 400),
+  })
+
+  tab.click("Sideways")
+  tab.type("First line", "khang ".repeat(14))
+  expect tab.texts(css(".stage .alert"))
+    == ["The strips don't fit the 20 × 30 cm that you chose, so they're shown on 25 × 70 cm."]
+  tab.click(css("[aria-label='For the strips'] [role=switch]"))
+  expect tab.count(css(".stage .alert")) == 0
+  expect papers_shown(tab) == ["250 by 700", "250 by 700", "400 by 400"]
 }

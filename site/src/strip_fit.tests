@@ -1,7 +1,9 @@
+import test_tabs { open_tab }
 import ./arrangement { Style }
-import ./geometry { Area }
+import ./driving { choose_paper, open_with_phrase, set_size }
 import ./layout { Layout }
-import ./samples { plain, usual_margins }
+import ./reading { are_level, captions, counts_at, sizes_listed }
+import ./samples { plain, usual_margins, wishes }
 import ./script { Seals }
 
 const strip = Extent { width: 250, height: 700 }
@@ -12,7 +14,7 @@ const seals = Seals {
   studio: Extent { width: 12, height: 12 },
 }
 
-fn couplet(dedication: [Str], is_from_right: Bool = false) -> Script {
+pub fn couplet(dedication: [Str], is_from_right: Bool = false) -> Script {
   Script {
     word: plain("Phúc"),
     first: plain("an khang"),
@@ -24,11 +26,11 @@ fn couplet(dedication: [Str], is_from_right: Bool = false) -> Script {
   }
 }
 
-fn fitted(script: Script, paper: Extent = strip) -> Strips {
+pub fn fitted(script: Script, paper: Extent = strip) -> Strips {
   fit_strips(script, usual_margins, paper) else panic("it fits")
 }
 
-fn places(layout: Layout) -> List<Text> {
+pub fn places(layout: Layout) -> List<Text> {
   layout.cells().map(it => "{it.syllable.text} {it.size} at {it.area.x},{it.area.y}")
 }
 
@@ -38,37 +40,6 @@ test "bare lines grow until the wider one meets the margins, and both take that 
   strips = fitted(Script { ..couplet([]), seals: Seals {} })
   expect places(strips.first) == ["an 76 at 30,257", "khang 76 at 30,360"]
   expect places(strips.second) == ["như 76 at 30,257", "ý 76 at 30,360"]
-}
-
-// At 46 mm the line is 115 wide, and the name seal takes 20 + 17 on each side of it. The line is
-// 119 long, and the asides reach 69 past its ends.
-test "the first line of a dedication is under the opening seal, and the rest is over the others" {
-  strips = fitted(couplet(["mẹ ơi", "ba"]))
-  expect places(strips.first)
-    == ["an 46 at 67,295", "khang 46 at 67,358", "mẹ 11 at 39,257", "ơi 11 at 39,273"]
-  expect places(strips.second) == ["như 46 at 67,295", "ý 46 at 67,358", "ba 11 at 203,421"]
-  expect strips.first.areas.opening == Area { x: 39, y: 226, width: 10, height: 20 }
-  expect strips.second.areas.name == Area { x: 199, y: 446, width: 20, height: 20 }
-  expect strips.second.areas.studio == Area { x: 203, y: 472, width: 12, height: 12 }
-}
-
-test "starting from the right, the asides change sides, and so do a dedication's columns" {
-  strips = fitted(couplet(["mẹ", "ba", "cô"], is_from_right: true))
-  expect strips.first.areas.opening.x > strips.first.areas.first.right()
-  [ba, co] = strips.second.passages.dedication.cells else panic("it has two")
-  expect co.area.right() < ba.area.x and ba.area.right() < strips.second.areas.second.x
-}
-
-test "a dedication's only line goes on the second strip" {
-  strips = fitted(couplet(["mẹ ơi"]))
-  expect strips.first.cells().size == 2 and strips.second.cells().size == 4
-}
-
-test "the shorter line's empty positions are outlined, unless it has no syllables at all" {
-  short = fitted(Script { ..couplet([]), first: plain("an") })
-  expect short.first.vacancies == [short.second.cells()[1].area] and short.second.vacancies == []
-  lone = fitted(Script { ..couplet([]), first: [] })
-  expect lone.first.cells() == [] and lone.first.vacancies == [] and lone.second.cells().size == 2
 }
 
 test "a long dedication, which is too wide beside small letters, fits beside large ones" {
@@ -120,4 +91,35 @@ test "beside letters that her limit keeps small, a dedication's column runs on p
   script = Script { ..couplet(["khang ".repeat(26)]), first: plain("an ".repeat(7)) }
   cells = fitted(Script { ..script, largest: 10 }).second.passages.dedication.cells
   expect cells.all(it => it.size == 10) and Set.of(cells.map(it => it.area.x)).size == 2
+}
+
+// The rest read the page back.
+
+test "her largest size doesn't take a paper away from strips with a long dedication"
+    with test_tabs {
+  set_time_limit(120s)
+  tab = open_with_phrase("Thọ", "{wishes} sống lâu vui")
+  tab.click("Pair of strips")
+  set_size(tab, "Largest size", "30")
+  for paper in ["30 × 40 cm", "30 × 60 cm"] {
+    expect sizes_listed(tab, purpose: "strips").get(paper) == "10–30 mm"
+  }
+}
+
+test "the strips and the headpiece come down to the limit too" with test_tabs {
+  set_time_limit(120s)
+  tab = open_tab("/")
+  tab.click("Layout")
+  tab.click("Pair of strips")
+  choose_paper(tab, "strips", "69 × 138 cm")
+  set_size(tab, "Largest size", "80")
+  expect captions(tab) == [
+    "First strip, 69 × 138 cm · couplet 80 mm · dedication 20 mm",
+    "Second strip, 69 × 138 cm · couplet 80 mm · dedication 20 mm",
+    "Headpiece, 30 × 20 cm · word 80 mm",
+  ]
+
+  expect counts_at(tab, ".stage", ["0.8", "0.2"]) == [14 + 1, 7]
+  expect are_level(tab, 7)
+  expect sizes_listed(tab, purpose: "strips")["35 × 100 cm"] == "15–61 mm"
 }

@@ -1,6 +1,5 @@
 // A press takes the focus from a field, which enters its number and can change the papers. These
 // tests press and release in one spot, as she does, whatever has moved there in between.
-import json
 import test_tabs { BrowserTab, css, open_blank_tab, open_tab, wait }
 import ./design { Design, Format }
 import ./driving { load }
