@@ -1,7 +1,7 @@
 import test_tabs { css, open_tab, role }
 import ./design { Design }
 import ./driving { load, open_with }
-import ./reading { drawn }
+import ./reading { captions, drawn, fill_on, papers_listed, sizes_listed }
 
 with test_tabs
 
@@ -12,6 +12,27 @@ test "the scroll shows what's typed, a syllable at a time" {
   tab.type("Second line", "  Xuân   nhật ")
   tab.type("Dedication", "Tặng mẹ\n\n2027")
   expect drawn(tab) == "Bình | An | Tân | niên, | hạnh | phúc | Xuân | nhật | Tặng | mẹ | 2027"
+}
+
+test "the example in README.md goes as it says, from the words to the printed pages" {
+  set_time_limit(120s)
+  tab = open_tab("/")
+  tab.click("Next visitor")
+  tab.type("Main word", "Thọ")
+  tab.type("First line", "Phúc như Đông Hải")
+  tab.type("Second line", "Thọ tỷ Nam Sơn")
+  tab.type("Dedication", "Kính tặng ông bà")
+  expect tab.is_visible("Both lines have 4 syllables.")
+
+  expect papers_listed(tab).size == 9 and tab.is_visible("Too small: 20 × 30 cm.")
+  expect sizes_listed(tab)["30 × 60 cm"] == "14–136 mm" and fill_on(tab, "30 × 60 cm") == "97%"
+  expect captions(tab) == ["30 × 60 cm · word 136 mm · couplet 27 mm · dedication 14 mm"]
+
+  tab.click("Print")
+  tab.click("Print 7 pages")
+  tab.set_printing(true)
+  expect tab.count(css(".preview")) == 1
+  expect tab.texts(css(".sheet strong")) == ["A1", "B1", "A2", "B2", "A3", "B3"]
 }
 
 test "every panel fits a phone, even with a very long syllable" {
