@@ -56,7 +56,9 @@ fn preferred_for(
     :strips => suggestions.filter(it => it.paper.long >= 2 * it.paper.short)
     :headpiece => {
       letters = strips?.letter_sizes().max() else 0
-      suggestions.filter(it => it.letter_sizes().all(size => size >= letters))
+      suggestions.filter(
+        it => it.layouts is :single(layout) and layout.cells().all(cell => cell.size >= letters)
+      )
     }
   }
 }
@@ -149,7 +151,9 @@ pub spec fn Offer.twice_as_long_as_wide(self) -> [Suggestion] {
 
 pub spec fn Offer.no_smaller_than(self, strips: Suggestion?) -> [Suggestion] {
   letters = strips?.letter_sizes().max() else 0
-  @suggestions.filter(it => it.letter_sizes().all(size => size >= letters))
+  @suggestions.filter(
+    it => it.layouts is :single(layout) and layout.cells().all(cell => cell.size >= letters)
+  )
 }
 
 // The best fit is picked among the `preferred` suggestions, unless there are none.
